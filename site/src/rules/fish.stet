@@ -1,0 +1,66 @@
+// One fish. It knows how bright its own spot is, and that sets its speed and nothing else.
+import shading { Vec2, vec2 }
+
+pub const steps_per_second = 60
+
+// As a percentage of the lens's beam. Open sun is 75.
+pub type Brightness = Int where 0 <= it <= 100
+
+// Anywhere that gets less than half of the open sun counts as shade.
+pub const darkest_exposure = 38
+
+// In hundredths of a unit for each second. A fish is about a unit and a half long.
+pub type Speed = Int where 1 <= it <= 2000
+
+// Where a fish is and which way it faces, which is all that its companions can see of it.
+// `heading` is 1.0 long.
+pub data Pose { spot: Vec2, heading: Vec2 }
+
+// How many steps were spent in shade, and how many exposed.
+pub data Tally { shade: Int = 0, exposure: Int = 0 }
+
+// `brightness` is what it felt at its last step.
+pub data Fish { pose: Pose, brightness: Brightness = 0, tally: Tally = Tally {} }
+
+// `level` is an amount of light from 0.0 to 1.0.
+pub fn brightness_of(level: F32) -> Brightness { (level * 100).to_int_clamped(0, 100) }
+
+pub fn speed_in(brightness: Brightness) -> Speed { 250 + 15 * brightness }
+
+pub proof fn brighter_is_faster(dim: Brightness, bright: Brightness) {
+  claim if dim < bright { speed_in(dim) < speed_in(bright) }
+}
+
+// How far a fish swims in one step.
+pub fn stride_in(brightness: Brightness) -> F32 {
+  F32(speed_in(brightness)) / F32(100 * steps_per_second)
+}
+
+// Takes one step along `heading`, in a pen of this size. A wall stops a fish and doesn't turn it,
+// since a bounce would come sooner in the sun, and so would let the light set a heading.
+pub fn Fish.swim(edit self, heading: Vec2, brightness: Brightness, pen_size: Vec2) {
+  claim identical(@pose.heading, heading)
+  claim @brightness == brightness
+  claim if brightness < darkest_exposure {
+    @tally.shade == old @tally.shade + 1 and @tally.exposure == old @tally.exposure
+  } else {
+    @tally.shade == old @tally.shade and @tally.exposure == old @tally.exposure + 1
+  }
+
+  spot = keep_inside(@pose.spot + heading * stride_in(brightness), pen_size)
+  @pose = Pose { spot, heading }
+  @brightness = brightness
+  if brightness < darkest_exposure { @tally.shade += 1 } else { @tally.exposure += 1 }
+}
+
+// The nearest spot that's in a pen of this size.
+pub fn keep_inside(spot: Vec2, size: Vec2) -> Vec2 {
+  claim if size.x >= 0 and size.y >= 0 { 0 <= result.x <= size.x and 0 <= result.y <= size.y }
+
+  vec2(keep_within(spot.x, size.x), keep_within(spot.y, size.y))
+}
+
+// Unlike `clamp`, this doesn't let a NaN through.
+fn keep_within(x: F32, limit: F32) -> F32 {
+  if x > limit { limit } else if x >= 0 { x } else { 0 }
+}
