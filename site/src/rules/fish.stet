@@ -1,7 +1,7 @@
 // One fish. It knows how bright its own spot is, and that sets its speed and nothing else.
 import shading { Vec2, vec2 }
 
-pub const steps_per_second = 60
+pub const steps_per_second = 30
 
 // As a percentage of the lens's beam. Open sun is 75.
 pub type Brightness = Int where 0 <= it <= 100
@@ -25,7 +25,7 @@ pub data Fish { pose: Pose, brightness: Brightness = 0, tally: Tally = Tally {} 
 // `level` is an amount of light from 0.0 to 1.0.
 pub fn brightness_of(level: F32) -> Brightness { (level * 100).to_int_clamped(0, 100) }
 
-pub fn speed_in(brightness: Brightness) -> Speed { 250 + 15 * brightness }
+pub fn speed_in(brightness: Brightness) -> Speed { 140 + 13 * brightness }
 
 pub proof fn brighter_is_faster(dim: Brightness, bright: Brightness) {
   claim if dim < bright { speed_in(dim) < speed_in(bright) }

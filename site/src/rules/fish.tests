@@ -15,8 +15,8 @@ test "a fish swims several times as far in the sun as in deep shade" {
 }
 
 test "shade ends at half of the open sun" {
-  expect after_a_second(37, vec2(0, 30)).tally == Tally { shade: 60, exposure: 0 }
-  expect after_a_second(38, vec2(0, 30)).tally == Tally { shade: 0, exposure: 60 }
+  expect after_a_second(37, vec2(0, 30)).tally == Tally { shade: 30, exposure: 0 }
+  expect after_a_second(38, vec2(0, 30)).tally == Tally { shade: 0, exposure: 30 }
 }
 
 test "a wall stops a fish without turning it" {
