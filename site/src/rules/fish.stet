@@ -1,5 +1,6 @@
 // One fish. It knows how bright its own spot is, and that sets its speed and nothing else.
 import shading { Vec2, vec2 }
+import ./light { Light }
 
 pub const steps_per_second = 30
 
@@ -51,6 +52,19 @@ pub fn Fish.swim(edit self, heading: Vec2, brightness: Brightness, pen_size: Vec
   @pose = Pose { spot, heading }
   @brightness = brightness
   if brightness < darkest_exposure { @tally.shade += 1 } else { @tally.exposure += 1 }
+}
+
+// Says that a fish has felt the light at the spot where it was before, and has added one count for
+// it: to its shade if the spot was dark, and otherwise to its exposure.
+pub spec fn Fish.has_felt(self, light: Light, before: Fish) -> Bool {
+  shade = if @brightness < darkest_exposure { 1 } else { 0 }
+  @brightness == brightness_of(light.at(before.pose.spot))
+    and @tally.shade == before.tally.shade + shade
+    and @tally.exposure == before.tally.exposure + 1 - shade
+}
+
+pub spec fn Fish.is_inside(self, pen_size: Vec2) -> Bool {
+  0 <= @pose.spot.x <= pen_size.x and 0 <= @pose.spot.y <= pen_size.y
 }
 
 // The nearest spot that's in a pen of this size.

@@ -1,0 +1,79 @@
+// The fish that share one pen.
+import math { tau }
+import shading { Vec2, direction, random, sqrt, vec2 }
+import ./fish { Fish, Pose, brightness_of, keep_inside }
+import ./light { Light }
+import ./steering
+
+type Count = Int where 1 <= it <= 1000
+
+// A fish only heeds its own group. So a pen of lone fish or small groups runs many trials at once,
+// and its score isn't just one fish's luck.
+pub table Company | group_size: Count | group_count: Count {
+  lone            | 1                 | 24
+  small_groups    | 4                 | 10
+  school          | 700               | 1
+}
+
+pub fn Company.fish_count(self) -> Int { @group_size * @group_count }
+
+// The fish are listed group by group.
+pub data Pen { company: Company, fish: List<Fish> } where fish.size == company.fish_count()
+
+// Releases each group in a huddle, somewhere away from the walls.
+pub fn Pen.new(company: Company, size: Vec2, seed: Int) -> Pen {
+  claim result.company == company
+  claim every one in result.fish { one.tally.shade == 0 and one.tally.exposure == 0 }
+  claim if size.x >= 0 and size.y >= 0 {
+    every one in result.fish { one.is_inside(size) }
+  }
+
+  released = List.filled_by(company.fish_count(), number => {
+    luck = (seed *% 100 +% number / company.group_size) *% 3
+    center = size * (vec2(random(luck), random(luck +% 1)) * 0.6 + 0.2)
+
+    // The golden angle spaces them evenly, like the seeds of a sunflower.
+    place = F32(number % company.group_size)
+    spot = keep_inside(center + direction(place * 2.39996) * (sqrt(place) * 0.4), size)
+    Fish { pose: Pose { spot, heading: direction(random(luck +% 2) * tau) } }
+  })
+
+  Pen { company, fish: released }
+}
+
+// Every fish turns by what it sees of the others, and then swims at the speed that the light at
+// its own spot gives it.
+pub fn Pen.step(edit self, light: Light, size: Vec2, step: Int) {
+  spec before = old @fish
+  spec turns = next_headings(before.map(one => one.pose), old @company, size, step)
+
+  claim @company == old @company
+
+  // `turns` is worked out without the light, so the light can't have set any heading.
+  claim every k, one in @fish { identical(one.pose.heading, turns[k]) }
+  claim every k, one in @fish { one.has_felt(light, before[k]) }
+  claim if size.x >= 0 and size.y >= 0 {
+    every one in @fish { one.is_inside(size) }
+  }
+
+  headings = next_headings(@fish.map(one => one.pose), @company, size, step)
+  for k in 0..@fish.size {
+    brightness = brightness_of(light.at(@fish[k].pose.spot))
+    @fish[k].swim(headings[k], brightness, size)
+  }
+}
+
+fn next_headings(poses: [Pose], company: Company, size: Vec2, step: Int) -> List<Vec2> {
+  require poses.size == company.fish_count()
+  claim result.size == poses.size
+
+  var headings = List<Vec2>()
+  for group in 0..company.group_count {
+    first = group * company.group_size
+    headings.append(
+      steering.next_headings(poses[first..first + company.group_size], size, first, step)
+    )
+  }
+
+  headings
+}

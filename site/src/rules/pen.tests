@@ -1,0 +1,44 @@
+import ./fish { steps_per_second }
+import ./light { clear_sky, under_bough }
+
+const size = vec2(100, 60)
+
+fn run(edit pen: Pen, light: Light, seconds: Int) {
+  for step in 0..seconds * steps_per_second { pen.step(light, size, step) }
+}
+
+fn center_of(group: [Fish]) -> Vec2 {
+  var sum = Vec2.zero()
+  for one in group { sum += one.pose.spot }
+  sum / F32(group.size)
+}
+
+test "companions stay together" {
+  var pen = Pen(each(Company.small_groups, Company.school), size, 1)
+  run(edit pen, clear_sky(), 10)
+  for first in 0..pen.fish.size by pen.company.group_size {
+    group = pen.fish[first..first + pen.company.group_size]
+    center = center_of(group)
+    expect group.all(one => (one.pose.spot - center).length() < 4 + sqrt(F32(group.size)))
+  }
+}
+
+test "a lone fish takes no notice of the others" {
+  var pen = Pen(:lone, size, 1), mixed_up = Pen(:lone, size, 2)
+  mixed_up.fish[0] = pen.fish[0]
+  run(edit pen, clear_sky(), 10)
+  run(edit mixed_up, clear_sky(), 10)
+  expect pen.fish[0] == mixed_up.fish[0]
+}
+
+test "a school with one flank in shade swings toward it" {
+  side: F32 = each(-1, 1)
+  var pen = Pen(:school, size, 1)
+  shift = vec2(20, 30) - center_of(pen.fish)
+  for edit one in pen.fish {
+    one.pose = Pose { spot: one.pose.spot + shift, heading: vec2(1, 0) }
+  }
+
+  run(edit pen, under_bough(vec2(35, 30 + side * 19), 14), 4)
+  expect (center_of(pen.fish).y - 30) * side > 5
+}
