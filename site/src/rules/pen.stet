@@ -11,7 +11,7 @@ type Count = Int where 1 <= it <= 1000
 // and its score isn't just one fish's luck.
 pub table Company | group_size: Count | group_count: Count {
   lone            | 1                 | 24
-  small_groups    | 4                 | 10
+  small_groups    | 3                 | 12
   school          | 700               | 1
 }
 

@@ -18,8 +18,8 @@ const glances = 4
 const wall_margin: F32 = 5
 
 // In radians for each step.
-const sharpest_turn: F32 = 4.5 / F32(steps_per_second)
-const strongest_whim: F32 = 3 / F32(steps_per_second)
+const sharpest_turn: F32 = 5.5 / F32(steps_per_second)
+const strongest_whim: F32 = 7 / F32(steps_per_second)
 
 // The headings of one group of companions after the next step. `seed` tells the group from others,
 // so that each has whims of its own.

@@ -2,11 +2,17 @@ const pen_size = vec2(100, 60)
 const east = vec2(1, 0)
 
 // How much a fish in mid-pen that faces east turns to the south because of a companion, who's at
-// this offset from it.
+// this offset from it. It's a mean over many moments, since a strong whim can hide the swerve.
 fn swerve_for(offset: Vec2, heading: Vec2 = east) -> F32 {
   pose = Pose { spot: vec2(50, 30), heading: east }
   companion = Pose { spot: pose.spot + offset, heading }
-  next_headings([pose, companion], pen_size, 0, 0)[0].y - next_headings([pose], pen_size, 0, 0)[0].y
+  var sum: F32 = 0
+  for step in 0..1000 by 10 {
+    alone = next_headings([pose], pen_size, 0, step)[0]
+    sum += next_headings([pose, companion], pen_size, 0, step)[0].y - alone.y
+  }
+
+  sum / 100
 }
 
 test "a fish makes room for a close companion, and closes in on a distant one" {
