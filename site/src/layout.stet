@@ -1,0 +1,43 @@
+// Where the pens are on the canvas. They're side by side in a wide window, and stacked in a tall
+// one.
+import graphics { Extent }
+import shading { Vec2, sqrt, vec2 }
+import ./rules/pond { PenSize }
+
+// A pen has this area in the world's units whatever its shape, so that the fish are equally crowded
+// in any window.
+const pen_area: F32 = 6000
+
+pub type PenCount = Int where 1 <= it <= 3
+
+// All of these are in pixels. `gap` is the thickness of a divider.
+pub data Layout {
+  pen_count: PenCount,
+  is_stacked: Bool,
+  pen_width: Extent,
+  pen_height: Extent,
+  gap: Size,
+}
+
+// Every pen gets the same whole number of pixels, so a pixel or two may be left at the far edge.
+pub fn Layout.new(width: Extent, height: Extent, pen_count: PenCount) -> Layout {
+  claim result.pen_count == pen_count
+
+  gap = max(width, height) / 120
+  share = max((max(width, height) - gap * (pen_count - 1)) / pen_count, 1)
+  if height > width {
+    Layout { pen_count, is_stacked: true, pen_width: width, pen_height: share, gap }
+  } else {
+    Layout { pen_count, is_stacked: false, pen_width: share, pen_height: height, gap }
+  }
+}
+
+// The column and the row of a pen's top left pixel.
+pub fn Layout.corner(self, pen: Size) -> (Size, Size) {
+  if @is_stacked { (0, pen * (@pen_height + @gap)) } else { (pen * (@pen_width + @gap), 0) }
+}
+
+// The width of a pixel, in the world's units.
+pub fn Layout.pixel_size(self) -> F32 { sqrt(pen_area / F32(@pen_width * @pen_height)) }
+
+pub fn Layout.pen_size(self) -> PenSize { vec2(F32(@pen_width), F32(@pen_height)) * @pixel_size() }
