@@ -2,7 +2,7 @@
 import browser
 import gpu
 import graphics
-import ./draw/scene
+import ./draw/scene { Scene }
 import ./layout { Layout }
 import ./rules/fish { steps_per_second }
 import ./world { World }
@@ -26,8 +26,10 @@ task find_gpu {
 task play {
   run while @has_gpu == true and @screen is some(canvas)
 
-  var world = World([:school], Layout(1600, 900, 1).pen_size())
-  var last_frame = await Window.next_frame(), steps_due = 0.0
+  var world = World()
+
+  // A step comes before the first picture, so that the fish have felt the light by then.
+  var last_frame = await Window.next_frame(), steps_due = 1.0
   loop {
     now = await Window.next_frame()
 
@@ -42,7 +44,9 @@ task play {
       steps_due -= 1
     }
 
-    scene.draw(canvas, world, layout, F32(now / 1000))
+    Scene { layout, light: world.light(), time: F32(now / 1000), lag: F32(1 - steps_due) }.draw(
+      canvas, world,
+    )
   }
 }
 

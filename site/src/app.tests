@@ -1,3 +1,4 @@
+import shading { Vec2, direction, vec2 }
 import test_tabs { BrowserTab, TestColor, css, open_blank_tab, open_tab, wait }
 
 with test_tabs
@@ -7,7 +8,7 @@ fn open_pond() -> BrowserTab {
   tab.add_gpu()
   tab.resize(800, 500)
   tab.visit("/")
-  wait(50ms)
+  wait(40ms)
   tab
 }
 
@@ -24,11 +25,83 @@ fn is_sunlit_water(color: TestColor) -> Bool {
 fn is_shade(color: TestColor) -> Bool { color.g < 90 and color.b > color.g > color.r }
 fn is_beam(color: TestColor) -> Bool { color.r > 215 and color.r > color.b + 40 }
 
+fn is_orange(color: TestColor) -> Bool { color.r > color.g + 25 and color.r > color.b + 80 }
+fn is_ice_blue(color: TestColor) -> Bool { color.b > 150 and color.b > color.g > color.r }
+
+// A copy of the page's world, which says where its fish are just after it opens.
+fn twin_of(tab: BrowserTab) -> World {
+  box = tab.bounding_box(css("canvas"))
+  layout = Layout(box.width.to_int_clamped(1, 9999), box.height.to_int_clamped(1, 9999), 1)
+  var world = World()
+  world.resize(layout.pen_size())
+  world.step()
+  world
+}
+
+// The color at a spot that's given in the world's units.
+fn color_of(tab: BrowserTab, world: World, spot: Vec2) -> TestColor {
+  color_at(tab, spot.x / world.pond.pen_size.x, spot.y / world.pond.pen_size.y)
+}
+
+// The colors of a dozen fish that are out in the open, and that feel this much light.
+fn fish_colors(tab: BrowserTab, world: World, darkest: Int, brightest: Int) -> List<TestColor> {
+  discs = List.filled_by(4, k => world.light().pads[k])
+  found = world.pond.pens[2].fish.filter(fish => {
+    darkest <= fish.brightness <= brightest
+      and discs.all(pad => (pad.center - fish.pose.spot).length() > pad.radius + 1)
+  })
+
+  found[..12].map(fish => color_of(tab, world, fish.pose.spot))
+}
+
+test "a fish is orange in the sun, and ice blue in the shade" {
+  set_time_limit(2m)
+  tab = open_pond()
+  world = twin_of(tab)
+  (exposed, shaded) = (fish_colors(tab, world, 70, 75), fish_colors(tab, world, 0, 10))
+
+  // A few are so small that a pixel's center misses them.
+  expect exposed.count(is_orange) >= 9 and not exposed.any(is_ice_blue)
+  expect shaded.count(is_ice_blue) >= 9 and not shaded.any(is_orange)
+}
+
 test "the floor shows open sun, a bough's shadow and the lens's beam" {
+  set_time_limit(2m)
   tab = open_pond()
   expect is_sunlit_water(color_at(tab, 0.7, 0.55))
   expect is_shade(color_at(tab, 0.24, 0.5))
   expect is_beam(color_at(tab, 0.55, 0.3))
+}
+
+fn is_leaf(color: TestColor) -> Bool { color.g > color.r + 20 and color.g > color.b + 20 }
+
+test "each lily pad is drawn where its shadow falls, and the largest has a flower" {
+  set_time_limit(2m)
+  tab = open_pond()
+  world = twin_of(tab)
+  for pad in world.light().pads {
+    around = List.filled_by(
+      6,
+      k => color_of(tab, world, pad.center + direction(F32(k)) * pad.radius * 0.85),
+    )
+    expect around.count(is_leaf) >= 5
+  }
+
+  largest = world.light().pads[0]
+  expect is_shade(color_of(tab, world, largest.center + vec2(0.6, 0.8) * (largest.radius + 1)))
+  petal = color_of(tab, world, largest.center)
+  expect petal.r > 200 and petal.r > petal.g and petal.b > 150
+}
+
+test "the lens has a brass rim" {
+  set_time_limit(2m)
+  tab = open_pond()
+  world = twin_of(tab)
+  lens = world.light().lens
+  for k in 0..6 {
+    rim = color_of(tab, world, lens.center + direction(F32(k)) * lens.radius)
+    expect rim.r > rim.g > rim.b and rim.b < 130
+  }
 }
 
 test "a browser with no GPU is told what's missing" {

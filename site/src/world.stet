@@ -2,16 +2,15 @@
 import shading { Vec2, vec2 }
 import ./rules/fish { steps_per_second }
 import ./rules/light { Disc, Light, pad_count }
-import ./rules/pen { Company }
 import ./rules/pond { PenSize, Pond }
 import ./rules/sky
 
 // Places here run from (0, 0) to (1, 1) across a pen, so that they survive a change of its shape.
 const first_pads: [Disc; pad_count] = [
-  Disc { center: vec2(0.82, 0.7), radius: 6.2 },
-  Disc { center: vec2(0.66, 0.8), radius: 4.2 },
-  Disc { center: vec2(0.14, 0.2), radius: 5.2 },
-  Disc { center: vec2(0.87, 0.2), radius: 3.6 },
+  Disc { center: vec2(0.82, 0.7), radius: 5.6 },
+  Disc { center: vec2(0.66, 0.8), radius: 3.8 },
+  Disc { center: vec2(0.14, 0.2), radius: 4.6 },
+  Disc { center: vec2(0.87, 0.2), radius: 3.2 },
 ]
 
 const first_lens = Disc { center: vec2(0.55, 0.3), radius: 8 }
@@ -23,8 +22,8 @@ pub type World {
   age: Int = 0,
 }
 
-pub fn World.new(companies: [Company], pen_size: PenSize) -> World {
-  World { pond: Pond(companies, pen_size, 1) }
+pub fn World.new() -> World {
+  World { pond: Pond([:lone, :small_groups, :school], vec2(100, 60), 1) }
 }
 
 pub fn World.resize(edit self, pen_size: PenSize) {

@@ -26,7 +26,7 @@ pub data Fish { pose: Pose, brightness: Brightness = 0, tally: Tally = Tally {} 
 // `level` is an amount of light from 0.0 to 1.0.
 pub fn brightness_of(level: F32) -> Brightness { (level * 100).to_int_clamped(0, 100) }
 
-pub fn speed_in(brightness: Brightness) -> Speed { 140 + 13 * brightness }
+pub fn speed_in(brightness: Brightness) -> Speed { 200 + 13 * brightness }
 
 pub proof fn brighter_is_faster(dim: Brightness, bright: Brightness) {
   claim if dim < bright { speed_in(dim) < speed_in(bright) }

@@ -21,8 +21,7 @@ pub data Light { boughs: [Bough; bough_count], pads: [Disc; pad_count], lens: Di
 
 // How much light reaches a spot. The lens burns through the trees' shade, but not through a pad.
 pub fn Light.at(self, spot: Vec2) -> F32 {
-  under_trees = open_sun * (1 - 0.94 * @tree_shade(spot))
-  var light = mix(under_trees, 1, @beam(spot))
+  var light = @above_pads(spot)
   for pad in @pads {
     distance = (spot - pad.center - slant).length()
     light *= 1 - 0.95 * smoothstep(pad.radius * 1.3, pad.radius * 0.75, distance)
@@ -31,8 +30,13 @@ pub fn Light.at(self, spot: Vec2) -> F32 {
   light
 }
 
+// How much light reaches the surface, where the pads float.
+pub fn Light.above_pads(self, spot: Vec2) -> F32 {
+  mix(open_sun * (1 - 0.94 * @tree_shade(spot)), 1, @beam(spot))
+}
+
 // How far a spot is inside the lens's beam, from 0.0 to 1.0.
-pub fn Light.beam(self, spot: Vec2) -> F32 {
+fn Light.beam(self, spot: Vec2) -> F32 {
   smoothstep(@lens.radius * 1.25, @lens.radius * 0.7, (spot - @lens.center).length())
 }
 

@@ -1,6 +1,6 @@
 // The fish that share one pen.
 import math { tau }
-import shading { Vec2, direction, random, sqrt, vec2 }
+import shading { Vec2, direction, noise, random, sqrt, vec2 }
 import ./fish { Fish, Pose, brightness_of, keep_inside }
 import ./light { Light }
 import ./steering
@@ -11,8 +11,8 @@ type Count = Int where 1 <= it <= 1000
 // and its score isn't just one fish's luck.
 pub table Company | group_size: Count | group_count: Count {
   lone            | 1                 | 24
-  small_groups    | 3                 | 12
-  school          | 700               | 1
+  small_groups    | 4                 | 9
+  school          | 500               | 1
 }
 
 pub fn Company.fish_count(self) -> Int { @group_size * @group_count }
@@ -20,7 +20,7 @@ pub fn Company.fish_count(self) -> Int { @group_size * @group_count }
 // The fish are listed group by group.
 pub data Pen { company: Company, fish: List<Fish> } where fish.size == company.fish_count()
 
-// Releases each group in a huddle, somewhere away from the walls.
+// The larger a group is, the more widely it's scattered at first. A school fills its whole pen.
 pub fn Pen.new(company: Company, size: Vec2, seed: Int) -> Pen {
   claim result.company == company
   claim every one in result.fish { one.tally.shade == 0 and one.tally.exposure == 0 }
@@ -28,17 +28,25 @@ pub fn Pen.new(company: Company, size: Vec2, seed: Int) -> Pen {
     every one in result.fish { one.is_inside(size) }
   }
 
+  scatter = sqrt(F32(company.group_size) / F32(Company.school.group_size))
   released = List.filled_by(company.fish_count(), number => {
-    luck = (seed *% 100 +% number / company.group_size) *% 3
-    center = size * (vec2(random(luck), random(luck +% 1)) * 0.6 + 0.2)
-
-    // The golden angle spaces them evenly, like the seeds of a sunflower.
-    place = F32(number % company.group_size)
-    spot = keep_inside(center + direction(place * 2.39996) * (sqrt(place) * 0.4), size)
-    Fish { pose: Pose { spot, heading: direction(random(luck +% 2) * tau) } }
+    meeting_place = random_place(seed, -1 - number / company.group_size)
+    spot = size * (meeting_place.mix(random_place(seed, number), scatter) * 0.9 + 0.05)
+    Fish {
+      pose: Pose {
+        spot: keep_inside(spot, size),
+        heading: direction(noise(spot * 0.05) * 3 * tau),
+      },
+    }
   })
 
   Pen { company, fish: released }
+}
+
+// From (0, 0) to (1, 1).
+fn random_place(seed: Int, number: Int) -> Vec2 {
+  luck = (seed *% 10_000 +% number) *% 2
+  vec2(random(luck), random(luck +% 1))
 }
 
 // Every fish turns by what it sees of the others, and then swims at the speed that the light at

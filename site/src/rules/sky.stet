@@ -4,7 +4,7 @@ import math { tau }
 import shading { Vec2, sin, smoothstep, vec2 }
 import ./light { Bough, bough_count }
 
-const bough_radius: F32 = 16
+const bough_radius: F32 = 20
 
 // It takes this long for every bough to have its turn.
 const round_seconds: F32 = 130

@@ -5,14 +5,14 @@ import ./fish { Pose, steps_per_second }
 import ./neighbors { Neighbors, reach }
 
 // A fish moves away from a companion that's closer than this.
-const elbow_room: F32 = 1.45
+const elbow_room: F32 = 1.8
 
 // With this many companions in reach, it doesn't feel lonely at all.
-const crowd: F32 = 18
+const crowd: F32 = 16
 
 // It can see a companion this far away, and glances at a few of them at each step.
-const sight: F32 = 30
-const glances = 4
+const sight: F32 = 40
+const glances = 10
 
 // It starts to turn away from a wall at this distance.
 const wall_margin: F32 = 5
@@ -27,9 +27,7 @@ pub fn next_headings(group: [Pose], pen_size: Vec2, seed: Int, step: Int) -> Lis
   claim result.size == group.size
 
   neighbors = Neighbors(group)
-  offsets = List
-    .filled_by(glances, k => random(step *% glances +% k) * F32(group.size - 1))
-    .map(offset => 1 + offset.to_int_clamped(0, group.size))
+  offsets = glance_offsets(group.size, step)
   seconds = F32(step % 1_000_000) / F32(steps_per_second)
   List.filled_by(group.size, number => {
     pose = group[number]
@@ -44,6 +42,17 @@ pub fn next_headings(group: [Pose], pen_size: Vec2, seed: Int, step: Int) -> Lis
   })
 }
 
+// At each step, every fish glances at the companions that come this many places after it in the
+// list. In a large group, each of them is picked from a different part of the list. In a small one
+// there are fewer to look at, so they have less pull between them.
+fn glance_offsets(group_size: Int, step: Int) -> List<Int> {
+  count = (group_size - 1).clamp(0, glances)
+  List.filled_by(count, k => {
+    share = (group_size - 1) / count
+    1 + k * share + (random(step *% glances +% k) * F32(share)).to_int_clamped(0, share - 1)
+  })
+}
+
 // The way that the companions in reach make a fish want to go, and how lonely it is among them,
 // from 0.0 to 1.0.
 fn feel_neighbors(pose: Pose, group: [Pose], neighbors: Neighbors) -> (Vec2, F32) {
@@ -51,11 +60,11 @@ fn feel_neighbors(pose: Pose, group: [Pose], neighbors: Neighbors) -> (Vec2, F32
   neighbors.each_near(pose.spot, number => {
     other = group[number]
     away = pose.spot - other.spot
-    distance = away.length()
-    if 0 < distance < reach {
+    square = away.length_squared()
+    if 0 < square < reach * reach {
       count += 1
       flow += other.heading
-      if distance < elbow_room { push += away * (1 / distance - 1 / elbow_room) }
+      push += away * max(1 / square.sqrt() - 1 / elbow_room, 0)
     }
   })
 
@@ -70,8 +79,8 @@ fn glance(pose: Pose, other: Pose, loneliness: F32) -> Vec2 {
   if not (0 < distance < sight) { return Vec2.zero() }
 
   toward = offset / distance
-  longing = (0.3 + 2 * loneliness) * saturate(distance / 7)
-  toward * (longing * (1 - 1.6 * toward.dot(pose.heading))) + other.heading * 0.38
+  longing = (0.2 + 1.5 * loneliness) * saturate(distance / 7)
+  toward * (longing * (1 - 1.25 * toward.dot(pose.heading))) + other.heading * 0.38
 }
 
 fn away_from_walls(spot: Vec2, pen_size: Vec2) -> Vec2 {

@@ -30,7 +30,7 @@ test "a fish turns back for a companion that has fallen behind, and not for one 
   expect swerve_for(vec2(5, 2)) < 0
 }
 
-test "a companion that's out of sight makes no difference" { expect swerve_for(vec2(-30, 20)) == 0 }
+test "a companion that's out of sight makes no difference" { expect swerve_for(vec2(-40, 20)) == 0 }
 
 test "a fish turns away from each wall" {
   outward = each(vec2(1, 0), vec2(0, 1), vec2(-1, 0), vec2(0, -1))
