@@ -1,5 +1,7 @@
 import shading { Vec2, direction, vec2 }
 import test_tabs { BrowserTab, TestColor, css, open_blank_tab, open_tab, wait }
+import ./layout { Layout }
+import ./world { World }
 
 with test_tabs
 
@@ -34,7 +36,6 @@ fn twin_of(tab: BrowserTab) -> World {
   layout = Layout(box.width.to_int_clamped(1, 9999), box.height.to_int_clamped(1, 9999), 1)
   var world = World()
   world.resize(layout.pen_size())
-  world.step()
   world
 }
 
@@ -102,6 +103,53 @@ test "the lens has a brass rim" {
     rim = color_of(tab, world, lens.center + direction(F32(k)) * lens.radius)
     expect rim.r > rim.g > rim.b and rim.b < 130
   }
+}
+
+// Lets time pass without the cost of drawing it, and then draws one frame.
+fn skip(tab: BrowserTab, time: Duration) {
+  tab.set_gpu_drawing(false)
+  tab.set_frame_rate(10)
+  wait(time)
+  tab.set_gpu_drawing(true)
+  wait(100ms)
+}
+
+fn point_at(tab: BrowserTab, x: F64, y: F64) {
+  box = tab.bounding_box(css("canvas"))
+  tab.point_at(css("canvas"), x * box.width, y * box.height)
+}
+
+fn drag(tab: BrowserTab, from: (F64, F64), to: (F64, F64)) {
+  point_at(tab, from.0, from.1)
+  tab.pointer_down()
+  point_at(tab, to.0, to.1)
+  tab.pointer_up()
+}
+
+test "a pad can be dragged, and a press on open water calls the lens" {
+  set_time_limit(2m)
+  tab = open_pond()
+  drag(tab, (0.87, 0.2), (0.85, 0.42))
+  drag(tab, (0.1, 0.75), (0.1, 0.75))
+
+  // The pointer has let go, so this moves nothing.
+  point_at(tab, 0.5, 0.9)
+  skip(tab, 1s)
+  expect is_leaf(color_at(tab, 0.84, 0.42)) and is_sunlit_water(color_at(tab, 0.87, 0.2))
+  expect is_beam(color_at(tab, 0.1, 0.75)) and not is_beam(color_at(tab, 0.55, 0.3))
+}
+
+test "two fingers drag two props at once" {
+  set_time_limit(2m)
+  tab = open_pond()
+  (canvas, box) = (css("canvas"), tab.bounding_box(css("canvas")))
+  tab.finger_down(canvas, 0.87 * box.width, 0.2 * box.height, finger: 1)
+  tab.finger_down(canvas, 0.55 * box.width, 0.3 * box.height, finger: 2)
+  tab.finger_move(canvas, 0.85 * box.width, 0.42 * box.height, finger: 1)
+  tab.finger_up(finger: 1)
+  tab.finger_move(canvas, 0.1 * box.width, 0.75 * box.height, finger: 2)
+  skip(tab, 1s)
+  expect is_leaf(color_at(tab, 0.84, 0.42)) and is_beam(color_at(tab, 0.1, 0.75))
 }
 
 test "a browser with no GPU is told what's missing" {

@@ -37,6 +37,19 @@ pub fn Layout.corner(self, pen: Size) -> (Size, Size) {
   if @is_stacked { (0, pen * (@pen_height + @gap)) } else { (pen * (@pen_width + @gap), 0) }
 }
 
+// The pen that's nearest to a point, which runs from (0, 0) to (1, 1) across the canvas.
+pub fn Layout.pen_at(self, point: Vec2) -> Size {
+  along = if @is_stacked { point.y } else { point.x }
+  (along * F32(@pen_count)).to_int_clamped(0, @pen_count - 1)
+}
+
+// The same point, measured from (0, 0) to (1, 1) across one pen.
+pub fn Layout.place_in(self, pen: Size, point: Vec2) -> Vec2 {
+  pixels = vec2(F32(@pen_width), F32(@pen_height))
+  ((left, top), (last_left, last_top)) = (@corner(pen), @corner(@pen_count - 1))
+  (point * (vec2(F32(last_left), F32(last_top)) + pixels) - vec2(F32(left), F32(top))) / pixels
+}
+
 // The width of a pixel, in the world's units.
 pub fn Layout.pixel_size(self) -> F32 { sqrt(pen_area / F32(@pen_width * @pen_height)) }
 

@@ -13,3 +13,10 @@ test "a pen has the same area in any window" (width: Extent, height: Extent, cou
   size = Layout(width, height, count).pen_size()
   expect (size.x * size.y - pen_area).abs() < 1
 }
+
+test "a point on the canvas is found in its pen" {
+  (wide, tall) = (Layout(1200, 600, 3), Layout(600, 1200, 3))
+  expect wide.pen_at(vec2(0.75, 0.1)) == 2 and tall.pen_at(vec2(0.75, 0.1)) == 0
+  expect (wide.place_in(2, vec2(0.75, 0.1)) - vec2(0.237, 0.1)).length() < 0.002
+  expect (tall.place_in(1, vec2(0.75, 0.5)) - vec2(0.75, 0.5)).length() < 0.002
+}

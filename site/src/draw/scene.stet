@@ -15,7 +15,11 @@ import ./water
 
 // What one frame is drawn from, apart from the fish. `time` is in seconds, and moves the water.
 // `lag` is the part of the last step that's yet to show.
-pub data Scene { layout: Layout, light: Light, time: F32, lag: F32 }
+pub type Scene { layout: Layout, light: Light, time: F32, lag: F32 }
+
+pub fn Scene.new(world: World, layout: Layout, time: F32) -> Scene {
+  Scene { layout, light: world.light(), time, lag: world.lag() }
+}
 
 pub fn Scene.draw(self, canvas: HTMLCanvasElement, world: World) {
   var frame = Frame.new(canvas)

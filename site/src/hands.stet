@@ -1,0 +1,47 @@
+// Dragging the props, by a mouse or by several fingers at once.
+import shading { Vec2, vec2 }
+import ./props { PropId }
+import ./session
+
+// `offset` goes from the pointer to the prop's center. A drag belongs to the pen that it began in,
+// so a prop doesn't jump when the pointer crosses a divider.
+data Grip { prop: PropId, pen: Size, offset: Vec2 }
+
+// The key is the pointer's id.
+var grips = Map<Int, Grip>()
+
+pub var is_over_prop = false
+pub live is_dragging = @grips.size > 0
+
+// Pressing on open water calls the lens over.
+pub fn press(event: PointerEvent) {
+  if event.button != 0 { return }
+  pen = session.layout.pen_at(on_canvas(event))
+  place = session.layout.place_in(pen, on_canvas(event))
+  @grips[event.id] = if prop_at(place) is some(prop) {
+    Grip { prop, pen, offset: session.world.props.place(prop) - place }
+  } else {
+    Grip { prop: props.lens, pen, offset: Vec2.zero() }
+  }
+
+  follow(event)
+}
+
+pub fn follow(event: PointerEvent) {
+  point = on_canvas(event)
+  if @grips.get(event.id) is some(grip) {
+    session.send_prop(grip.prop, session.layout.place_in(grip.pen, point) + grip.offset)
+  } else {
+    @is_over_prop =
+      prop_at(session.layout.place_in(session.layout.pen_at(point), point)) is not none
+  }
+}
+
+pub fn release(event: PointerEvent) { _ = @grips.swap_remove(event.id) }
+
+fn prop_at(place: Vec2) -> PropId? { session.world.props.find(place, session.world.pond.pen_size) }
+
+// From (0, 0) to (1, 1) across the canvas.
+fn on_canvas(event: PointerEvent) -> Vec2 {
+  vec2(F32(event.x / max(event.width, 1)), F32(event.y / max(event.height, 1)))
+}

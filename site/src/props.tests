@@ -1,0 +1,31 @@
+const size = vec2(100, 60)
+
+test "a prop is found where it is, and open water has none" {
+  props = Props()
+  id = each(0..=lens)
+  expect props.find(props.place(id) + vec2(0.03, 0), size) == id
+  expect props.find(vec2(0.4, 0.8), size) is none
+}
+
+test "a prop glides to where it's sent, and the others stay" {
+  var props = Props()
+  props.send(1, vec2(0.3, 0.8))
+  props.glide(0.1)
+  expect 0.35 < props.place(1).x < 0.6
+  props.glide(20)
+  expect props.place(1) == vec2(0.3, 0.8) and props.place(lens) == Props().place(lens)
+}
+
+test "a pad can be pulled from under the lens" {
+  var props = Props()
+  props.send(lens, props.place(3))
+  props.glide(20)
+  expect props.find(props.place(3), size) == 3
+}
+
+test "a prop stops at the pen's edge" {
+  var props = Props()
+  props.send(lens, vec2(-3, 7))
+  props.glide(20)
+  expect props.place(lens) == vec2(0, 1)
+}

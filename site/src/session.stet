@@ -1,0 +1,32 @@
+// The page's state, and the frames that move it on. The world is all on the CPU, so it outlasts a
+// GPU that's lost.
+import browser
+import graphics
+import shading { Vec2 }
+import ./draw/scene { Scene }
+import ./layout { Layout }
+import ./props { PropId }
+import ./world { World }
+
+pub var world = World()
+pub var layout = Layout(1600, 900, 1)
+
+pub fn send_prop(id: PropId, goal: Vec2) { @world.props.send(id, goal) }
+
+// Runs the world on a canvas, until the task that called it stops.
+pub fn play(canvas: HTMLCanvasElement) {
+  var last_frame = await Window.next_frame()
+  loop {
+    now = await Window.next_frame()
+    fit_to(canvas)
+    @world.advance(F32(now - last_frame) / 1000)
+    last_frame = now
+    Scene(@world, @layout, F32(now / 1000)).draw(canvas, @world)
+  }
+}
+
+fn fit_to(canvas: HTMLCanvasElement) {
+  graphics.resize_to_display(canvas, most_pixels: 2_500_000)
+  @layout = Layout(canvas.width.clamp(1, 16384), canvas.height.clamp(1, 16384), 1)
+  @world.resize(@layout.pen_size())
+}
