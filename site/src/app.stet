@@ -3,6 +3,8 @@ import browser
 import gpu
 import ./hands
 import ./session
+import ./toolbar { Toolbar }
+import ./wording
 
 var screen: HTMLCanvasElement? = none
 var has_gpu: Bool? = none
@@ -27,10 +29,20 @@ task play {
 }
 
 view Page() {
-  <main>
+  <main class="dark">
+    <header>
+      <h1>"The School Finds the Shade"</h1>
+      <Toolbar/>
+    </header>
+    <Pond/>
+  </main>
+}
+
+view Pond() {
+  <div class="pond">
     <canvas
       role="img"
-      aria-label="A shallow pond"
+      aria-label="A shallow pond with fish, lily pads, a lens and the drifting shade of trees"
       class.over-prop={hands.is_over_prop}
       class.dragging={hands.is_dragging}
       on.mount={@screen = element}
@@ -39,6 +51,11 @@ view Page() {
       on.pointerup={hands.release(event)}
       on.pointercancel={hands.release(event)}
     ></canvas>
-    if @has_gpu == false { <p>"This page needs WebGPU."</p> }
-  </main>
+    if session.is_divided {
+      <div class="signs" class.stacked={session.layout.is_stacked}>
+        for k, company in session.companies key k { <span>{wording.name_of(company)}</span> }
+      </div>
+    }
+    if @has_gpu == false { <p class="notice">"This page needs WebGPU."</p> }
+  </div>
 }

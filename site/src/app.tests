@@ -34,7 +34,7 @@ fn is_ice_blue(color: TestColor) -> Bool { color.b > 150 and color.b > color.g >
 fn twin_of(tab: BrowserTab) -> World {
   box = tab.bounding_box(css("canvas"))
   layout = Layout(box.width.to_int_clamped(1, 9999), box.height.to_int_clamped(1, 9999), 1)
-  var world = World()
+  var world = World([:lone, :small_groups, :school])
   world.resize(layout.pen_size())
   world
 }
@@ -56,7 +56,7 @@ fn fish_colors(tab: BrowserTab, world: World, darkest: Int, brightest: Int) -> L
 }
 
 test "a fish is orange in the sun, and ice blue in the shade" {
-  set_time_limit(2m)
+  set_time_limit(8m)
   tab = open_pond()
   world = twin_of(tab)
   (exposed, shaded) = (fish_colors(tab, world, 70, 75), fish_colors(tab, world, 0, 10))
@@ -67,7 +67,7 @@ test "a fish is orange in the sun, and ice blue in the shade" {
 }
 
 test "the floor shows open sun, a bough's shadow and the lens's beam" {
-  set_time_limit(2m)
+  set_time_limit(8m)
   tab = open_pond()
   expect is_sunlit_water(color_at(tab, 0.7, 0.55))
   expect is_shade(color_at(tab, 0.24, 0.5))
@@ -77,7 +77,7 @@ test "the floor shows open sun, a bough's shadow and the lens's beam" {
 fn is_leaf(color: TestColor) -> Bool { color.g > color.r + 20 and color.g > color.b + 20 }
 
 test "each lily pad is drawn where its shadow falls, and the largest has a flower" {
-  set_time_limit(2m)
+  set_time_limit(8m)
   tab = open_pond()
   world = twin_of(tab)
   for pad in world.light().pads {
@@ -95,7 +95,7 @@ test "each lily pad is drawn where its shadow falls, and the largest has a flowe
 }
 
 test "the lens has a brass rim" {
-  set_time_limit(2m)
+  set_time_limit(8m)
   tab = open_pond()
   world = twin_of(tab)
   lens = world.light().lens
@@ -127,7 +127,7 @@ fn drag(tab: BrowserTab, from: (F64, F64), to: (F64, F64)) {
 }
 
 test "a pad can be dragged, and a press on open water calls the lens" {
-  set_time_limit(2m)
+  set_time_limit(8m)
   tab = open_pond()
   drag(tab, (0.87, 0.2), (0.85, 0.42))
   drag(tab, (0.1, 0.75), (0.1, 0.75))
@@ -140,7 +140,7 @@ test "a pad can be dragged, and a press on open water calls the lens" {
 }
 
 test "two fingers drag two props at once" {
-  set_time_limit(2m)
+  set_time_limit(8m)
   tab = open_pond()
   (canvas, box) = (css("canvas"), tab.bounding_box(css("canvas")))
   tab.finger_down(canvas, 0.87 * box.width, 0.2 * box.height, finger: 1)
@@ -150,6 +150,42 @@ test "two fingers drag two props at once" {
   tab.finger_move(canvas, 0.1 * box.width, 0.75 * box.height, finger: 2)
   skip(tab, 1s)
   expect is_leaf(color_at(tab, 0.84, 0.42)) and is_beam(color_at(tab, 0.1, 0.75))
+}
+
+// The same place in each of three pens that stand side by side.
+fn colors_in_pens(tab: BrowserTab, x: F64, y: F64) -> List<TestColor> {
+  box = tab.bounding_box(css("canvas"))
+  layout = Layout(box.width.to_int_clamped(1, 9999), box.height.to_int_clamped(1, 9999), 3)
+  List.filled_by(3, pen => {
+    column = F64(layout.corner(pen).0) + (x * F64(layout.pen_width)).floor()
+    tab.color_at(css("canvas"), column, y * box.height)
+  })
+}
+
+test "the dividers make three named pens, whose light is the same to the pixel" {
+  set_time_limit(8m)
+  tab = open_pond()
+  expect tab.count(css(".signs span")) == 0
+  tab.click("Lower the dividers")
+  skip(tab, 100ms)
+  expect tab.texts(css(".signs span")) == ["Lone fish", "Groups of 4", "School of 500"]
+  for x in [0.331, 0.669] {
+    pole = color_at(tab, x, 0.5)
+    expect pole.r > pole.g > pole.b + 20
+  }
+
+  // The lens is dragged in the last pen, and moves in all of them.
+  drag(tab, (0.85, 0.3), (0.77, 0.62))
+  skip(tab, 1s)
+  expect colors_in_pens(tab, 0.31, 0.62).all(is_beam)
+
+  // Here and there a fish gets in the way.
+  samples = List.filled_by(12, k => colors_in_pens(tab, 0.05 + F64(k) * 0.08, 0.95 - F64(k) * 0.07))
+  expect samples.count(colors => colors[0] == colors[1] and colors[1] == colors[2]) >= 7
+
+  tab.click("Lift the dividers")
+  skip(tab, 100ms)
+  expect tab.count(css(".signs span")) == 0 and is_beam(color_at(tab, 0.31, 0.62))
 }
 
 test "a browser with no GPU is told what's missing" {

@@ -6,10 +6,15 @@ import shading { Vec2 }
 import ./draw/scene { Scene }
 import ./layout { Layout }
 import ./props { PropId }
+import ./rules/pen { Company }
 import ./world { World }
 
-pub var world = World()
+pub var companies: List<Company> = [:lone, :small_groups, :school]
+pub var is_divided = false
+pub var world = World(@companies)
 pub var layout = Layout(1600, 900, 1)
+
+pub fn toggle_dividers() { @is_divided = not @is_divided }
 
 pub fn send_prop(id: PropId, goal: Vec2) { @world.props.send(id, goal) }
 
@@ -27,6 +32,7 @@ pub fn play(canvas: HTMLCanvasElement) {
 
 fn fit_to(canvas: HTMLCanvasElement) {
   graphics.resize_to_display(canvas, most_pixels: 2_500_000)
-  @layout = Layout(canvas.width.clamp(1, 16384), canvas.height.clamp(1, 16384), 1)
+  (width, height) = (canvas.width.clamp(1, 16384), canvas.height.clamp(1, 16384))
+  @layout = Layout(width, height, if @is_divided { 3 } else { 1 })
   @world.resize(@layout.pen_size())
 }

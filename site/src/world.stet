@@ -3,6 +3,7 @@ import shading { vec2 }
 import ./props { Props }
 import ./rules/fish { steps_per_second }
 import ./rules/light { Light, pad_count }
+import ./rules/pen { Company }
 import ./rules/pond { PenSize, Pond }
 import ./rules/sky
 
@@ -17,8 +18,8 @@ pub type World {
   steps_due: F32 = 0,
 }
 
-pub fn World.new() -> World {
-  var world = World { pond: Pond([:lone, :small_groups, :school], vec2(100, 60), 1) }
+pub fn World.new(companies: [Company]) -> World {
+  var world = World { pond: Pond(companies, vec2(100, 60), 1) }
 
   // This way the fish have felt the light before their first picture.
   world.step()

@@ -2,11 +2,12 @@
 import browser
 import gpu
 import graphics { Frame, RenderPass, Texture }
-import shading { Camera2d, Rgb, Rgba, Vec2, black, exp, transparent }
+import shading { Camera2d, Rgb, Rgba, Vec2, black, exp, transparent, vec2 }
 import ../layout { Layout }
 import ../rules/light { Light, pad_count }
 import ../rules/pen { Pen }
 import ../world { World }
+import ./bamboo
 import ./bed
 import ./lens
 import ./lily { Lily }
@@ -26,7 +27,20 @@ pub fn Scene.draw(self, canvas: HTMLCanvasElement, world: World) {
 
   // The floor is drawn once and shown in every pen, so they can't be lit differently.
   floor = @render(edit frame, (edit pass) => @draw_floor(edit pass))
-  views = [@render(edit frame, (edit pass) => @draw_underwater(edit pass, floor, world.pond.pens))]
+
+  // With the dividers lifted, the fish of all the pens show in the same water.
+  var views = List<Texture>()
+  for number in 0..@layout.pen_count {
+    pens = if @layout.pen_count == 1 {
+      world.pond.pens[..]
+    } else {
+      world.pond.pens[number..=number]
+    }
+
+    views.push(@render(edit frame, (edit pass) => @draw_underwater(edit pass, floor, pens)))
+  }
+
+  (width, height) = (frame.width, frame.height)
   frame.render_to_screen(black, (edit pass) => {
     pass.camera = @camera()
     for number, underwater in views {
@@ -34,6 +48,11 @@ pub fn Scene.draw(self, canvas: HTMLCanvasElement, world: World) {
       pass.set_viewport(left, top, @layout.pen_width, @layout.pen_height)
       @draw_surface(edit pass, underwater)
     }
+
+    pass.set_viewport(0, 0, width, height)
+    pass.camera.size = vec2(F32(width), F32(height))
+    poles = gpu.Buffer.of(bamboo.poles(@layout))
+    pass.draw_quads(poles, :alpha, pole => pole, (pixel, pole) => bamboo.color_at(pole, pixel))
   })
 }
 
