@@ -5,13 +5,25 @@ import ./world { World }
 
 with test_tabs
 
+const frame_rate = 10
+
+// A test's GPU is slow, so nothing is drawn until the test asks to `look`.
 fn open_pond() -> BrowserTab {
   tab = open_blank_tab()
   tab.add_gpu()
   tab.resize(800, 500)
+  tab.set_frame_rate(frame_rate)
+  tab.set_gpu_drawing(false)
   tab.visit("/")
-  wait(40ms)
+  wait(1s / frame_rate)
   tab
+}
+
+// Draws the next frame.
+fn look(tab: BrowserTab) {
+  tab.set_gpu_drawing(true)
+  wait(1s / frame_rate)
+  tab.set_gpu_drawing(false)
 }
 
 // x and y run from 0.0 to 1.0 across the canvas.
@@ -30,12 +42,13 @@ fn is_beam(color: TestColor) -> Bool { color.r > 215 and color.r > color.b + 40 
 fn is_orange(color: TestColor) -> Bool { color.r > color.g + 25 and color.r > color.b + 80 }
 fn is_ice_blue(color: TestColor) -> Bool { color.b > 150 and color.b > color.g > color.r }
 
-// A copy of the page's world, which says where its fish are just after it opens.
+// A copy of the page's world, which says where its fish are at the first `look`, two frames in.
 fn twin_of(tab: BrowserTab) -> World {
   box = tab.bounding_box(css("canvas"))
   layout = Layout(box.width.to_int_clamped(1, 9999), box.height.to_int_clamped(1, 9999), 1)
   var world = World([:lone, :small_groups, :school])
   world.resize(layout.pen_size())
+  for _ in 0..2 { world.advance(1 / F32(frame_rate)) }
   world
 }
 
@@ -52,12 +65,13 @@ fn fish_colors(tab: BrowserTab, world: World, darkest: Int, brightest: Int) -> L
       and discs.all(pad => (pad.center - fish.pose.spot).length() > pad.radius + 1)
   })
 
-  found[..12].map(fish => color_of(tab, world, fish.pose.spot))
+  found[..12].map(fish => color_of(tab, world, fish.pose.spot - fish.pose.heading * 0.3))
 }
 
 test "a fish is orange in the sun, and ice blue in the shade" {
   set_time_limit(8m)
   tab = open_pond()
+  look(tab)
   world = twin_of(tab)
   (exposed, shaded) = (fish_colors(tab, world, 70, 75), fish_colors(tab, world, 0, 10))
 
@@ -69,6 +83,7 @@ test "a fish is orange in the sun, and ice blue in the shade" {
 test "the floor shows open sun, a bough's shadow and the lens's beam" {
   set_time_limit(8m)
   tab = open_pond()
+  look(tab)
   expect is_sunlit_water(color_at(tab, 0.7, 0.55))
   expect is_shade(color_at(tab, 0.24, 0.5))
   expect is_beam(color_at(tab, 0.55, 0.3))
@@ -79,6 +94,7 @@ fn is_leaf(color: TestColor) -> Bool { color.g > color.r + 20 and color.g > colo
 test "each lily pad is drawn where its shadow falls, and the largest has a flower" {
   set_time_limit(8m)
   tab = open_pond()
+  look(tab)
   world = twin_of(tab)
   for pad in world.light().pads {
     around = List.filled_by(
@@ -97,21 +113,13 @@ test "each lily pad is drawn where its shadow falls, and the largest has a flowe
 test "the lens has a brass rim" {
   set_time_limit(8m)
   tab = open_pond()
+  look(tab)
   world = twin_of(tab)
   lens = world.light().lens
   for k in 0..6 {
     rim = color_of(tab, world, lens.center + direction(F32(k)) * lens.radius)
     expect rim.r > rim.g > rim.b and rim.b < 130
   }
-}
-
-// Lets time pass without the cost of drawing it, and then draws one frame.
-fn skip(tab: BrowserTab, time: Duration) {
-  tab.set_gpu_drawing(false)
-  tab.set_frame_rate(10)
-  wait(time)
-  tab.set_gpu_drawing(true)
-  wait(100ms)
 }
 
 fn point_at(tab: BrowserTab, x: F64, y: F64) {
@@ -134,7 +142,8 @@ test "a pad can be dragged, and a press on open water calls the lens" {
 
   // The pointer has let go, so this moves nothing.
   point_at(tab, 0.5, 0.9)
-  skip(tab, 1s)
+  wait(1s)
+  look(tab)
   expect is_leaf(color_at(tab, 0.84, 0.42)) and is_sunlit_water(color_at(tab, 0.87, 0.2))
   expect is_beam(color_at(tab, 0.1, 0.75)) and not is_beam(color_at(tab, 0.55, 0.3))
 }
@@ -148,7 +157,8 @@ test "two fingers drag two props at once" {
   tab.finger_move(canvas, 0.85 * box.width, 0.42 * box.height, finger: 1)
   tab.finger_up(finger: 1)
   tab.finger_move(canvas, 0.1 * box.width, 0.75 * box.height, finger: 2)
-  skip(tab, 1s)
+  wait(1s)
+  look(tab)
   expect is_leaf(color_at(tab, 0.84, 0.42)) and is_beam(color_at(tab, 0.1, 0.75))
 }
 
@@ -167,7 +177,7 @@ test "the dividers make three named pens, whose light is the same to the pixel" 
   tab = open_pond()
   expect tab.count(css(".signs span")) == 0
   tab.click("Lower the dividers")
-  skip(tab, 100ms)
+  look(tab)
   expect tab.texts(css(".signs span")) == ["Lone fish", "Groups of 4", "School of 500"]
   for x in [0.331, 0.669] {
     pole = color_at(tab, x, 0.5)
@@ -176,7 +186,8 @@ test "the dividers make three named pens, whose light is the same to the pixel" 
 
   // The lens is dragged in the last pen, and moves in all of them.
   drag(tab, (0.85, 0.3), (0.77, 0.62))
-  skip(tab, 1s)
+  wait(1s)
+  look(tab)
   expect colors_in_pens(tab, 0.31, 0.62).all(is_beam)
 
   // Here and there a fish gets in the way.
@@ -184,7 +195,7 @@ test "the dividers make three named pens, whose light is the same to the pixel" 
   expect samples.count(colors => colors[0] == colors[1] and colors[1] == colors[2]) >= 7
 
   tab.click("Lift the dividers")
-  skip(tab, 100ms)
+  look(tab)
   expect tab.count(css(".signs span")) == 0 and is_beam(color_at(tab, 0.31, 0.62))
 }
 

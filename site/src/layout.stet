@@ -1,7 +1,7 @@
 // Where the pens are on the canvas. They're side by side in a wide window, and stacked in a tall
 // one.
 import graphics { Extent }
-import shading { Vec2, sqrt, vec2 }
+import shading { Camera2d, Vec2, sqrt, vec2 }
 import ./rules/pond { PenSize }
 
 // A pen has this area in the world's units whatever its shape, so that the fish are equally crowded
@@ -37,6 +37,9 @@ pub fn Layout.corner(self, pen: Size) -> (Size, Size) {
   if @is_stacked { (0, pen * (@pen_height + @gap)) } else { (pen * (@pen_width + @gap), 0) }
 }
 
+// With the dividers lifted there's one view, and the fish of all the pens show in its water.
+pub fn Layout.shows(self, pen: Size, view: Size) -> Bool { @pen_count == 1 or pen == view }
+
 // The pen that's nearest to a point, which runs from (0, 0) to (1, 1) across the canvas.
 pub fn Layout.pen_at(self, point: Vec2) -> Size {
   along = if @is_stacked { point.y } else { point.x }
@@ -54,3 +57,6 @@ pub fn Layout.place_in(self, pen: Size, point: Vec2) -> Vec2 {
 pub fn Layout.pixel_size(self) -> F32 { sqrt(pen_area / F32(@pen_width * @pen_height)) }
 
 pub fn Layout.pen_size(self) -> PenSize { vec2(F32(@pen_width), F32(@pen_height)) * @pixel_size() }
+
+// Shows one pen.
+pub fn Layout.camera(self) -> Camera2d { Camera2d { top_left: Vec2.zero(), size: @pen_size() } }

@@ -3,7 +3,7 @@
 import browser
 import graphics
 import shading { Vec2 }
-import ./draw/scene { Scene }
+import ./draw/scene
 import ./layout { Layout }
 import ./props { PropId }
 import ./rules/pen { Company }
@@ -26,12 +26,12 @@ pub fn play(canvas: HTMLCanvasElement) {
     fit_to(canvas)
     @world.advance(F32(now - last_frame) / 1000)
     last_frame = now
-    Scene(@world, @layout, F32(now / 1000)).draw(canvas, @world)
+    scene.draw(canvas, @world, @layout, F32(now / 1000))
   }
 }
 
 fn fit_to(canvas: HTMLCanvasElement) {
-  graphics.resize_to_display(canvas, most_pixels: 2_500_000)
+  graphics.resize_to_display(canvas, most_pixels: 3_000_000)
   (width, height) = (canvas.width.clamp(1, 16384), canvas.height.clamp(1, 16384))
   @layout = Layout(width, height, if @is_divided { 3 } else { 1 })
   @world.resize(@layout.pen_size())

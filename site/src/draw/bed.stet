@@ -1,6 +1,6 @@
 // The floor of the pond: sand and pebbles.
 import gpu
-import graphics { Fragment }
+import graphics { Fragment, RenderPass }
 import math { tau }
 import shading {
   Quad, Rgb, Rgba, Vec2, direction, mix, noise, random, rgb, saturate, sin, smoothstep, sqrt, vec2,
@@ -8,8 +8,20 @@ import shading {
 
 const pebble_count = 900
 
+// Draws the floor of one pen, as it would look in white light.
+pub fn draw(edit pass: RenderPass, pixel_size: F32) {
+  stones = pebbles(pass.camera.size)
+  pass.fill(pixel => sand(pixel.position_2d()))
+  pass.draw_quads(
+    stones,
+    :alpha,
+    pebble => pebble.quad(),
+    (pixel, pebble) => pebble.color_at(pixel, pixel_size),
+  )
+}
+
 // Sand, with ridges that the current has left and patches of algae.
-pub fn sand(spot: Vec2) -> Rgb {
+fn sand(spot: Vec2) -> Rgb {
   drift = noise(spot * 0.07)
   ridges = sin(spot.dot(vec2(0.9, 1.7)) + drift * 22 + noise(spot * 0.3) * 3)
   grain = noise(spot * 7) * 0.12 + noise(spot * 2.1) * 0.06
@@ -18,10 +30,10 @@ pub fn sand(spot: Vec2) -> Rgb {
 }
 
 // `luck` runs from 0.0 to 1.0, and picks its color and its outline.
-pub data Pebble { center: Vec2, radius: F32, luck: F32 }
+data Pebble { center: Vec2, radius: F32, luck: F32 }
 
 // They lie in drifts, and are largest along the walls, which leaves the middle clear for the fish.
-pub fn pebbles(pen_size: Vec2) -> gpu.Buffer<Pebble> {
+fn pebbles(pen_size: Vec2) -> gpu.Buffer<Pebble> {
   gpu.Buffer.filled_by(pebble_count, k => {
     center = vec2(random(k *% 4), random(k *% 4 +% 1)) * pen_size
     from_walls = center.min(pen_size - center)
@@ -32,9 +44,9 @@ pub fn pebbles(pen_size: Vec2) -> gpu.Buffer<Pebble> {
   })
 }
 
-pub fn Pebble.quad(self) -> Quad { Quad.square(@center, @radius * 1.6) }
+fn Pebble.quad(self) -> Quad { Quad.square(@center, @radius * 1.6) }
 
-pub fn Pebble.color_at(self, pixel: Fragment, pixel_size: F32) -> Rgba {
+fn Pebble.color_at(self, pixel: Fragment, pixel_size: F32) -> Rgba {
   offset = (pixel.position_2d() - @center) / @radius
   outline = @outline(offset)
   coverage = smoothstep(1, 1 - 1.5 * pixel_size / @radius, outline)

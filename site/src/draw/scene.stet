@@ -1,11 +1,10 @@
 // Draws one frame, from the floor up.
 import browser
 import gpu
-import graphics { Frame, RenderPass, Texture }
-import shading { Camera2d, Rgb, Rgba, Vec2, black, exp, transparent, vec2 }
+import graphics { Extent, Frame, RenderPass, Texture }
+import shading { Rgb, black, exp, transparent, vec2 }
 import ../layout { Layout }
 import ../rules/light { Light, pad_count }
-import ../rules/pen { Pen }
 import ../world { World }
 import ./bamboo
 import ./bed
@@ -14,79 +13,65 @@ import ./lily { Lily }
 import ./minnows { Minnow }
 import ./water
 
-// What one frame is drawn from, apart from the fish. `time` is in seconds, and moves the water.
-// `lag` is the part of the last step that's yet to show.
-pub type Scene { layout: Layout, light: Light, time: F32, lag: F32 }
+// The light is the costliest thing to draw, and has no sharp edges. So however fine the screen is,
+// it gets no more than this many pixels for each of the world's units.
+const light_detail: F32 = 11
 
-pub fn Scene.new(world: World, layout: Layout, time: F32) -> Scene {
-  Scene { layout, light: world.light(), time, lag: world.lag() }
-}
+// `time` is in seconds, and moves the water.
+type Scene { layout: Layout, light: Light, time: F32 }
 
-pub fn Scene.draw(self, canvas: HTMLCanvasElement, world: World) {
+pub fn draw(canvas: HTMLCanvasElement, world: World, layout: Layout, time: F32) {
+  scene = Scene { layout, light: world.light(), time }
   var frame = Frame.new(canvas)
 
-  // The floor is drawn once and shown in every pen, so they can't be lit differently.
-  floor = @render(edit frame, (edit pass) => @draw_floor(edit pass))
+  // The lit floor is drawn once and shown in every pen, so the pens can't look differently lit.
+  daylight = scene.render_daylight(edit frame)
+  floor = scene.render(edit frame, (edit pass) => {
+    bed.draw(edit pass, layout.pixel_size())
+    pass.fill_with_alpha(:multiply, pixel => daylight.sample(pixel.uv))
+  })
 
-  // With the dividers lifted, the fish of all the pens show in the same water.
   var views = List<Texture>()
-  for number in 0..@layout.pen_count {
-    pens = if @layout.pen_count == 1 {
-      world.pond.pens[..]
-    } else {
-      world.pond.pens[number..=number]
-    }
-
-    views.push(@render(edit frame, (edit pass) => @draw_underwater(edit pass, floor, pens)))
+  for view in 0..layout.pen_count {
+    views.push(scene.render(edit frame, (edit pass) => {
+      pass.fill(pixel => floor.sample(pixel.uv).rgb())
+      for number, pen in world.pond.pens {
+        if layout.shows(number, view) { scene.draw_fish(edit pass, minnows.of(pen, world.lag())) }
+      }
+    }))
   }
 
   (width, height) = (frame.width, frame.height)
   frame.render_to_screen(black, (edit pass) => {
-    pass.camera = @camera()
-    for number, underwater in views {
-      (left, top) = @layout.corner(number)
-      pass.set_viewport(left, top, @layout.pen_width, @layout.pen_height)
-      @draw_surface(edit pass, underwater)
-    }
-
-    pass.set_viewport(0, 0, width, height)
-    pass.camera.size = vec2(F32(width), F32(height))
-    poles = gpu.Buffer.of(bamboo.poles(@layout))
-    pass.draw_quads(poles, :alpha, pole => pole, (pixel, pole) => bamboo.color_at(pole, pixel))
+    for view, underwater in views { scene.draw_surface(edit pass, view, underwater) }
+    scene.draw_dividers(edit pass, width, height)
   })
 }
 
-fn Scene.camera(self) -> Camera2d { Camera2d { top_left: Vec2.zero(), size: @layout.pen_size() } }
-
-// Draws a picture that's the size of a pen.
-fn Scene.render(self, edit frame: Frame, draw: fn(edit RenderPass)) -> Texture {
-  frame.render_to_texture(@layout.pen_width, @layout.pen_height, transparent, (edit pass) => {
-    pass.camera = @camera()
+// Draws a picture of one pen, with `detail` pixels for each of the screen's along a side.
+fn Scene.render(self, edit frame: Frame, draw: fn(edit RenderPass), detail: F32 = 1) -> Texture {
+  width = (F32(@layout.pen_width) * detail).to_int_clamped(1, 16384)
+  height = (F32(@layout.pen_height) * detail).to_int_clamped(1, 16384)
+  frame.render_to_texture(width, height, transparent, (edit pass) => {
+    pass.camera = @layout.camera()
     draw(edit pass)
   })
 }
 
-fn Scene.draw_floor(self, edit pass: RenderPass) {
-  (size, pixel_size) = (@layout.pen_size(), @layout.pixel_size())
-  pass.fill(pixel => bed.sand(pixel.position_2d()))
-  pass.draw_quads(
-    bed.pebbles(size),
-    :alpha,
-    pebble => pebble.quad(),
-    (pixel, pebble) => pebble.color_at(pixel, pixel_size),
+fn Scene.render_daylight(self, edit frame: Frame) -> Texture {
+  size = @layout.pen_size()
+  @render(
+    edit frame,
+    (edit pass) => pass.fill(pixel => {
+      spot = pixel.position_2d()
+      water.daylight(@light.at(spot), spot, size, @time)
+    }),
+    detail: min(light_detail * @layout.pixel_size(), 1),
   )
-  pass.fill_with_alpha(:multiply, pixel => {
-    spot = pixel.position_2d()
-    water.daylight(@light.at(spot), spot, size, @time).opaque()
-  })
 }
 
-fn Scene.draw_underwater(self, edit pass: RenderPass, floor: Texture, pens: [Pen]) {
+fn Scene.draw_fish(self, edit pass: RenderPass, school: gpu.Buffer<Minnow>) {
   pixel_size = @layout.pixel_size()
-  school = gpu.Buffer.of(
-    pens.flat_map(pen => List.filled_by(pen.fish.size, k => Minnow(pen.fish[k], k, @lag)))
-  )
-  pass.fill(pixel => pixel.sample(floor, pixel.uv).rgb())
   pass.draw_quads(
     school,
     :alpha,
@@ -101,12 +86,27 @@ fn Scene.draw_underwater(self, edit pass: RenderPass, floor: Texture, pens: [Pen
   )
 }
 
-fn Scene.draw_surface(self, edit pass: RenderPass, underwater: Texture) {
+// Shows one pen in its part of the canvas, with all that floats on it.
+fn Scene.draw_surface(self, edit pass: RenderPass, view: Size, underwater: Texture) {
   (size, pixel_size) = (@layout.pen_size(), @layout.pixel_size())
+  (left, top) = @layout.corner(view)
+  pass.set_viewport(left, top, @layout.pen_width, @layout.pen_height)
+  pass.camera = @layout.camera()
   pass.fill(pixel => {
     develop(underwater.sample(lens.refract(@light.lens, pixel.position_2d()) / size).rgb())
   })
 
+  @draw_lilies(edit pass, underwater)
+  pass.draw_quads(
+    gpu.Buffer.of([@light.lens]),
+    :premultiplied,
+    disc => lens.quad(disc),
+    (pixel, disc) => lens.color_at(disc, pixel, pixel_size),
+  )
+}
+
+fn Scene.draw_lilies(self, edit pass: RenderPass, underwater: Texture) {
+  (size, pixel_size) = (@layout.pen_size(), @layout.pixel_size())
   lilies = gpu.Buffer.of(List.filled_by(pad_count, k => Lily(@light.pads[k], k, @time)))
   pass.draw_quads(
     lilies,
@@ -118,12 +118,13 @@ fn Scene.draw_surface(self, edit pass: RenderPass, underwater: Texture) {
       develop(color.rgb() * lily.lighting(@light.above_pads(spot))).with_alpha(color.a)
     },
   )
-  pass.draw_quads(
-    gpu.Buffer.of([@light.lens]),
-    :premultiplied,
-    disc => lens.quad(disc),
-    (pixel, disc) => lens.color_at(disc, pixel, pixel_size),
-  )
+}
+
+fn Scene.draw_dividers(self, edit pass: RenderPass, width: Extent, height: Extent) {
+  pass.set_viewport(0, 0, width, height)
+  pass.camera.size = vec2(F32(width), F32(height))
+  poles = gpu.Buffer.of(bamboo.poles(@layout))
+  pass.draw_quads(poles, :alpha, pole => pole, (pixel, pole) => bamboo.color_at(pole, pixel))
 }
 
 // Deepens the shadows, and lets bright colors fade gently to white, as film does.
