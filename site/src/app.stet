@@ -2,6 +2,7 @@
 import browser
 import gpu
 import ./hands
+import ./scoreboard { Scoreboard }
 import ./session
 import ./toolbar { Toolbar }
 import ./wording
@@ -35,6 +36,7 @@ view Page() {
       <Toolbar/>
     </header>
     <Pond/>
+    <Scoreboard/>
   </main>
 }
 

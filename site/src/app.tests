@@ -11,7 +11,7 @@ const frame_rate = 10
 fn open_pond() -> BrowserTab {
   tab = open_blank_tab()
   tab.add_gpu()
-  tab.resize(800, 500)
+  tab.resize(900, 680)
   tab.set_frame_rate(frame_rate)
   tab.set_gpu_drawing(false)
   tab.visit("/")
@@ -197,6 +197,26 @@ test "the dividers make three named pens, whose light is the same to the pixel" 
   tab.click("Lift the dividers")
   look(tab)
   expect tab.count(css(".signs span")) == 0 and is_beam(color_at(tab, 0.31, 0.62))
+}
+
+test "the scoreboard has one count for each fish at each step" {
+  set_time_limit(8m)
+  tab = open_pond()
+  expect tab.texts(css(".share")) == List.filled(3, "– in shade")
+  expect tab.texts(css(".counts")) == List.filled(3, "0 shaded, 0 exposed")
+
+  // The last entry was at step 60.
+  wait(2s)
+  for pen, fish_count in [24, 36, 500] {
+    words = tab.texts(css(".counts"))[pen].replace(",", "").words().list()
+    (shade, exposure) = (words[0].to_int() else 0, words[2].to_int() else 0)
+    expect shade > 0 and exposure > 0 and shade + exposure == fish_count * 60
+    percent = (F64(shade) * 100 / F64(shade + exposure)).to_fixed(0)
+    expect tab.texts(css(".share"))[pen] == "{percent}% in shade"
+  }
+
+  // The bough shades a disc of radius about 20, and the pads add a little, in an area of 6,000.
+  expect tab.texts(css(".legend .floor")) == ["Shade covers 26% of the floor"]
 }
 
 test "a browser with no GPU is told what's missing" {

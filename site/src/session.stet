@@ -14,6 +14,9 @@ pub var is_divided = false
 pub var world = World(@companies)
 pub var layout = Layout(1600, 900, 1)
 
+// The world changes at every frame, and this only twice a second.
+pub live ledger = @world.ledger
+
 pub fn toggle_dividers() { @is_divided = not @is_divided }
 
 pub fn send_prop(id: PropId, goal: Vec2) { @world.props.send(id, goal) }

@@ -1,5 +1,6 @@
 // The pond and everything above it, as time goes by.
 import shading { vec2 }
+import ./ledger { Ledger }
 import ./props { Props }
 import ./rules/fish { steps_per_second }
 import ./rules/light { Light, pad_count }
@@ -13,13 +14,14 @@ const most_steps_at_once: F32 = 4
 // `age` counts the steps that have been taken, and `steps_due` those that are owed.
 pub type World {
   pub readonly pond: Pond,
+  pub readonly ledger: Ledger,
   pub props: Props = Props(),
   age: Int = 0,
   steps_due: F32 = 0,
 }
 
 pub fn World.new(companies: [Company]) -> World {
-  var world = World { pond: Pond(companies, vec2(100, 60), 1) }
+  var world = World { pond: Pond(companies, vec2(100, 60), 1), ledger: Ledger(companies.size) }
 
   // This way the fish have felt the light before their first picture.
   world.step()
@@ -41,7 +43,9 @@ pub fn World.advance(edit self, seconds: F32) {
 }
 
 fn World.step(edit self) {
-  @pond.step(@light())
+  light = @light()
+  @pond.step(light)
+  @ledger.note(@pond, light)
   @age += 1
 }
 

@@ -20,6 +20,10 @@ pub data Pose { spot: Vec2, heading: Vec2 }
 // How many steps were spent in shade, and how many exposed.
 pub data Tally { shade: Int = 0, exposure: Int = 0 }
 
+pub fn Tally.count(edit self, brightness: Brightness) {
+  if brightness < darkest_exposure { @shade += 1 } else { @exposure += 1 }
+}
+
 // `brightness` is what it felt at its last step.
 pub data Fish { pose: Pose, brightness: Brightness = 0, tally: Tally = Tally {} }
 
@@ -51,7 +55,7 @@ pub fn Fish.swim(edit self, heading: Vec2, brightness: Brightness, pen_size: Vec
   spot = keep_inside(@pose.spot + heading * stride_in(brightness), pen_size)
   @pose = Pose { spot, heading }
   @brightness = brightness
-  if brightness < darkest_exposure { @tally.shade += 1 } else { @tally.exposure += 1 }
+  @tally.count(brightness)
 }
 
 // Says that a fish has felt the light at the spot where it was before, and has added one count for

@@ -1,0 +1,56 @@
+.scoreboard {
+  --shade: #6cc4f0;
+  --exposure: #e8762c;
+  display: grid;
+  grid-template-columns: repeat(3, minmax(0, 1fr));
+  gap: 0.3rem 2.6rem;
+  padding: 0.6rem 1rem 0.45rem;
+  font-variant-numeric: tabular-nums;
+}
+
+p, h2 { margin: 0; }
+h2 { font-size: 1.1rem; font-weight: 500; }
+
+.score {
+  display: grid;
+  grid-template: "name share" auto "graph graph" 2.2rem "counts counts" auto / auto 1fr;
+  align-items: center;
+  gap: 0.2rem 0.5rem;
+}
+
+.share { grid-area: share; text-align: right; white-space: nowrap; color: var(--muted-foreground); }
+.share strong { font-size: 1.5rem; line-height: 1; color: var(--shade); }
+.counts { grid-area: counts; font-size: 0.8rem; color: var(--muted-foreground); }
+
+svg { grid-area: graph; width: 100%; height: 100%; border-radius: 4px; background: #ffffff12; }
+path.exposure { fill: var(--exposure); }
+path.shade { fill: var(--shade); }
+line.floor { stroke: white; stroke-dasharray: 3 3; vector-effect: non-scaling-stroke; }
+
+.legend {
+  grid-column: 1 / -1;
+  display: flex;
+  flex-wrap: wrap;
+  justify-content: center;
+  gap: 0 1.4rem;
+  font-size: 0.8rem;
+}
+
+.legend span::before { content: ""; display: inline-block; width: 1rem; margin-right: 0.4rem; vertical-align: middle; }
+.legend .shade::before { border-top: 0.5rem solid var(--shade); }
+.legend .exposure::before { border-top: 0.5rem solid var(--exposure); }
+.legend .floor::before { border-top: 1px dashed white; }
+
+@media (max-width: 760px) {
+  .scoreboard { column-gap: 0.7rem; padding-inline: 0.6rem; }
+  .score { grid-template: "name" auto "share" auto "graph" 1.5rem / minmax(0, 1fr); }
+  .share { font-size: 0.8rem; text-align: left; }
+  .share strong { font-size: 1.2rem; }
+  .counts { display: none; }
+  .legend { column-gap: 0.8rem; font-size: 0.72rem; }
+}
+
+@media (max-height: 520px) {
+  .score { grid-template: "name share" auto "graph graph" 0.9rem / auto 1fr; }
+  .counts, .legend { display: none; }
+}
