@@ -1,6 +1,7 @@
 import shading { Vec2, direction, vec2 }
 import test_tabs { BrowserTab, TestColor, css, open_blank_tab, open_tab, wait }
 import ./layout { Layout }
+import ./trails
 import ./world { World }
 
 with test_tabs
@@ -42,13 +43,13 @@ fn is_beam(color: TestColor) -> Bool { color.r > 215 and color.r > color.b + 40 
 fn is_orange(color: TestColor) -> Bool { color.r > color.g + 25 and color.r > color.b + 80 }
 fn is_ice_blue(color: TestColor) -> Bool { color.b > 150 and color.b > color.g > color.r }
 
-// A copy of the page's world, which says where its fish are at the first `look`, two frames in.
-fn twin_of(tab: BrowserTab) -> World {
+// A copy of the page's world, which says where things are. The first `look` is two frames in.
+fn twin_of(tab: BrowserTab, frames: Int = 2) -> World {
   box = tab.bounding_box(css("canvas"))
   layout = Layout(box.width.to_int_clamped(1, 9999), box.height.to_int_clamped(1, 9999), 1)
   var world = World([:lone, :small_groups, :school])
   world.resize(layout.pen_size())
-  for _ in 0..2 { world.advance(1 / F32(frame_rate)) }
+  for _ in 0..frames { world.advance(1 / F32(frame_rate)) }
   world
 }
 
@@ -217,6 +218,30 @@ test "the scoreboard has one count for each fish at each step" {
 
   // The bough shades a disc of radius about 20, and the pads add a little, in an area of 6,000.
   expect tab.texts(css(".legend .floor")) == ["Shade covers 26% of the floor"]
+}
+
+test "long trails glow orange and blue on a dimmed pond, and short ones have faded" {
+  set_time_limit(8m)
+  tab = open_pond()
+  wait(4s)
+  world = twin_of(tab, frames: 42)
+
+  // These are where the lone fish and the small groups were three seconds before.
+  old_marks = [0, 1].flat_map(k => {
+    world.trails[k].latest(30, world.pond.pens[k], world.pond.pen_size)[..trails.trail_count].list()
+  })
+
+  exposed = old_marks.filter(mark => trails.brightness_of(mark) == 75).map(trails.place_of)
+  shaded = old_marks.filter(mark => trails.brightness_of(mark) < 10).map(trails.place_of)
+  look(tab)
+  expect exposed.count(place => is_orange(color_at(tab, place.x, place.y))) <= 1
+
+  tab.click("Long trails")
+  wait(500ms)
+  look(tab)
+  expect color_at(tab, 0.97, 0.5).g < 90
+  expect exposed.count(place => is_orange(color_at(tab, place.x, place.y))) > exposed.size / 2
+  expect shaded.count(place => color_at(tab, place.x, place.y).b > 110) > shaded.size / 2
 }
 
 test "a browser with no GPU is told what's missing" {

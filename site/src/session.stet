@@ -2,8 +2,8 @@
 // GPU that's lost.
 import browser
 import graphics
-import shading { Vec2 }
-import ./draw/scene
+import shading { Vec2, saturate }
+import ./draw/scene { Scene }
 import ./layout { Layout }
 import ./props { PropId }
 import ./rules/pen { Company }
@@ -11,6 +11,7 @@ import ./world { World }
 
 pub var companies: List<Company> = [:lone, :small_groups, :school]
 pub var is_divided = false
+pub var is_long_exposure = false
 pub var world = World(@companies)
 pub var layout = Layout(1600, 900, 1)
 
@@ -19,17 +20,22 @@ pub live ledger = @world.ledger
 
 pub fn toggle_dividers() { @is_divided = not @is_divided }
 
+pub fn toggle_long_exposure() { @is_long_exposure = not @is_long_exposure }
+
 pub fn send_prop(id: PropId, goal: Vec2) { @world.props.send(id, goal) }
 
 // Runs the world on a canvas, until the task that called it stops.
 pub fn play(canvas: HTMLCanvasElement) {
-  var last_frame = await Window.next_frame()
+  var last_frame = await Window.next_frame(), dusk: F32 = 0
   loop {
     now = await Window.next_frame()
     fit_to(canvas)
-    @world.advance(F32(now - last_frame) / 1000)
+    seconds = F32(now - last_frame) / 1000
     last_frame = now
-    scene.draw(canvas, @world, @layout, F32(now / 1000))
+    @world.advance(seconds)
+    dusk = saturate(dusk + (if @is_long_exposure { seconds } else { -seconds }) * 2)
+    scene = Scene { layout: @layout, light: @world.light(), time: F32(now / 1000), dusk }
+    scene.draw(canvas, @world)
   }
 }
 

@@ -7,6 +7,7 @@ import ./rules/light { Light, pad_count }
 import ./rules/pen { Company }
 import ./rules/pond { PenSize, Pond }
 import ./rules/sky
+import ./trails { Trails }
 
 // A slow machine falls behind, rather than spend longer and longer on each frame.
 const most_steps_at_once: F32 = 4
@@ -15,13 +16,18 @@ const most_steps_at_once: F32 = 4
 pub type World {
   pub readonly pond: Pond,
   pub readonly ledger: Ledger,
+  pub readonly trails: List<Trails>,
   pub props: Props = Props(),
   age: Int = 0,
   steps_due: F32 = 0,
 }
 
 pub fn World.new(companies: [Company]) -> World {
-  var world = World { pond: Pond(companies, vec2(100, 60), 1), ledger: Ledger(companies.size) }
+  var world = World {
+    pond: Pond(companies, vec2(100, 60), 1),
+    ledger: Ledger(companies.size),
+    trails: companies.map(_ => Trails()),
+  }
 
   // This way the fish have felt the light before their first picture.
   world.step()
@@ -46,6 +52,10 @@ fn World.step(edit self) {
   light = @light()
   @pond.step(light)
   @ledger.note(@pond, light)
+  if @pond.steps % trails.steps_per_mark == 0 {
+    for number, pen in @pond.pens { @trails[number].extend(pen, @pond.pen_size) }
+  }
+
   @age += 1
 }
 

@@ -1,12 +1,10 @@
 // How the fish look. They're orange when they're exposed and fast, and ice blue when they're shaded
 // and slow, so the viewer can see a school's slow flank.
-import gpu
 import graphics { Fragment }
 import math { tau }
 import shading { Quad, Rgb, Rgba, Vec2, black, random, rgb, saturate, sin, smoothstep, sqrt, vec2 }
 import ../rules/fish { Fish, darkest_exposure, stride_in }
 import ../rules/light { slant }
-import ../rules/pen { Pen }
 
 // `beat` is the angle that the tail has reached in its cycle. `warmth` runs from 0.0 in shade to
 // 1.0 in the sun, and so does `luck`, which makes some fish larger and brighter than others.
@@ -14,11 +12,7 @@ pub data Minnow { center: Vec2, heading: Vec2, beat: F32, warmth: F32, luck: F32
 
 // `lag` is the part of the last step that shouldn't show yet. Frames come more often than
 // steps, and this keeps them smooth.
-pub fn of(pen: Pen, lag: F32) -> gpu.Buffer<Minnow> {
-  gpu.Buffer.of(List.filled_by(pen.fish.size, k => Minnow(pen.fish[k], k, lag)))
-}
-
-fn Minnow.new(fish: Fish, number: Int, lag: F32) -> Minnow {
+pub fn Minnow.new(fish: Fish, number: Int, lag: F32) -> Minnow {
   (luck, is_shaded) = (random(number), fish.brightness < darkest_exposure)
 
   // A tail beats twice in 30 steps of shade, and five times in 30 steps of exposure.
@@ -28,10 +22,12 @@ fn Minnow.new(fish: Fish, number: Int, lag: F32) -> Minnow {
     center: fish.pose.spot - fish.pose.heading * (stride_in(fish.brightness) * lag),
     heading: fish.pose.heading,
     beat: (beats / 30 + luck * 17) * tau,
-    warmth: smoothstep(-14, 14, F32(fish.brightness - darkest_exposure)),
+    warmth: warmth_at(F32(fish.brightness)),
     luck,
   }
 }
+
+pub fn warmth_at(brightness: F32) -> F32 { smoothstep(-12, 12, brightness - darkest_exposure) }
 
 fn Minnow.half_length(self) -> F32 { 0.66 + @luck * 0.3 }
 

@@ -2,7 +2,7 @@
 import browser
 import gpu
 import graphics { Extent, Frame, RenderPass, Texture }
-import shading { Rgb, black, exp, transparent, vec2 }
+import shading { Rgb, Vec2, black, exp, rgb, sqrt, transparent, vec2, white }
 import ../layout { Layout }
 import ../rules/light { Light, pad_count }
 import ../world { World }
@@ -11,40 +11,36 @@ import ./bed
 import ./lens
 import ./lily { Lily }
 import ./minnows { Minnow }
+import ./ribbons
 import ./water
 
 // The light is the costliest thing to draw, and has no sharp edges. So however fine the screen is,
 // it gets no more than this many pixels for each of the world's units.
 const light_detail: F32 = 11
 
-// `time` is in seconds, and moves the water.
-type Scene { layout: Layout, light: Light, time: F32 }
+// `time` is in seconds, and moves the water. As `dusk` goes from 0.0 to 1.0, the pond dims and the
+// trails grow long and bright. That's only in the picture, and the fish feel the same light.
+pub data Scene { layout: Layout, light: Light, time: F32, dusk: F32 }
 
-pub fn draw(canvas: HTMLCanvasElement, world: World, layout: Layout, time: F32) {
-  scene = Scene { layout, light: world.light(), time }
+pub fn Scene.draw(self, canvas: HTMLCanvasElement, world: World) {
   var frame = Frame.new(canvas)
 
   // The lit floor is drawn once and shown in every pen, so the pens can't look differently lit.
-  daylight = scene.render_daylight(edit frame)
-  floor = scene.render(edit frame, (edit pass) => {
-    bed.draw(edit pass, layout.pixel_size())
+  daylight = @render_daylight(edit frame)
+  floor = @render(edit frame, (edit pass) => {
+    bed.draw(edit pass, @layout.pixel_size())
     pass.fill_with_alpha(:multiply, pixel => daylight.sample(pixel.uv))
   })
 
   var views = List<Texture>()
-  for view in 0..layout.pen_count {
-    views.push(scene.render(edit frame, (edit pass) => {
-      pass.fill(pixel => floor.sample(pixel.uv).rgb())
-      for number, pen in world.pond.pens {
-        if layout.shows(number, view) { scene.draw_fish(edit pass, minnows.of(pen, world.lag())) }
-      }
-    }))
+  for view in 0..@layout.pen_count {
+    views.push(@render(edit frame, (edit pass) => @draw_underwater(edit pass, view, floor, world)))
   }
 
   (width, height) = (frame.width, frame.height)
   frame.render_to_screen(black, (edit pass) => {
-    for view, underwater in views { scene.draw_surface(edit pass, view, underwater) }
-    scene.draw_dividers(edit pass, width, height)
+    for view, underwater in views { @draw_surface(edit pass, view, underwater) }
+    @draw_dividers(edit pass, width, height)
   })
 }
 
@@ -68,6 +64,24 @@ fn Scene.render_daylight(self, edit frame: Frame) -> Texture {
     }),
     detail: min(light_detail * @layout.pixel_size(), 1),
   )
+}
+
+fn Scene.draw_underwater(self, edit pass: RenderPass, view: Size, floor: Texture, world: World) {
+  pass.fill(pixel => floor.sample(pixel.uv).rgb() * @dimming(pixel.position_2d()))
+  var school = List<Minnow>()
+  for number, pen in world.pond.pens {
+    if not @layout.shows(number, view) { continue }
+    marks = world.trails[number].latest(ribbons.length_at(@dusk), pen, world.pond.pen_size)
+    ribbons.draw(edit pass, gpu.Buffer.of(marks), @dusk, @layout.pixel_size())
+    for k, fish in pen.fish { school.push(Minnow(fish, k, world.lag())) }
+  }
+
+  @draw_fish(edit pass, gpu.Buffer.of(school))
+}
+
+// The lens's beam dims less than the rest, so that it still reads as sunlight.
+fn Scene.dimming(self, spot: Vec2) -> Rgb {
+  white.mix(rgb(0.022, 0.06, 0.17).mix(rgb(0.45, 0.4, 0.25), @light.beam(spot)), @dusk)
 }
 
 fn Scene.draw_fish(self, edit pass: RenderPass, school: gpu.Buffer<Minnow>) {
@@ -115,7 +129,8 @@ fn Scene.draw_lilies(self, edit pass: RenderPass, underwater: Texture) {
     (pixel, pad) => {
       spot = pixel.position_2d()
       color = pad.color_at(pixel, underwater.sample(spot / size).rgb(), pixel_size)
-      develop(color.rgb() * lily.lighting(@light.above_pads(spot))).with_alpha(color.a)
+      develop(color.rgb() * lily.lighting(@light.above_pads(spot)) * @dimming(spot).map(sqrt))
+        .with_alpha(color.a)
     },
   )
 }

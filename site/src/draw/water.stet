@@ -15,7 +15,10 @@ pub fn daylight(level: F32, spot: Vec2, pen_size: Vec2, time: F32) -> Rgb {
   clear_water = rgb(0.62, 0.86, 0.62).mix(rgb(0.15, 0.66, 0.68), depth(spot, pen_size))
   sunlight = rgb(0.03, 0.42, 0.62).mix(clear_water, sun) + rgb(1, 0.95, 0.6) * (net * sun)
   skylight = rgb(0.008, 0.042, 0.125) * (0.9 + net * 0.8)
-  skylight + sunlight * sun.pow(1.5) + rgb(2.1, 0.85, 0.02) * (beam * beam * (1 + net * 2))
+  skylight
+    + sunlight * sun.pow(1.5)
+    + rgb(1.7, 0.5, -0.2) * (beam * beam)
+    + rgb(3, 2.4, 1.2) * (beam * net)
 }
 
 // From 0.0 in the shallows along the walls, to 1.0.

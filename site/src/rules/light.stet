@@ -36,8 +36,8 @@ pub fn Light.above_pads(self, spot: Vec2) -> F32 {
 }
 
 // How far a spot is inside the lens's beam, from 0.0 to 1.0.
-fn Light.beam(self, spot: Vec2) -> F32 {
-  smoothstep(@lens.radius * 1.25, @lens.radius * 0.7, (spot - @lens.center).length())
+pub fn Light.beam(self, spot: Vec2) -> F32 {
+  smoothstep(@lens.radius * 1.1, @lens.radius * 0.75, (spot - @lens.center).length())
 }
 
 // A bough's shadow is solid in the middle, and thins out into single leaves. That makes the light
