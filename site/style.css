@@ -47,3 +47,17 @@ canvas.dragging { cursor: grabbing; }
 
 .signs > * { place-self: start center; margin-top: 0.7rem; }
 .notice { inset: auto 1rem 1rem; width: fit-content; margin: 0 auto; text-align: center; pointer-events: none; }
+
+.toolbar [aria-pressed="true"] { color: var(--primary); background: #ffffff18; }
+.toolbar .primary { margin-left: 0.5rem; }
+
+@media (max-width: 1150px) {
+  .toolbar .words { display: none; }
+}
+
+@media (max-width: 760px) {
+  main > header { justify-content: center; padding-inline: 0.4rem; }
+  h1 { font-size: 1.15rem; }
+  .toolbar { flex-wrap: wrap; justify-content: center; gap: 0.1rem; }
+  .toolbar .ghost { padding-inline: 0.5rem; }
+}

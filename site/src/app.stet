@@ -1,6 +1,8 @@
 // The page.
 import browser
 import gpu
+import widgets/tooltips
+import ./commands
 import ./hands
 import ./scoreboard { Scoreboard }
 import ./session
@@ -30,13 +32,14 @@ task play {
 }
 
 view Page() {
-  <main class="dark">
+  <main class="dark" on.keydown={commands.press(event)}>
     <header>
       <h1>"The School Finds the Shade"</h1>
       <Toolbar/>
     </header>
     <Pond/>
     <Scoreboard/>
+    <tooltips.Tooltips/>
   </main>
 }
 

@@ -1,6 +1,7 @@
 import shading { Vec2, direction, vec2 }
 import test_tabs { BrowserTab, TestColor, css, open_blank_tab, open_tab, wait }
 import ./layout { Layout }
+import ./ledger
 import ./trails
 import ./world { World }
 
@@ -216,8 +217,9 @@ test "the scoreboard has one count for each fish at each step" {
     expect tab.texts(css(".share"))[pen] == "{percent}% in shade"
   }
 
-  // The bough shades a disc of radius about 20, and the pads add a little, in an area of 6,000.
-  expect tab.texts(css(".legend .floor")) == ["Shade covers 26% of the floor"]
+  floor = ledger.percent_in_shade(twin_of(tab, frames: 21).ledger.floor) else 0
+  expect 20 < floor < 30
+  expect tab.texts(css(".legend .floor")) == ["Shade covers {floor}% of the floor"]
 }
 
 test "long trails glow orange and blue on a dimmed pond, and short ones have faded" {
@@ -242,6 +244,61 @@ test "long trails glow orange and blue on a dimmed pond, and short ones have fad
   expect color_at(tab, 0.97, 0.5).g < 90
   expect exposed.count(place => is_orange(color_at(tab, place.x, place.y))) > exposed.size / 2
   expect shaded.count(place => color_at(tab, place.x, place.y).b > 110) > shaded.size / 2
+}
+
+// The steps that a pen of lone fish has been scored for.
+fn steps_scored(tab: BrowserTab) -> Int {
+  tab.texts(css(".counts"))[0].replace(",", "").words().list().sum(word => word.to_int() else 0)
+    / 24
+}
+
+test "the fish can be paused, sped up and restarted" {
+  set_time_limit(8m)
+  tab = open_pond()
+  tab.set_frame_rate(30)
+  wait(1100ms)
+  expect steps_scored(tab) == 30
+
+  tab.click("Pause")
+  wait(1s)
+  expect steps_scored(tab) == 30 and tab.attribute("Pause", "aria-pressed") == "true"
+
+  tab.press("f")
+  wait(1s)
+  expect steps_scored(tab) == 150 and tab.attribute("Pause", "aria-pressed") == "false"
+
+  tab.click("Restart")
+  expect steps_scored(tab) == 0
+}
+
+test "changing one pen's fish starts every score again" {
+  set_time_limit(8m)
+  tab = open_pond()
+  tab.click("Lower the dividers")
+  wait(1s)
+  tab.type("Fish in pen 3", "Lone fish")
+  expect tab.texts(css(".signs span")) == ["Lone fish", "Groups of 4", "Lone fish"]
+  expect tab.texts(css(".share")) == List.filled(3, "– in shade")
+
+  wait(1s)
+  counts = tab.texts(css(".counts"))
+  expect counts[0] == counts[2] and steps_scored(tab) == 30
+}
+
+test "without the trees, a bough's shadow is gone" {
+  set_time_limit(8m)
+  tab = open_pond()
+  tab.click("Trees")
+  wait(1s)
+  look(tab)
+  expect [0.2, 0.24, 0.28].count(x => is_sunlit_water(color_at(tab, x, 0.5))) >= 2
+}
+
+test "someone who prefers less motion finds the pond paused" {
+  tab = open_blank_tab()
+  tab.set_reduced_motion(true)
+  tab.visit("/")
+  expect tab.attribute("Pause", "aria-pressed") == "true"
 }
 
 test "a browser with no GPU is told what's missing" {

@@ -8,8 +8,8 @@
   font-variant-numeric: tabular-nums;
 }
 
-p, h2 { margin: 0; }
-h2 { font-size: 1.1rem; font-weight: 500; }
+p { margin: 0; }
+select { min-height: 0; height: 1.9rem; padding-block: 0; }
 
 .score {
   display: grid;
@@ -46,6 +46,7 @@ line.floor { stroke: white; stroke-dasharray: 3 3; vector-effect: non-scaling-st
   .score { grid-template: "name" auto "share" auto "graph" 1.5rem / minmax(0, 1fr); }
   .share { font-size: 0.8rem; text-align: left; }
   .share strong { font-size: 1.2rem; }
+  select { padding-left: 0.4rem; font-size: 0.8rem; }
   .counts { display: none; }
   .legend { column-gap: 0.8rem; font-size: 0.72rem; }
 }

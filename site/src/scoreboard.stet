@@ -1,5 +1,6 @@
 // The scores along the bottom of the page, one for each pen.
 import ./ledger { Account, Percent, most_entries, percent_in_shade }
+import ./rules/pen { Company }
 import ./session
 import ./wording
 
@@ -20,7 +21,15 @@ pub view Scoreboard() {
 
 view Score(number: Size, account: Account, floor: Percent) {
   <section class="score">
-    <h2>{wording.name_of(session.companies[number])}</h2>
+    <select
+      aria-label="Fish in pen {number + 1}"
+      value={session.companies[number]}
+      on.change={session.set_company(number, value)}
+    >
+      for company in Company.all {
+        <option value={company.name}>{wording.name_of(company)}</option>
+      }
+    </select>
     <p class="share">
       <strong>{wording.percent(percent_in_shade(account.total))}</strong>" in shade"
     </p>

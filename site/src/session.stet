@@ -7,9 +7,16 @@ import ./draw/scene { Scene }
 import ./layout { Layout }
 import ./props { PropId }
 import ./rules/pen { Company }
-import ./world { World }
+import ./world { Pace, World }
 
 pub var companies: List<Company> = [:lone, :small_groups, :school]
+
+pub var pace: Pace = if Window.matches_media("(prefers-reduced-motion: reduce)") {
+  :paused
+} else {
+  :normal
+}
+
 pub var is_divided = false
 pub var is_long_exposure = false
 pub var world = World(@companies)
@@ -17,6 +24,19 @@ pub var layout = Layout(1600, 900, 1)
 
 // The world changes at every frame, and this only twice a second.
 pub live ledger = @world.ledger
+
+pub fn restart() { @world.restart(@companies) }
+
+pub fn set_company(pen: Size, company: Company) {
+  @companies[pen] = company
+  restart()
+}
+
+pub fn toggle_pace(wanted: Pace) {
+  @pace = if @pace == wanted { :normal } else { wanted }
+}
+
+pub fn toggle_trees() { @world.has_trees = not @world.has_trees }
 
 pub fn toggle_dividers() { @is_divided = not @is_divided }
 
@@ -26,15 +46,16 @@ pub fn send_prop(id: PropId, goal: Vec2) { @world.props.send(id, goal) }
 
 // Runs the world on a canvas, until the task that called it stops.
 pub fn play(canvas: HTMLCanvasElement) {
-  var last_frame = await Window.next_frame(), dusk: F32 = 0
+  var last_frame = await Window.next_frame(), dusk: F32 = 0, water_time = 0.0
   loop {
     now = await Window.next_frame()
     fit_to(canvas)
     seconds = F32(now - last_frame) / 1000
     last_frame = now
-    @world.advance(seconds)
+    @world.advance(seconds, @pace)
+    if @pace != :paused { water_time += seconds }
     dusk = saturate(dusk + (if @is_long_exposure { seconds } else { -seconds }) * 2)
-    scene = Scene { layout: @layout, light: @world.light(), time: F32(now / 1000), dusk }
+    scene = Scene { layout: @layout, light: @world.light(), time: F32(water_time), dusk }
     scene.draw(canvas, @world)
   }
 }

@@ -1,19 +1,33 @@
 // The buttons along the top of the page.
 import icons { Icon }
+import ./commands { Command }
 import ./session
 
 pub view Toolbar() {
   <div class="toolbar">
-    <button
-      class="ghost"
-      aria-pressed={session.is_long_exposure}
-      on.click={session.toggle_long_exposure()}
-    >
-      <Icon name={icons.route}/>"Long trails"
-    </button>
-    <button class="primary" on.click={session.toggle_dividers()}>
+    <Tool command={:pause} is_on={session.pace == :paused}><Icon name={icons.pause}/></Tool>
+    <Tool command={:fast} is_on={session.pace == :fast}><Icon name={icons.fast_forward}/></Tool>
+    <Tool command={:restart}><Icon name={icons.rotate_ccw}/></Tool>
+    <Tool command={:trees} is_on={session.world.has_trees}><Icon name={icons.trees}/></Tool>
+    <Tool command={:trails} is_on={session.is_long_exposure}><Icon name={icons.route}/></Tool>
+    <button class="primary" on.click={commands.run(:dividers)}>
       <Icon name={icons.columns_3}/>
       if session.is_divided { "Lift the dividers" } else { "Lower the dividers" }
     </button>
   </div>
+}
+
+// A narrow window shows only the icon.
+view Tool(command: Command, is_on: Bool? = none, children: view()) {
+  <button
+    class="ghost"
+    aria-label={command.label}
+    aria-pressed={is_on}
+    data-tip={command.tip}
+    data-tip-keys={command.keys}
+    on.click={commands.run(command)}
+  >
+    children()
+    <span class="words">{command.label}</span>
+  </button>
 }

@@ -5,6 +5,7 @@ import ./rules/pen { Company }
 pub table name_of(company: Company) -> Str {
   :lone         => "Lone fish"
   :small_groups => "Groups of 4"
+  :shoals       => "Shoals of 25"
   :school       => "School of 500"
 }
 

@@ -1,5 +1,5 @@
 // The pond and everything above it, as time goes by.
-import shading { vec2 }
+import shading { saturate, vec2 }
 import ./ledger { Ledger }
 import ./props { Props }
 import ./rules/fish { steps_per_second }
@@ -12,26 +12,40 @@ import ./trails { Trails }
 // A slow machine falls behind, rather than spend longer and longer on each frame.
 const most_steps_at_once: F32 = 4
 
-// `age` counts the steps that have been taken, and `steps_due` those that are owed.
+pub table Pace | speedup: F32 {
+  paused       | 0
+  normal       | 1
+  fast         | 4
+}
+
+// `leafiness` follows `has_trees`, so that their shade fades in and out. `age` counts the steps
+// that have been taken, through every restart, and `steps_due` those that are owed.
 pub type World {
   pub readonly pond: Pond,
   pub readonly ledger: Ledger,
   pub readonly trails: List<Trails>,
   pub props: Props = Props(),
+  pub has_trees: Bool = true,
+  leafiness: F32 = 1,
   age: Int = 0,
   steps_due: F32 = 0,
 }
 
 pub fn World.new(companies: [Company]) -> World {
-  var world = World {
-    pond: Pond(companies, vec2(100, 60), 1),
-    ledger: Ledger(companies.size),
-    trails: companies.map(_ => Trails()),
-  }
+  var world = World { pond: Pond([], vec2(100, 60), 0), ledger: Ledger(0), trails: [] }
+  world.restart(companies)
+  world
+}
+
+// Releases new fish in all the pens at once, so that their scores cover the same steps. The light
+// carries on as it was.
+pub fn World.restart(edit self, companies: [Company]) {
+  @pond = Pond(companies, @pond.pen_size, @age + 1)
+  @ledger = Ledger(companies.size)
+  @trails = companies.map(_ => Trails())
 
   // This way the fish have felt the light before their first picture.
-  world.step()
-  world
+  @step()
 }
 
 pub fn World.resize(edit self, pen_size: PenSize) {
@@ -39,9 +53,10 @@ pub fn World.resize(edit self, pen_size: PenSize) {
 }
 
 // Moves everything on by the time that one frame took. The fish take steps of a fixed length.
-pub fn World.advance(edit self, seconds: F32) {
+pub fn World.advance(edit self, seconds: F32, pace: Pace = :normal) {
   @props.glide(seconds)
-  @steps_due += min(seconds * steps_per_second, most_steps_at_once)
+  @leafiness = saturate(@leafiness + (if @has_trees { seconds } else { -seconds }))
+  @steps_due += min(seconds * pace.speedup * steps_per_second, most_steps_at_once)
   while @steps_due >= 1 {
     @step()
     @steps_due -= 1
@@ -68,5 +83,5 @@ pub fn World.light(self) -> Light {
   lens = @props.disc(props.lens, size)
   var pads = [lens; pad_count]
   for id in 0..pad_count { pads[id] = @props.disc(id, size) }
-  Light { boughs: sky.boughs_at(time, size, 1), pads, lens, time }
+  Light { boughs: sky.boughs_at(time, size, @leafiness), pads, lens, time }
 }

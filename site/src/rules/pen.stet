@@ -12,6 +12,7 @@ type Count = Int where 1 <= it <= 1000
 pub table Company | group_size: Count | group_count: Count {
   lone            | 1                 | 24
   small_groups    | 4                 | 9
+  shoals          | 25                | 4
   school          | 500               | 1
 }
 
