@@ -46,6 +46,7 @@ canvas.dragging { cursor: grabbing; }
 }
 
 .signs > * { place-self: start center; margin-top: 0.7rem; }
+.signs.stacked > * { place-self: end start; margin: 0.6rem 0.4rem; padding: 0.1rem 0.6rem; font-size: 0.8rem; }
 .notice { inset: auto 1rem 1rem; width: fit-content; margin: 0 auto; text-align: center; pointer-events: none; }
 
 .toolbar [aria-pressed="true"] { color: var(--primary); background: #ffffff18; }
@@ -61,3 +62,6 @@ canvas.dragging { cursor: grabbing; }
   .toolbar { flex-wrap: wrap; justify-content: center; gap: 0.1rem; }
   .toolbar .ghost { padding-inline: 0.5rem; }
 }
+
+.notice strong { font-weight: inherit; color: var(--primary); }
+dialog { background: var(--deep-water); }

@@ -2,6 +2,7 @@
 import browser
 import gpu
 import widgets/tooltips
+import ./about { About }
 import ./commands
 import ./hands
 import ./scoreboard { Scoreboard }
@@ -39,6 +40,7 @@ view Page() {
     </header>
     <Pond/>
     <Scoreboard/>
+    if commands.shows_about { <About on.close={commands.close_about()}/> }
     <tooltips.Tooltips/>
   </main>
 }
@@ -61,6 +63,13 @@ view Pond() {
         for k, company in session.companies key k { <span>{wording.name_of(company)}</span> }
       </div>
     }
-    if @has_gpu == false { <p class="notice">"This page needs WebGPU."</p> }
+    if @has_gpu == false {
+      <p class="notice">"This page needs WebGPU."</p>
+    } else if not hands.has_moved_anything and not session.is_divided {
+      <p class="notice">
+        "These fish just slow down in shade and stay together. "
+        <strong>"Drag the lens or a lily pad."</strong>
+      </p>
+    }
   </div>
 }

@@ -2,6 +2,7 @@ import shading { Vec2, direction, vec2 }
 import test_tabs { BrowserTab, TestColor, css, open_blank_tab, open_tab, wait }
 import ./layout { Layout }
 import ./ledger
+import ./rules/fish { stride_in }
 import ./trails
 import ./world { World }
 
@@ -67,7 +68,14 @@ fn fish_colors(tab: BrowserTab, world: World, darkest: Int, brightest: Int) -> L
       and discs.all(pad => (pad.center - fish.pose.spot).length() > pad.radius + 1)
   })
 
-  found[..12].map(fish => color_of(tab, world, fish.pose.spot - fish.pose.heading * 0.3))
+  // A fish is widest just ahead of its middle.
+  found[..12].map(fish => {
+    color_of(
+      tab,
+      world,
+      fish.pose.spot + fish.pose.heading * (0.25 - stride_in(fish.brightness) * world.lag()),
+    )
+  })
 }
 
 test "a fish is orange in the sun, and ice blue in the shade" {
@@ -299,6 +307,71 @@ test "someone who prefers less motion finds the pond paused" {
   tab.set_reduced_motion(true)
   tab.visit("/")
   expect tab.attribute("Pause", "aria-pressed") == "true"
+}
+
+test "a touched pad sends out a ring, in a picture that's otherwise still" {
+  set_time_limit(8m)
+  tab = open_pond()
+  tab.click("Pause")
+  look(tab)
+  (world, pad) = (twin_of(tab), twin_of(tab).light().pads[3])
+  near = List.filled_by(6, k => pad.center - vec2(5 + F32(k) * 0.3, 0))
+  before = (near.map(spot => color_of(tab, world, spot)), color_at(tab, 0.5, 0.8))
+
+  drag(tab, (0.87, 0.2), (0.87, 0.2))
+  wait(400ms)
+  look(tab)
+  changes = List.filled_by(6, k => (color_of(tab, world, near[k]).g - before.0[k].g).abs())
+  expect changes.count(change => change > 5) >= 3
+  expect color_at(tab, 0.5, 0.8) == before.1
+}
+
+test "the keys move the lens and then a pad, and the hint goes away" {
+  set_time_limit(8m)
+  tab = open_pond()
+  expect tab.is_visible("Drag the lens or a lily pad.")
+  world = twin_of(tab)
+  (lens, pad) = (world.light().lens.center, world.light().pads[0].center)
+  for _ in 0..6 { tab.press("down") }
+  tab.press("n")
+  for _ in 0..5 { tab.press("up") }
+  wait(1s)
+  look(tab)
+  expect is_beam(color_of(tab, world, lens + vec2(0, 18)))
+  expect is_leaf(color_of(tab, world, pad + vec2(4.6, -15)))
+  expect not tab.is_visible("Drag the lens or a lily pad.")
+}
+
+test "the explanation opens and closes" {
+  tab = open_tab("/")
+  tab.click("About")
+  expect tab.is_visible("No fish knows where the shade is")
+  tab.click("Back to the pond")
+  expect not tab.is_visible("No fish knows where the shade is")
+}
+
+test "on a phone the pens are stacked, and everything fits" {
+  set_time_limit(8m)
+  tab = open_pond()
+  tab.resize(360, 740)
+  tab.click("Lower the dividers")
+  look(tab)
+  for y in [0.165, 0.5, 0.835] { expect is_beam(color_at(tab, 0.55, y - 0.065)) }
+  signs = tab.bounding_boxes(css(".signs span"))
+  expect signs[0].y < signs[1].y < signs[2].y
+  for box in tab.bounding_boxes(css("button, select, .share, .legend")) {
+    expect box.x >= 0 and box.x + box.width <= 360 and box.y + box.height <= 740
+  }
+}
+
+test "the pond and its scores outlast a lost GPU" {
+  set_time_limit(8m)
+  tab = open_pond()
+  wait(1s)
+  tab.lose_gpu(missing_for: 1s)
+  wait(3s)
+  look(tab)
+  expect steps_scored(tab) > 45 and is_beam(color_at(tab, 0.55, 0.3))
 }
 
 test "a browser with no GPU is told what's missing" {

@@ -1,5 +1,6 @@
 // What the buttons and the keys do.
 import widgets/shortcuts
+import ./hands
 import ./session
 
 pub table Command | label: Str    | keys: Str | tip: Str {
@@ -9,7 +10,18 @@ pub table Command | label: Str    | keys: Str | tip: Str {
   trees           | "Trees"       | "s"       | "Turn the trees' shade on or off"
   trails          | "Long trails" | "t"       | "Show the last half minute of trails"
   dividers        | "Dividers"    | "d"       | "Lower or lift the dividers"
+  about           | "About"       | "?"       | "Explain how it works"
+  next            | "Next"        | "n"       | "Choose the next pad or the lens"
+  left            | "Left"        | "left"    | "Move it left"
+  right           | "Right"       | "right"   | "Move it right"
+  up              | "Up"          | "up"      | "Move it up"
+  down            | "Down"        | "down"    | "Move it down"
 }
+
+pub var shows_about = false
+var listener = shortcuts.Listener()
+
+pub fn close_about() { @shows_about = false }
 
 pub fn run(command: Command) {
   match command {
@@ -19,6 +31,12 @@ pub fn run(command: Command) {
     :trees => session.toggle_trees()
     :trails => session.toggle_long_exposure()
     :dividers => session.toggle_dividers()
+    :about => @shows_about = true
+    :next => hands.choose_next()
+    :left => hands.nudge(-1, 0)
+    :right => hands.nudge(1, 0)
+    :up => hands.nudge(0, -1)
+    :down => hands.nudge(0, 1)
   }
 }
 
@@ -29,8 +47,6 @@ pub fn with_keys() -> List<shortcuts.Command<Command>> {
     keys: command.keys,
   })
 }
-
-var listener = shortcuts.Listener()
 
 pub fn press(key: KeyEvent) {
   if @listener.press(key, with_keys()) is some(command) { run(command) }

@@ -1,4 +1,4 @@
-// Dragging the props, by a mouse or by several fingers at once.
+// Moving the props, by a mouse, by several fingers at once or by the keys.
 import shading { Vec2, vec2 }
 import ./props { PropId }
 import ./session
@@ -10,6 +10,10 @@ data Grip { prop: PropId, pen: Size, offset: Vec2 }
 // The key is the pointer's id.
 var grips = Map<Int, Grip>()
 
+// This is the one that the arrow keys move.
+var chosen = props.lens
+
+pub var has_moved_anything = false
 pub var is_over_prop = false
 pub live is_dragging = @grips.size > 0
 
@@ -18,12 +22,14 @@ pub fn press(event: PointerEvent) {
   if event.button != 0 { return }
   pen = session.layout.pen_at(on_canvas(event))
   place = session.layout.place_in(pen, on_canvas(event))
-  @grips[event.id] = if prop_at(place) is some(prop) {
-    Grip { prop, pen, offset: session.world.props.place(prop) - place }
+  if prop_at(place) is some(prop) {
+    @grips[event.id] = Grip { prop, pen, offset: session.world.props.place(prop) - place }
+    session.tap_prop(prop)
   } else {
-    Grip { prop: props.lens, pen, offset: Vec2.zero() }
+    @grips[event.id] = Grip { prop: props.lens, pen, offset: Vec2.zero() }
   }
 
+  @has_moved_anything = true
   follow(event)
 }
 
@@ -38,6 +44,17 @@ pub fn follow(event: PointerEvent) {
 }
 
 pub fn release(event: PointerEvent) { _ = @grips.swap_remove(event.id) }
+
+pub fn choose_next() {
+  @chosen = if @chosen == props.lens { 0 } else { @chosen + 1 }
+  session.tap_prop(@chosen)
+}
+
+// Each press moves the prop three of the world's units.
+pub fn nudge(x: F32, y: F32) {
+  @has_moved_anything = true
+  session.nudge_prop(@chosen, vec2(x, y) * 3 / session.world.pond.pen_size)
+}
 
 fn prop_at(place: Vec2) -> PropId? { session.world.props.find(place, session.world.pond.pen_size) }
 

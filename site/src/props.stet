@@ -2,6 +2,7 @@
 // shows in every pen. A place runs from (0, 0) to (1, 1) across a pen, so it survives a change of
 // the pen's shape.
 import shading { Vec2, exp, vec2 }
+import ./ripples { Ripples }
 import ./rules/fish { keep_inside }
 import ./rules/light { Disc, pad_count }
 
@@ -12,7 +13,7 @@ pub const lens: PropId = pad_count
 // A prop glides from its `place` toward its `goal`.
 data Prop { place: Vec2, goal: Vec2, radius: F32 }
 
-pub type Props { all: [Prop; pad_count + 1] }
+pub type Props { all: [Prop; pad_count + 1], pub readonly ripples: Ripples = Ripples() }
 
 pub fn Props.new() -> Props {
   Props {
@@ -55,11 +56,22 @@ pub fn Props.send(edit self, id: PropId, goal: Vec2) {
   @all[id].goal = keep_inside(goal, vec2(1, 1))
 }
 
-// The lens is in the air, so it's quicker than a pad, which the water holds back.
+pub fn Props.nudge(edit self, id: PropId, by: Vec2) { @send(id, @all[id].goal + by) }
+
+// Makes a ring around a prop, to show that it has been picked.
+pub fn Props.tap(edit self, id: PropId) { @ripples.stir(@all[id].place, @all[id].radius) }
+
+// The lens is in the air, so it's quicker than a pad, and leaves no wake.
 pub fn Props.glide(edit self, seconds: F32) {
   for id in 0..@all.size {
     eagerness: F32 = if id == lens { 16 } else { 8 }
     edit prop = @all[id]
+    if id != lens and (prop.goal - prop.place).length() > 0.004 {
+      @ripples.stir(prop.place, prop.radius)
+    }
+
     prop.place = prop.goal.mix(prop.place, exp(-eagerness * seconds))
   }
+
+  @ripples.spread(seconds)
 }

@@ -29,3 +29,14 @@ test "a prop stops at the pen's edge" {
   props.glide(20)
   expect props.place(lens) == vec2(0, 1)
 }
+
+test "a moving pad leaves a wake, and the lens doesn't" {
+  var props = Props()
+  props.send(lens, vec2(0.1, 0.9))
+  props.glide(0.1)
+  expect props.ripples.rings.is_empty()
+
+  props.send(0, vec2(0.1, 0.9))
+  props.glide(0.1)
+  expect props.ripples.rings.map(ring => ring.place) == [Props().place(0)]
+}

@@ -9,7 +9,7 @@
 }
 
 p { margin: 0; }
-select { min-height: 0; height: 1.9rem; padding-block: 0; }
+select { min-height: 0; height: 1.9rem; padding-block: 0; border-color: #ffffff30; background-color: var(--deep-water); }
 
 .score {
   display: grid;

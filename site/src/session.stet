@@ -42,6 +42,10 @@ pub fn toggle_dividers() { @is_divided = not @is_divided }
 
 pub fn toggle_long_exposure() { @is_long_exposure = not @is_long_exposure }
 
+pub fn tap_prop(id: PropId) { @world.props.tap(id) }
+
+pub fn nudge_prop(id: PropId, by: Vec2) { @world.props.nudge(id, by) }
+
 pub fn send_prop(id: PropId, goal: Vec2) { @world.props.send(id, goal) }
 
 // Runs the world on a canvas, until the task that called it stops.

@@ -10,6 +10,7 @@ pub view Toolbar() {
     <Tool command={:restart}><Icon name={icons.rotate_ccw}/></Tool>
     <Tool command={:trees} is_on={session.world.has_trees}><Icon name={icons.trees}/></Tool>
     <Tool command={:trails} is_on={session.is_long_exposure}><Icon name={icons.route}/></Tool>
+    <Tool command={:about}><Icon name={icons.info}/></Tool>
     <button class="primary" on.click={commands.run(:dividers)}>
       <Icon name={icons.columns_3}/>
       if session.is_divided { "Lift the dividers" } else { "Lower the dividers" }

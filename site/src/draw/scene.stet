@@ -2,8 +2,9 @@
 import browser
 import gpu
 import graphics { Extent, Frame, RenderPass, Texture }
-import shading { Rgb, Vec2, black, exp, rgb, sqrt, transparent, vec2, white }
+import shading { Rgb, Vec2, exp, rgb, sqrt, srgb, transparent, vec2, white }
 import ../layout { Layout }
+import ../ripples { Ripples }
 import ../rules/light { Light, pad_count }
 import ../world { World }
 import ./bamboo
@@ -14,9 +15,8 @@ import ./minnows { Minnow }
 import ./ribbons
 import ./water
 
-// The light is the costliest thing to draw, and has no sharp edges. So however fine the screen is,
-// it gets no more than this many pixels for each of the world's units.
-const light_detail: F32 = 11
+// This shows in any pixels that the pens leave over, and matches the page.
+const bank = srgb(0x07202e)
 
 // `time` is in seconds, and moves the water. As `dusk` goes from 0.0 to 1.0, the pond dims and the
 // trails grow long and bright. That's only in the picture, and the fish feel the same light.
@@ -37,9 +37,10 @@ pub fn Scene.draw(self, canvas: HTMLCanvasElement, world: World) {
     views.push(@render(edit frame, (edit pass) => @draw_underwater(edit pass, view, floor, world)))
   }
 
+  slopes = @render_slopes(edit frame, world.props.ripples)
   (width, height) = (frame.width, frame.height)
-  frame.render_to_screen(black, (edit pass) => {
-    for view, underwater in views { @draw_surface(edit pass, view, underwater) }
+  frame.render_to_screen(bank, (edit pass) => {
+    for view, underwater in views { @draw_surface(edit pass, view, underwater, slopes) }
     @draw_dividers(edit pass, width, height)
   })
 }
@@ -54,6 +55,10 @@ fn Scene.render(self, edit frame: Frame, draw: fn(edit RenderPass), detail: F32 
   })
 }
 
+// The light and the ripples are costly to draw, and have no sharp edges. So however fine the screen
+// is, they get no more than 11 pixels for each of the world's units.
+fn Scene.soft_detail(self) -> F32 { min(11 * @layout.pixel_size(), 1) }
+
 fn Scene.render_daylight(self, edit frame: Frame) -> Texture {
   size = @layout.pen_size()
   @render(
@@ -62,8 +67,20 @@ fn Scene.render_daylight(self, edit frame: Frame) -> Texture {
       spot = pixel.position_2d()
       water.daylight(@light.at(spot), spot, size, @time)
     }),
-    detail: min(light_detail * @layout.pixel_size(), 1),
+    detail: @soft_detail(),
   )
+}
+
+fn Scene.render_slopes(self, edit frame: Frame, ripples: Ripples) -> Texture {
+  (size, rings) = (@layout.pen_size(), gpu.Buffer.of(ripples.rings))
+  @render(edit frame, (edit pass) => {
+    pass.draw_quads(
+      rings,
+      :sum,
+      ring => ring.quad(size),
+      (pixel, ring) => ring.slope_at(pixel, size),
+    )
+  }, detail: @soft_detail())
 }
 
 fn Scene.draw_underwater(self, edit pass: RenderPass, view: Size, floor: Texture, world: World) {
@@ -101,13 +118,22 @@ fn Scene.draw_fish(self, edit pass: RenderPass, school: gpu.Buffer<Minnow>) {
 }
 
 // Shows one pen in its part of the canvas, with all that floats on it.
-fn Scene.draw_surface(self, edit pass: RenderPass, view: Size, underwater: Texture) {
+fn Scene.draw_surface(
+  self,
+  edit pass: RenderPass,
+  view: Size,
+  underwater: Texture,
+  slopes: Texture,
+) {
   (size, pixel_size) = (@layout.pen_size(), @layout.pixel_size())
   (left, top) = @layout.corner(view)
   pass.set_viewport(left, top, @layout.pen_width, @layout.pen_height)
   pass.camera = @layout.camera()
   pass.fill(pixel => {
-    develop(underwater.sample(lens.refract(@light.lens, pixel.position_2d()) / size).rgb())
+    spot = lens.refract(@light.lens, pixel.position_2d())
+    ripple = slopes.sample(spot / size).rg()
+    below = underwater.sample((spot + (ripple + water.breeze(spot, @time)) * 0.45) / size).rgb()
+    develop(water.through_ripple(below, ripple, @dimming(spot)))
   })
 
   @draw_lilies(edit pass, underwater)

@@ -4,7 +4,7 @@ import math { tau }
 import shading {
   Rgb, Vec2, direction, exp, floor, noise, random, rgb, saturate, sin, smoothstep, vec2,
 }
-import ../rules/light { open_sun }
+import ../rules/light { open_sun, slant }
 
 // The color of the light on the floor, where `level` of it gets through. Shade is lit by the blue
 // of the sky, and the lens's beam is golden.
@@ -19,6 +19,19 @@ pub fn daylight(level: F32, spot: Vec2, pen_size: Vec2, time: F32) -> Rgb {
     + sunlight * sun.pow(1.5)
     + rgb(1.7, 0.5, -0.2) * (beam * beam)
     + rgb(3, 2.4, 1.2) * (beam * net)
+}
+
+// The slope of the slight waves that are always there.
+pub fn breeze(spot: Vec2, time: F32) -> Vec2 {
+  vec2(sin(spot.dot(vec2(0.5, 0.8)) - time * 1.7), sin(spot.dot(vec2(0.9, -0.4)) + time * 1.3))
+    * 0.11
+}
+
+// The side of a ripple that's tilted toward the sun brightens what's below it, and mirrors the sky.
+// The other side darkens it.
+pub fn through_ripple(below: Rgb, slope: Vec2, sky: Rgb) -> Rgb {
+  tilt = -slope.dot(slant)
+  below * exp(tilt * 0.24) + sky * rgb(0.07, 0.2, 0.24) * smoothstep(0.2, 2.2, tilt)
 }
 
 // From 0.0 in the shallows along the walls, to 1.0.
