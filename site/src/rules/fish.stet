@@ -33,7 +33,12 @@ pub fn brightness_of(level: F32) -> Brightness { (level * 100).to_int_clamped(0,
 pub fn speed_in(brightness: Brightness) -> Speed { 200 + 13 * brightness }
 
 pub proof fn brighter_is_faster(dim: Brightness, bright: Brightness) {
-  claim if dim < bright { speed_in(dim) < speed_in(bright) }
+  claim if dim < bright {
+    speed_in(dim) < speed_in(bright) and stride_in(dim) < stride_in(bright)
+  }
+
+  // No shade is so deep that a fish stops in it for good.
+  claim stride_in(dim) > 0.05
 }
 
 // How far a fish swims in one step.
@@ -45,7 +50,7 @@ pub fn stride_in(brightness: Brightness) -> F32 {
 // since a bounce would come sooner in the sun, and so would let the light set a heading.
 pub fn Fish.swim(edit self, heading: Vec2, brightness: Brightness, pen_size: Vec2) {
   claim identical(@pose.heading, heading)
-  claim @brightness == brightness
+  claim @brightness == brightness and @has_swum(old self, pen_size)
   claim if brightness < darkest_exposure {
     @tally.shade == old @tally.shade + 1 and @tally.exposure == old @tally.exposure
   } else {
@@ -67,6 +72,15 @@ pub spec fn Fish.has_felt(self, light: Light, before: Fish) -> Bool {
     and @tally.exposure == before.tally.exposure + 1 - shade
 }
 
+// Says that a fish has moved straight along its new heading, by the stride that its brightness
+// gives it, unless a wall was in the way.
+pub spec fn Fish.has_swum(self, before: Fish, pen_size: Vec2) -> Bool {
+  identical(
+    @pose.spot,
+    keep_inside(before.pose.spot + @pose.heading * stride_in(@brightness), pen_size),
+  )
+}
+
 pub spec fn Fish.is_inside(self, pen_size: Vec2) -> Bool {
   0 <= @pose.spot.x <= pen_size.x and 0 <= @pose.spot.y <= pen_size.y
 }
@@ -74,6 +88,7 @@ pub spec fn Fish.is_inside(self, pen_size: Vec2) -> Bool {
 // The nearest spot that's in a pen of this size.
 pub fn keep_inside(spot: Vec2, size: Vec2) -> Vec2 {
   claim if size.x >= 0 and size.y >= 0 { 0 <= result.x <= size.x and 0 <= result.y <= size.y }
+  claim if 0 <= spot.x <= size.x and 0 <= spot.y <= size.y { result == spot }
 
   vec2(keep_within(spot.x, size.x), keep_within(spot.y, size.y))
 }

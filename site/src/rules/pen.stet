@@ -54,13 +54,10 @@ fn random_place(seed: Int, number: Int) -> Vec2 {
 // its own spot gives it.
 pub fn Pen.step(edit self, light: Light, size: Vec2, step: Int) {
   spec before = old @fish
-  spec turns = next_headings(before.map(one => one.pose), old @company, size, step)
 
   claim @company == old @company
-
-  // `turns` is worked out without the light, so the light can't have set any heading.
-  claim every k, one in @fish { identical(one.pose.heading, turns[k]) }
   claim every k, one in @fish { one.has_felt(light, before[k]) }
+  claim @has_moved(old self, size, step)
   claim if size.x >= 0 and size.y >= 0 {
     every one in @fish { one.is_inside(size) }
   }
@@ -69,6 +66,15 @@ pub fn Pen.step(edit self, light: Light, size: Vec2, step: Int) {
   for k in 0..@fish.size {
     brightness = brightness_of(light.at(@fish[k].pose.spot))
     @fish[k].swim(headings[k], brightness, size)
+  }
+}
+
+// Says that every fish has turned and swum as a step should make it. The headings are worked out
+// from the fish's poses, with no light and no brightness, so the light can't have set any of them.
+pub spec fn Pen.has_moved(self, before: Pen, size: Vec2, step: Int) -> Bool {
+  headings = next_headings(before.fish.map(one => one.pose), before.company, size, step)
+  @fish.size == before.fish.size and every k, one in @fish {
+    identical(one.pose.heading, headings[k]) and one.has_swum(before.fish[k], size)
   }
 }
 

@@ -46,6 +46,9 @@ pub fn Pond.step(edit self, light: Light) {
     every k, one in pen.fish { one.has_felt(light, before[p].fish[k]) }
   }
 
+  // The light sets how far a fish swims, and never which way it turns.
+  claim every p, pen in @pens { pen.has_moved(before[p], @pen_size, old @steps) }
+
   for edit pen in @pens { pen.step(light, @pen_size, @steps) }
   @steps += 1
 }
@@ -53,6 +56,11 @@ pub fn Pond.step(edit self, light: Light) {
 // Stretches the pens to a new size, and the fish's places with them.
 pub fn Pond.resize(edit self, pen_size: PenSize) {
   claim @steps == old @steps and identical(@pen_size, pen_size)
+  claim @pens.size == old @pens.size
+  claim every p, pen in @pens {
+    pen.company == (old @pens)[p].company
+      and every k, one in pen.fish { one.tally == (old @pens)[p].fish[k].tally }
+  }
 
   stretch = pen_size / @pen_size
   for edit pen in @pens {
