@@ -1,64 +1,15 @@
-import shading { Vec2, direction, vec2 }
+import shading { direction, vec2 }
 import test_tabs { BrowserTab, TestColor, css, open_blank_tab, open_tab, wait }
-import ./layout { Layout }
 import ./ledger
 import ./rules/fish { stride_in }
 import ./trails
+import ./visitor {
+  color_at, color_of, drag, is_beam, is_ice_blue, is_leaf, is_orange, is_shade, is_sunlit_water,
+  layout_of, look, open_pond, point_at, twin_of,
+}
 import ./world { World }
 
 with test_tabs
-
-const frame_rate = 10
-
-// A test's GPU is slow, so nothing is drawn until the test asks to `look`.
-fn open_pond() -> BrowserTab {
-  tab = open_blank_tab()
-  tab.add_gpu()
-  tab.resize(900, 680)
-  tab.set_frame_rate(frame_rate)
-  tab.set_gpu_drawing(false)
-  tab.visit("/")
-  wait(1s / frame_rate)
-  tab
-}
-
-// Draws the next frame.
-fn look(tab: BrowserTab) {
-  tab.set_gpu_drawing(true)
-  wait(1s / frame_rate)
-  tab.set_gpu_drawing(false)
-}
-
-// x and y run from 0.0 to 1.0 across the canvas.
-fn color_at(tab: BrowserTab, x: F64, y: F64) -> TestColor {
-  box = tab.bounding_box(css("canvas"))
-  tab.color_at(css("canvas"), x * box.width, y * box.height)
-}
-
-fn is_sunlit_water(color: TestColor) -> Bool {
-  color.g > 140 and color.g > color.r and color.b > 110
-}
-
-fn is_shade(color: TestColor) -> Bool { color.g < 90 and color.b > color.g > color.r }
-fn is_beam(color: TestColor) -> Bool { color.r > 215 and color.r > color.b + 40 }
-
-fn is_orange(color: TestColor) -> Bool { color.r > color.g + 25 and color.r > color.b + 80 }
-fn is_ice_blue(color: TestColor) -> Bool { color.b > 150 and color.b > color.g > color.r }
-
-// A copy of the page's world, which says where things are. The first `look` is two frames in.
-fn twin_of(tab: BrowserTab, frames: Int = 2) -> World {
-  box = tab.bounding_box(css("canvas"))
-  layout = Layout(box.width.to_int_clamped(1, 9999), box.height.to_int_clamped(1, 9999), 1)
-  var world = World([:lone, :small_groups, :school])
-  world.resize(layout.pen_size())
-  for _ in 0..frames { world.advance(1 / F32(frame_rate)) }
-  world
-}
-
-// The color at a spot that's given in the world's units.
-fn color_of(tab: BrowserTab, world: World, spot: Vec2) -> TestColor {
-  color_at(tab, spot.x / world.pond.pen_size.x, spot.y / world.pond.pen_size.y)
-}
 
 // The colors of a dozen fish that are out in the open, and that feel this much light.
 fn fish_colors(tab: BrowserTab, world: World, darkest: Int, brightest: Int) -> List<TestColor> {
@@ -99,8 +50,6 @@ test "the floor shows open sun, a bough's shadow and the lens's beam" {
   expect is_beam(color_at(tab, 0.55, 0.3))
 }
 
-fn is_leaf(color: TestColor) -> Bool { color.g > color.r + 20 and color.g > color.b + 20 }
-
 test "each lily pad is drawn where its shadow falls, and the largest has a flower" {
   set_time_limit(8m)
   tab = open_pond()
@@ -130,18 +79,6 @@ test "the lens has a brass rim" {
     rim = color_of(tab, world, lens.center + direction(F32(k)) * lens.radius)
     expect rim.r > rim.g > rim.b and rim.b < 130
   }
-}
-
-fn point_at(tab: BrowserTab, x: F64, y: F64) {
-  box = tab.bounding_box(css("canvas"))
-  tab.point_at(css("canvas"), x * box.width, y * box.height)
-}
-
-fn drag(tab: BrowserTab, from: (F64, F64), to: (F64, F64)) {
-  point_at(tab, from.0, from.1)
-  tab.pointer_down()
-  point_at(tab, to.0, to.1)
-  tab.pointer_up()
 }
 
 test "a pad can be dragged, and a press on open water calls the lens" {
@@ -175,7 +112,7 @@ test "two fingers drag two props at once" {
 // The same place in each of three pens that stand side by side.
 fn colors_in_pens(tab: BrowserTab, x: F64, y: F64) -> List<TestColor> {
   box = tab.bounding_box(css("canvas"))
-  layout = Layout(box.width.to_int_clamped(1, 9999), box.height.to_int_clamped(1, 9999), 3)
+  layout = layout_of(tab, 3)
   List.filled_by(3, pen => {
     column = F64(layout.corner(pen).0) + (x * F64(layout.pen_width)).floor()
     tab.color_at(css("canvas"), column, y * box.height)
@@ -209,6 +146,25 @@ test "the dividers make three named pens, whose light is the same to the pixel" 
   expect tab.count(css(".signs span")) == 0 and is_beam(color_at(tab, 0.31, 0.62))
 }
 
+test "only the school's own pen shows the school" {
+  set_time_limit(8m)
+  tab = open_pond()
+  wait(8s)
+  tab.click("Pause")
+  tab.click("Lower the dividers")
+  look(tab)
+
+  world = twin_of(tab, frames: 81)
+  shaded = world.pond.pens[2].fish.filter(fish => fish.brightness < 20)[..20].map(fish => {
+    place = fish.pose.spot / world.pond.pen_size
+    colors_in_pens(tab, place.x, place.y)
+  })
+
+  // In a narrow pen a fish is under two pixels wide, so some samples fall between fish.
+  found = List.filled_by(3, pen => shaded.count(colors => is_ice_blue(colors[pen])))
+  expect found[0] <= 3 and found[1] <= 3 and found[2] > 10
+}
+
 test "the scoreboard has one count for each fish at each step" {
   set_time_limit(8m)
   tab = open_pond()
@@ -225,9 +181,16 @@ test "the scoreboard has one count for each fish at each step" {
     expect tab.texts(css(".share"))[pen] == "{percent}% in shade"
   }
 
-  floor = ledger.percent_in_shade(twin_of(tab, frames: 21).ledger.floor) else 0
+  books = twin_of(tab, frames: 21).ledger
+  floor = ledger.percent_in_shade(books.floor) else 0
   expect 20 < floor < 30
   expect tab.texts(css(".legend .floor")) == ["Shade covers {floor}% of the floor"]
+
+  // The school's graph has its four entries, and the floor's line. In an SVG, y runs down.
+  tops = books.pens[2].recent.map(share => 100 - share)
+  graph = "M0 100L0 {tops[0]}L1 {tops[1]}L2 {tops[2]}L3 {tops[3]}V100Z"
+  expect tab.attribute(css(".score:nth-child(3) path.shade"), "d") == graph
+  expect tab.attribute(css(".score:nth-child(3) line"), "y1") == "{100 - floor}"
 }
 
 test "long trails glow orange and blue on a dimmed pond, and short ones have faded" {
@@ -356,7 +319,7 @@ test "on a phone the pens are stacked, and everything fits" {
   tab.resize(360, 740)
   tab.click("Lower the dividers")
   look(tab)
-  for y in [0.165, 0.5, 0.835] { expect is_beam(color_at(tab, 0.55, y - 0.065)) }
+  for y in [0.1, 0.435, 0.77] { expect is_beam(color_at(tab, 0.55, y)) }
   signs = tab.bounding_boxes(css(".signs span"))
   expect signs[0].y < signs[1].y < signs[2].y
   for box in tab.bounding_boxes(css("button, select, .share, .legend")) {

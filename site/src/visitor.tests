@@ -1,0 +1,76 @@
+// What the page's tests do as a visitor would: open the pond, touch it and look at it.
+import shading { Vec2 }
+import test_tabs { BrowserTab, TestColor, css, open_blank_tab, wait }
+import ./layout { Layout, PenCount }
+import ./world { World }
+
+const frame_rate = 10
+
+// A test's GPU is slow, so nothing is drawn until the test asks to `look`.
+pub fn open_pond() -> BrowserTab {
+  tab = open_blank_tab()
+  tab.add_gpu()
+  tab.resize(900, 680)
+  tab.set_frame_rate(frame_rate)
+  tab.set_gpu_drawing(false)
+  tab.visit("/")
+  wait(1s / frame_rate)
+  tab
+}
+
+// Draws the next frame.
+pub fn look(tab: BrowserTab) {
+  tab.set_gpu_drawing(true)
+  wait(1s / frame_rate)
+  tab.set_gpu_drawing(false)
+}
+
+pub fn point_at(tab: BrowserTab, x: F64, y: F64) {
+  box = tab.bounding_box(css("canvas"))
+  tab.point_at(css("canvas"), x * box.width, y * box.height)
+}
+
+pub fn drag(tab: BrowserTab, from: (F64, F64), to: (F64, F64)) {
+  point_at(tab, from.0, from.1)
+  tab.pointer_down()
+  point_at(tab, to.0, to.1)
+  tab.pointer_up()
+}
+
+pub fn layout_of(tab: BrowserTab, pen_count: PenCount) -> Layout {
+  box = tab.bounding_box(css("canvas"))
+  Layout(box.width.to_int_clamped(1, 9999), box.height.to_int_clamped(1, 9999), pen_count)
+}
+
+// A copy of the page's world, which says where things are. The first `look` is two frames in.
+pub fn twin_of(tab: BrowserTab, frames: Int = 2) -> World {
+  var world = World([:lone, :small_groups, :school])
+  world.resize(layout_of(tab, 1).pen_size())
+  for _ in 0..frames { world.advance(1 / F32(frame_rate)) }
+  world
+}
+
+// x and y run from 0.0 to 1.0 across the canvas.
+pub fn color_at(tab: BrowserTab, x: F64, y: F64) -> TestColor {
+  box = tab.bounding_box(css("canvas"))
+  tab.color_at(css("canvas"), x * box.width, y * box.height)
+}
+
+// The color at a spot that's given in the world's units.
+pub fn color_of(tab: BrowserTab, world: World, spot: Vec2) -> TestColor {
+  color_at(tab, spot.x / world.pond.pen_size.x, spot.y / world.pond.pen_size.y)
+}
+
+pub fn is_sunlit_water(color: TestColor) -> Bool {
+  color.g > 140 and color.g > color.r and color.b > 110
+}
+
+pub fn is_shade(color: TestColor) -> Bool { color.g < 90 and color.b > color.g > color.r }
+
+pub fn is_beam(color: TestColor) -> Bool { color.r > 215 and color.r > color.b + 40 }
+
+pub fn is_leaf(color: TestColor) -> Bool { color.g > color.r + 20 and color.g > color.b + 20 }
+
+pub fn is_orange(color: TestColor) -> Bool { color.r > color.g + 25 and color.r > color.b + 80 }
+
+pub fn is_ice_blue(color: TestColor) -> Bool { color.b > 150 and color.b > color.g > color.r }
