@@ -1,6 +1,6 @@
 // The lens: a disc of glass in a brass rim, which hovers over its own beam.
 import graphics { Fragment }
-import shading { Quad, Rgba, Vec2, cos, exp, rgb, smoothstep, vec2 }
+import shading { Quad, Rgba, Vec2, exp, rgb, smoothstep }
 import ../rules/light { Disc, slant }
 
 const rim_width: F32 = 0.36

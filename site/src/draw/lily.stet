@@ -2,7 +2,7 @@
 import graphics { Fragment }
 import math { tau }
 import shading {
-  Quad, Rgb, Rgba, Vec2, cos, direction, fract, mix, noise, rgb, saturate, sin, smoothstep, vec2,
+  Quad, Rgb, Rgba, Vec2, cos, direction, fract, noise, rgb, saturate, sin, smoothstep, vec2,
 }
 import ../rules/light { Disc, open_sun, slant }
 

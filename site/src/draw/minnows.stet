@@ -2,7 +2,7 @@
 // and slow, so the viewer can see a school's slow flank.
 import graphics { Fragment }
 import math { tau }
-import shading { Quad, Rgb, Rgba, Vec2, black, random, rgb, saturate, sin, smoothstep, sqrt, vec2 }
+import shading { Quad, Rgba, Vec2, black, random, rgb, saturate, sin, smoothstep, sqrt, vec2 }
 import ../rules/fish { Fish, darkest_exposure, stride_in }
 import ../rules/light { slant }
 
