@@ -1,5 +1,6 @@
 // Where each fish turns next. It keeps out of its companions' way, lines up with them, stays near
-// them and avoids the walls. Nothing here is given the light, a brightness or a speed.
+// them and avoids the walls. Nothing here is given the light, a brightness or a speed. The weights
+// were found by trying many, and world.tests checks that company still pays.
 import shading { Vec2, direction, noise, random, saturate, vec2 }
 import ./fish { Pose, steps_per_second }
 import ./neighbors { Neighbors, reach }
@@ -8,11 +9,11 @@ import ./neighbors { Neighbors, reach }
 const elbow_room: F32 = 1.8
 
 // With this many companions in reach, it doesn't feel lonely at all.
-const crowd: F32 = 16
+const crowd: F32 = 26
 
 // It can see a companion this far away, and glances at a few of them at each step.
 const sight: F32 = 40
-const glances = 10
+const glances = 14
 
 // It starts to turn away from a wall at this distance.
 const wall_margin: F32 = 5
@@ -79,8 +80,8 @@ fn glance(pose: Pose, other: Pose, loneliness: F32) -> Vec2 {
   if not (0 < distance < sight) { return Vec2.zero() }
 
   toward = offset / distance
-  longing = (0.2 + 1.5 * loneliness) * saturate(distance / 7)
-  toward * (longing * (1 - 1.25 * toward.dot(pose.heading))) + other.heading * 0.38
+  longing = (0.3 + 1.2 * loneliness) * saturate(distance / 11)
+  toward * (longing * (1 - 1.25 * toward.dot(pose.heading))) + other.heading * 0.8
 }
 
 fn away_from_walls(spot: Vec2, pen_size: Vec2) -> Vec2 {
