@@ -51,7 +51,7 @@ pub fn Minnow.color_at(self, pixel: Fragment, pixel_size: F32) -> Rgba {
   cool = rgb(0.06, 0.34, 0.7).mix(rgb(0.55, 1.3, 1.7), back * (0.35 + @luck * 0.65))
   warm = rgb(0.55, 0.025, 0.005).mix(rgb(2.3, 0.2 + @luck * @luck * 0.45, 0.02), back)
   eye = smoothstep(0.06, 0.025, (at - vec2(0.7, 0.115)).length())
-  skin = cool.mix(warm, @warmth) * (0.4 + @luck * 0.7)
+  skin = cool.mix(warm, @warmth) * (0.34 + @luck * 0.76)
   skin.mix(black, eye * 0.85).with_alpha(max(on_body, on_fins * 0.7))
 }
 

@@ -18,8 +18,7 @@ pub fn draw(scene: Scene, edit pass: RenderPass, view: Size, underwater: Texture
   pass.fill(pixel => {
     spot = lens.refract(scene.light.lens, pixel.position_2d())
     ripple = slopes.sample(spot / size).rg()
-    below =
-      underwater.sample((spot + (ripple + water.breeze(spot, scene.time)) * 0.45) / size).rgb()
+    below = underwater.sample((spot + ripple * 0.45) / size).rgb()
     develop(water.through_ripple(below, ripple, scene.dimming(spot)))
   })
 

@@ -21,12 +21,6 @@ pub fn daylight(level: F32, spot: Vec2, pen_size: Vec2, time: F32) -> Rgb {
     + rgb(3, 2.4, 1.2) * (beam * net)
 }
 
-// The slope of the slight waves that are always there.
-pub fn breeze(spot: Vec2, time: F32) -> Vec2 {
-  vec2(sin(spot.dot(vec2(0.5, 0.8)) - time * 1.7), sin(spot.dot(vec2(0.9, -0.4)) + time * 1.3))
-    * 0.11
-}
-
 // The side of a ripple that's tilted toward the sun brightens what's below it, and mirrors the sky.
 // The other side darkens it.
 pub fn through_ripple(below: Rgb, slope: Vec2, sky: Rgb) -> Rgb {
