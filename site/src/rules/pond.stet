@@ -49,7 +49,12 @@ pub fn Pond.step(edit self, light: Light) {
   // The light sets how far a fish swims, and never which way it turns.
   claim every p, pen in @pens { pen.has_moved(before[p], @pen_size, old @steps) }
 
-  for edit pen in @pens { pen.step(light, @pen_size, @steps) }
+  for number in 0..@pens.size {
+    invariant every p in 0..number { @pens[p].has_moved(before[p], @pen_size, @steps) }
+
+    @pens[number].step(light, @pen_size, @steps)
+  }
+
   @steps += 1
 }
 
