@@ -4,8 +4,8 @@ import ./ledger
 import ./rules/fish { stride_in }
 import ./trails
 import ./visitor {
-  color_at, color_of, drag, is_beam, is_ice_blue, is_leaf, is_orange, is_shade, is_sunlit_water,
-  layout_of, look, open_pond, point_at, twin_of,
+  catch_up, color_at, color_of, drag, is_beam, is_ice_blue, is_leaf, is_orange, is_shade,
+  is_sunlit_water, layout_of, look, open_pond, point_at, scores_on, twin_of,
 }
 import ./world { World }
 
@@ -182,15 +182,33 @@ test "the scoreboard has one count for each fish at each step" {
   }
 
   books = twin_of(tab, frames: 21).ledger
+  expect scores_on(tab) == books.pens.map(account => account.total)
   floor = ledger.percent_in_shade(books.floor) else 0
   expect 20 < floor < 30
   expect tab.texts(css(".legend .floor")) == ["Shade covers {floor}% of the floor"]
 
-  // The school's graph has its four entries, and the floor's line. In an SVG, y runs down.
-  tops = books.pens[2].recent.map(share => 100 - share)
-  graph = "M0 100L0 {tops[0]}L1 {tops[1]}L2 {tops[2]}L3 {tops[3]}V100Z"
-  expect tab.attribute(css(".score:nth-child(3) path.shade"), "d") == graph
-  expect tab.attribute(css(".score:nth-child(3) line"), "y1") == "{100 - floor}"
+  // Each pen's graph has its four entries, and the floor's line. In an SVG, y runs down.
+  for pen, account in books.pens {
+    tops = account.recent.map(share => 100 - share)
+    graph = "M0 100L0 {tops[0]}L1 {tops[1]}L2 {tops[2]}L3 {tops[3]}V100Z"
+    expect tab.attribute(css(".score:nth-child({pen + 1}) path.shade"), "d") == graph
+    expect tab.attribute(css(".score:nth-child({pen + 1}) line"), "y1") == "{100 - floor}"
+  }
+}
+
+test "the scores carry on as the dividers are lowered and lifted" {
+  set_time_limit(8m)
+  tab = open_pond()
+  wait(2s)
+  var twin = twin_of(tab, frames: 21)
+  tab.click("Lower the dividers")
+  wait(2s)
+  catch_up(edit twin, tab, 20, pen_count: 3)
+  tab.click("Lift the dividers")
+  wait(2s)
+  catch_up(edit twin, tab, 20)
+  expect steps_scored(tab) == 180
+  expect scores_on(tab) == twin.ledger.pens.map(account => account.total)
 }
 
 test "long trails glow orange and blue on a dimmed pond, and short ones have faded" {
@@ -219,8 +237,8 @@ test "long trails glow orange and blue on a dimmed pond, and short ones have fad
 
 // The steps that a pen of lone fish has been scored for.
 fn steps_scored(tab: BrowserTab) -> Int {
-  tab.texts(css(".counts"))[0].replace(",", "").words().list().sum(word => word.to_int() else 0)
-    / 24
+  score = scores_on(tab)[0]
+  (score.shade + score.exposure) / 24
 }
 
 test "the fish can be paused, sped up and restarted" {

@@ -2,6 +2,7 @@
 import shading { Vec2 }
 import test_tabs { BrowserTab, TestColor, css, open_blank_tab, wait }
 import ./layout { Layout, PenCount }
+import ./rules/fish { Tally }
 import ./world { World }
 
 const frame_rate = 10
@@ -37,17 +38,35 @@ pub fn drag(tab: BrowserTab, from: (F64, F64), to: (F64, F64)) {
   tab.pointer_up()
 }
 
+// This goes by the canvas's own pixels, as the page does, since its box can end in a fraction of
+// one. In a pen that's a pixel smaller, the fish soon take other paths.
 pub fn layout_of(tab: BrowserTab, pen_count: PenCount) -> Layout {
-  box = tab.bounding_box(css("canvas"))
-  Layout(box.width.to_int_clamped(1, 9999), box.height.to_int_clamped(1, 9999), pen_count)
+  Layout(canvas_pixels(tab, "width"), canvas_pixels(tab, "height"), pen_count)
+}
+
+fn canvas_pixels(tab: BrowserTab, side: Str) -> Int {
+  tab.attribute(css("canvas"), side)?.to_int() else panic("the canvas has no {side}")
 }
 
 // A copy of the page's world, which says where things are. The first `look` is two frames in.
 pub fn twin_of(tab: BrowserTab, frames: Int = 2) -> World {
   var world = World([:lone, :small_groups, :school])
-  world.resize(layout_of(tab, 1).pen_size())
-  for _ in 0..frames { world.advance(1 / F32(frame_rate)) }
+  catch_up(edit world, tab, frames)
   world
+}
+
+// Runs a twin for the frames that the page has just run. The two then agree to the last bit.
+pub fn catch_up(edit twin: World, tab: BrowserTab, frames: Int, pen_count: PenCount = 1) {
+  twin.resize(layout_of(tab, pen_count).pen_size())
+  for _ in 0..frames { twin.advance(1 / F32(frame_rate)) }
+}
+
+// The counts that the scoreboard shows for each pen.
+pub fn scores_on(tab: BrowserTab) -> List<Tally> {
+  tab.texts(css(".counts")).map(text => {
+    numbers = text.replace(",", "").words().list().filter_map(word => word.to_int())
+    Tally { shade: numbers[0], exposure: numbers[1] }
+  })
 }
 
 // x and y run from 0.0 to 1.0 across the canvas.
