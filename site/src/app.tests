@@ -4,8 +4,8 @@ import ./ledger
 import ./rules/fish { stride_in }
 import ./trails
 import ./visitor {
-  catch_up, color_at, color_of, drag, is_beam, is_ice_blue, is_leaf, is_orange, is_shade,
-  is_sunlit_water, layout_of, look, open_pond, point_at, scores_on, twin_of,
+  catch_up, color_at, color_of, drag, floor_at, floor_of, is_beam, is_ice_blue, is_leaf, is_orange,
+  is_shade, is_sunlit_water, layout_of, look, open_pond, point_at, scores_on, twin_of,
 }
 import ./world { World }
 
@@ -45,9 +45,9 @@ test "the floor shows open sun, a bough's shadow and the lens's beam" {
   set_time_limit(8m)
   tab = open_pond()
   look(tab)
-  expect is_sunlit_water(color_at(tab, 0.7, 0.55))
-  expect is_shade(color_at(tab, 0.24, 0.5))
-  expect is_beam(color_at(tab, 0.55, 0.3))
+  expect is_sunlit_water(floor_at(tab, 0.7, 0.55))
+  expect is_shade(floor_at(tab, 0.24, 0.5))
+  expect is_beam(floor_at(tab, 0.55, 0.3))
 }
 
 test "each lily pad is drawn where its shadow falls, and the largest has a flower" {
@@ -64,7 +64,7 @@ test "each lily pad is drawn where its shadow falls, and the largest has a flowe
   }
 
   largest = world.light().pads[0]
-  expect is_shade(color_of(tab, world, largest.center + vec2(0.6, 0.8) * (largest.radius + 1)))
+  expect is_shade(floor_of(tab, world, largest.center + vec2(0.6, 0.8) * (largest.radius + 1)))
   petal = color_of(tab, world, largest.center)
   expect petal.r > 200 and petal.r > petal.g and petal.b > 150
 }
@@ -91,8 +91,8 @@ test "a pad can be dragged, and a press on open water calls the lens" {
   point_at(tab, 0.5, 0.9)
   wait(1s)
   look(tab)
-  expect is_leaf(color_at(tab, 0.84, 0.42)) and is_sunlit_water(color_at(tab, 0.87, 0.2))
-  expect is_beam(color_at(tab, 0.1, 0.75)) and not is_beam(color_at(tab, 0.55, 0.3))
+  expect is_leaf(color_at(tab, 0.84, 0.42)) and is_sunlit_water(floor_at(tab, 0.87, 0.2))
+  expect is_beam(floor_at(tab, 0.1, 0.75)) and not is_beam(floor_at(tab, 0.55, 0.3))
 }
 
 test "two fingers drag two props at once" {
@@ -106,7 +106,7 @@ test "two fingers drag two props at once" {
   tab.finger_move(canvas, 0.1 * box.width, 0.75 * box.height, finger: 2)
   wait(1s)
   look(tab)
-  expect is_leaf(color_at(tab, 0.84, 0.42)) and is_beam(color_at(tab, 0.1, 0.75))
+  expect is_leaf(color_at(tab, 0.84, 0.42)) and is_beam(floor_at(tab, 0.1, 0.75))
 }
 
 // The same place in each of three pens that stand side by side.
@@ -135,7 +135,7 @@ test "the dividers make three named pens, whose light is the same to the pixel" 
   drag(tab, (0.85, 0.3), (0.77, 0.62))
   wait(1s)
   look(tab)
-  expect colors_in_pens(tab, 0.31, 0.62).all(is_beam)
+  expect [0.1, 0.437, 0.773].all(x => is_beam(floor_at(tab, x, 0.62)))
 
   // Here and there a fish gets in the way.
   samples = List.filled_by(12, k => colors_in_pens(tab, 0.05 + F64(k) * 0.08, 0.95 - F64(k) * 0.07))
@@ -143,7 +143,7 @@ test "the dividers make three named pens, whose light is the same to the pixel" 
 
   tab.click("Lift the dividers")
   look(tab)
-  expect tab.count(css(".signs span")) == 0 and is_beam(color_at(tab, 0.31, 0.62))
+  expect tab.count(css(".signs span")) == 0 and is_beam(floor_at(tab, 0.31, 0.62))
 }
 
 test "only the school's own pen shows the school" {
@@ -230,7 +230,7 @@ test "long trails glow orange and blue on a dimmed pond, and short ones have fad
   tab.click("Long trails")
   wait(500ms)
   look(tab)
-  expect color_at(tab, 0.97, 0.5).g < 90
+  expect floor_at(tab, 0.97, 0.5).g < 90
   expect exposed.count(place => is_orange(color_at(tab, place.x, place.y))) > exposed.size / 2
   expect shaded.count(place => color_at(tab, place.x, place.y).b > 110) > shaded.size / 2
 }
@@ -280,7 +280,7 @@ test "without the trees, a bough's shadow is gone" {
   tab.click("Trees")
   wait(1s)
   look(tab)
-  expect [0.2, 0.24, 0.28].count(x => is_sunlit_water(color_at(tab, x, 0.5))) >= 2
+  expect [0.2, 0.24, 0.28].count(x => is_sunlit_water(floor_at(tab, x, 0.5))) >= 2
 }
 
 test "someone who prefers less motion finds the pond paused" {
@@ -318,7 +318,7 @@ test "the keys move the lens and then a pad, and the hint goes away" {
   for _ in 0..5 { tab.press("up") }
   wait(1s)
   look(tab)
-  expect is_beam(color_of(tab, world, lens + vec2(0, 18)))
+  expect is_beam(floor_of(tab, world, lens + vec2(0, 18)))
   expect is_leaf(color_of(tab, world, pad + vec2(4.6, -15)))
   expect not tab.is_visible("Drag the lens or a lily pad.")
 }
@@ -337,7 +337,7 @@ test "on a phone the pens are stacked, and everything fits" {
   tab.resize(360, 740)
   tab.click("Lower the dividers")
   look(tab)
-  for y in [0.1, 0.435, 0.77] { expect is_beam(color_at(tab, 0.55, y)) }
+  for y in [0.1, 0.435, 0.77] { expect is_beam(floor_at(tab, 0.55, y)) }
   signs = tab.bounding_boxes(css(".signs span"))
   expect signs[0].y < signs[1].y < signs[2].y
   for box in tab.bounding_boxes(css("button, select, .share, .legend")) {
@@ -352,7 +352,7 @@ test "the pond and its scores outlast a lost GPU" {
   tab.lose_gpu(missing_for: 1s)
   wait(3s)
   look(tab)
-  expect steps_scored(tab) > 45 and is_beam(color_at(tab, 0.55, 0.3))
+  expect steps_scored(tab) > 45 and is_beam(floor_at(tab, 0.55, 0.3))
 }
 
 test "a browser with no GPU is told what's missing" {

@@ -75,6 +75,27 @@ pub fn color_at(tab: BrowserTab, x: F64, y: F64) -> TestColor {
   tab.color_at(css("canvas"), x * box.width, y * box.height)
 }
 
+// The color of the floor around a point, whether or not a fish is passing over it. It's the median
+// of 25 pixels, which are spread too widely for a few fish to cover most of them.
+pub fn floor_at(tab: BrowserTab, x: F64, y: F64) -> TestColor {
+  box = tab.bounding_box(css("canvas"))
+  colors = List.filled_by(25, k => {
+    (right, down) = (F64(k % 5 - 2) * 5, F64(k / 5 - 2) * 5)
+    tab.color_at(css("canvas"), x * box.width + right, y * box.height + down)
+  })
+
+  TestColor {
+    r: colors.map(color => color.r).sorted()[12],
+    g: colors.map(color => color.g).sorted()[12],
+    b: colors.map(color => color.b).sorted()[12],
+  }
+}
+
+// The same, around a spot that's given in the world's units.
+pub fn floor_of(tab: BrowserTab, world: World, spot: Vec2) -> TestColor {
+  floor_at(tab, spot.x / world.pond.pen_size.x, spot.y / world.pond.pen_size.y)
+}
+
 // The color at a spot that's given in the world's units.
 pub fn color_of(tab: BrowserTab, world: World, spot: Vec2) -> TestColor {
   color_at(tab, spot.x / world.pond.pen_size.x, spot.y / world.pond.pen_size.y)
