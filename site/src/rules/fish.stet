@@ -14,7 +14,7 @@ pub const darkest_exposure = 38
 pub type Speed = Int where 1 <= it <= 2000
 
 // Where a fish is and which way it faces, which is all that its companions can see of it.
-// `heading` is 1.0 long.
+// `heading` is 1.0 long. The steering reads all of this, so nothing about the light belongs here.
 pub data Pose { spot: Vec2, heading: Vec2 }
 
 // How many steps were spent in shade, and how many exposed.

@@ -70,9 +70,12 @@ pub fn Pen.step(edit self, light: Light, size: Vec2, step: Int) {
 }
 
 // Says that every fish has turned and swum as a step should make it. The headings are worked out
-// from the fish's poses, with no light and no brightness, so the light can't have set any of them.
+// from where the fish were and which way they faced. Those two fields are named, so that a new one
+// can't carry the light to the steering.
 pub spec fn Pen.has_moved(self, before: Pen, size: Vec2, step: Int) -> Bool {
-  headings = next_headings(before.fish.map(one => one.pose), before.company, size, step)
+  poses = before.fish.map(one => Pose { spot: one.pose.spot, heading: one.pose.heading })
+  if not (next_headings(poses, before.company, size, step) returns _) { return false }
+  headings = next_headings(poses, before.company, size, step)
   @fish.size == before.fish.size and every k, one in @fish {
     identical(one.pose.heading, headings[k]) and one.has_swum(before.fish[k], size)
   }

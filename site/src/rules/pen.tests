@@ -1,5 +1,5 @@
 import ./fish { steps_per_second }
-import ./light { clear_sky, under_bough }
+import ./light { Disc, clear_sky, under_bough }
 
 const size = vec2(100, 60)
 
@@ -41,4 +41,22 @@ test "a school with one flank in shade swings toward it" {
 
   run(edit pen, under_bough(vec2(35, 30 + side * 19), 14), 4)
   expect (center_of(pen.fish).y - 30) * side > 5
+}
+
+test "far from any wall, a lone fish takes the same turns in any light" {
+  lake = vec2(10_000, 10_000)
+  var pen = Pen(:lone, lake, 1), in_plain_sun = Pen(:lone, lake, 1), felt = Set<Int>()
+  for step in 0..600 {
+    // The lens's beam spreads over a lake that's all in shade.
+    var light = under_bough(lake / 2, 100_000)
+    light.lens = Disc { center: lake / 2, radius: 1 + F32(step) * 15 }
+    pen.step(light, lake, step)
+    in_plain_sun.step(clear_sky(), lake, step)
+    for k, one in pen.fish {
+      expect one.pose.heading == in_plain_sun.fish[k].pose.heading
+      _ = felt.add(one.brightness)
+    }
+  }
+
+  expect every brightness in 4..=100 { felt.has(brightness) }
 }

@@ -39,6 +39,7 @@ pub fn Pond.step(edit self, light: Light) {
   spec before = old @pens
 
   claim @steps == old @steps + 1 and @pens.size == before.size
+  claim identical(@pen_size, old @pen_size)
   claim every p, pen in @pens { pen.company == before[p].company }
 
   // Every pen gets exactly the same light.
@@ -65,6 +66,15 @@ pub fn Pond.resize(edit self, pen_size: PenSize) {
   claim every p, pen in @pens {
     pen.company == (old @pens)[p].company
       and every k, one in pen.fish { one.tally == (old @pens)[p].fish[k].tally }
+  }
+
+  // It turns no fish, and moves each by the same stretch, however bright its spot is.
+  claim every p, pen in @pens {
+    every k, one in pen.fish {
+      before = (old @pens)[p].fish[k].pose
+      stretched = keep_inside(before.spot * (pen_size / old @pen_size), pen_size)
+      identical(one.pose.heading, before.heading) and identical(one.pose.spot, stretched)
+    }
   }
 
   stretch = pen_size / @pen_size
