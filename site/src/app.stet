@@ -5,10 +5,15 @@ import widgets/tooltips
 import ./about { About }
 import ./commands
 import ./hands
+import ./rules/pond
 import ./scoreboard { Scoreboard }
 import ./session
 import ./toolbar { Toolbar }
 import ./wording
+import ./world
+
+// No handler or task can step the fish in a light of its own.
+claim never uses pond.Pond.step except [world.World.step]
 
 var screen: HTMLCanvasElement? = none
 var has_gpu: Bool? = none

@@ -31,6 +31,8 @@ fn resting(place: Vec2, radius: F32) -> Prop { Prop { place, goal: place, radius
 
 // Where a prop is in a pen of this size.
 pub fn Props.disc(self, id: PropId, pen_size: Vec2) -> Disc {
+  claim identical(result.center, @place(id) * pen_size)
+
   Disc { center: @all[id].place * pen_size, radius: @all[id].radius }
 }
 

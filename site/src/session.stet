@@ -59,9 +59,13 @@ pub fn play(canvas: HTMLCanvasElement) {
     @world.advance(seconds, @pace)
     if @pace != :paused { water_time += seconds }
     dusk = saturate(dusk + (if @is_long_exposure { seconds } else { -seconds }) * 2)
-    scene = Scene { layout: @layout, light: @world.light(), time: F32(water_time), dusk }
-    scene.draw(canvas, @world)
+    show(canvas, @world, F32(water_time), dusk)
   }
+}
+
+fn show(canvas: HTMLCanvasElement, shown: World, time: F32, dusk: F32) {
+  scene = Scene { layout: @layout, light: shown.light(), time, dusk }
+  scene.draw(canvas, shown)
 }
 
 fn fit_to(canvas: HTMLCanvasElement) {

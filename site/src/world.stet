@@ -49,11 +49,19 @@ pub fn World.restart(edit self, companies: [Company]) {
 }
 
 pub fn World.resize(edit self, pen_size: PenSize) {
+  claim @pond.pen_size == pen_size and @pond.steps == old @pond.steps
+
   if pen_size != @pond.pen_size { @pond.resize(pen_size) }
 }
 
 // Moves everything on by the time that one frame took. The fish take steps of a fixed length.
 pub fn World.advance(edit self, seconds: F32, pace: Pace = :normal) {
+  claim identical(@pond.pen_size, old @pond.pen_size)
+
+  // Between steps, nothing happens to a fish.
+  claim @pond.steps >= old @pond.steps
+  claim if @pond.steps == old @pond.steps { identical(@pond, old @pond) }
+
   @props.glide(seconds)
   @leafiness = saturate(@leafiness + (if @has_trees { seconds } else { -seconds }))
   @steps_due += min(seconds * pace.speedup * steps_per_second, most_steps_at_once)
@@ -64,6 +72,10 @@ pub fn World.advance(edit self, seconds: F32, pace: Pace = :normal) {
 }
 
 fn World.step(edit self) {
+  // The fish take one step, in the light that the viewer has arranged, and nothing else moves them.
+  claim identical(@pond, stepped(old @pond, old @light()))
+  claim identical(@props, old @props)
+
   light = @light()
   @pond.step(light)
   @ledger.note(@pond, light)
@@ -74,11 +86,21 @@ fn World.step(edit self) {
   @age += 1
 }
 
+// This is for claims, which can't call a method that edits.
+fn stepped(take pond: Pond, light: Light) -> Pond {
+  pond.step(light)
+  pond
+}
+
 // The part of the last step that shouldn't show yet, from 0.0 to 1.0.
 pub fn World.lag(self) -> F32 { 1 - @steps_due }
 
 // The one pattern of light that falls on every pen.
 pub fn World.light(self) -> Light {
+  // The lens and every pad are just where the viewer has them now.
+  claim identical(result.lens, @props.disc(props.lens, @pond.pen_size))
+  claim every id in 0..pad_count { identical(result.pads[id], @props.disc(id, @pond.pen_size)) }
+
   (size, time) = (@pond.pen_size, F32(@age) / steps_per_second)
   lens = @props.disc(props.lens, size)
   var pads = [lens; pad_count]

@@ -1,4 +1,8 @@
+import shading { Vec2 }
 import ./ledger { percent_in_shade }
+import ./props { PropId }
+import ./rules/fish { Fish, Tally }
+import ./rules/light { Disc }
 
 test "the fish take 30 steps a second at any frame rate, but only a few after a long gap" {
   var world = World([:lone])
@@ -15,6 +19,87 @@ test "a paused world lets its props move, and counts nothing" {
   world.props.send(props.lens, vec2(0.25, 0.5))
   world.advance(10, pace: :paused)
   expect world.pond.steps == 1 and world.light().lens.center == vec2(25, 30)
+}
+
+// Moves a prop while the fish are paused, and then lets them take one step.
+fn move_and_step(edit world: World, prop: PropId, spot: Vec2) {
+  world.props.send(prop, spot / world.pond.pen_size)
+  world.advance(10, pace: :paused)
+  world.advance(1.1 / steps_per_second)
+}
+
+// The number of the first fish in a pen that passes a test.
+fn fish_where(world: World, pen: Size, test_fish: fn(Fish) -> Bool) -> Size {
+  world.pond.pens[pen].fish.find_where(test_fish) else panic("no such fish")
+}
+
+test "a pad that's dragged over a fish shelters it, until it's dragged away" {
+  var world = World([:lone, :small_groups, :school])
+  (pad, pen) = (each(0..pad_count), each(0..3))
+  world.has_trees = false
+  k = fish_where(world, pen, one => one.brightness == 75 and one.pose.spot.y > 5)
+
+  move_and_step(edit world, pad, world.pond.pens[pen].fish[k].pose.spot - light.slant)
+  expect world.pond.pens[pen].fish[k].tally == Tally { shade: 1, exposure: 1 }
+  move_and_step(edit world, pad, world.pond.pen_size)
+  expect world.pond.pens[pen].fish[k].tally == Tally { shade: 1, exposure: 2 }
+}
+
+test "the lens exposes a fish that's under the trees" {
+  var world = World([:lone, :small_groups, :school])
+  pen = each(0..3)
+  k = fish_where(world, pen, one => {
+    one.brightness < 20
+      and world.light().above_pads(one.pose.spot) == world.light().at(one.pose.spot)
+  })
+
+  move_and_step(edit world, props.lens, world.pond.pens[pen].fish[k].pose.spot)
+  expect world.pond.pens[pen].fish[k].brightness == 100
+}
+
+type Act = drag(PropId, u8, u8) | toggle_trees | resize(is_tall: Bool) | restart | frame(Pace, u8)
+
+test "whatever the viewer does, the fish only ever step in the light as it's arranged" (
+  acts: List<Act>,
+) {
+  companies = [Company.lone, :small_groups]
+  var world = World(companies), model = copy world.pond
+  for act in acts {
+    match act {
+      :drag(prop, x, y) => world.props.send(prop, vec2(F32(x), F32(y)) / 255)
+      :toggle_trees => world.has_trees = not world.has_trees
+      :resize(is_tall) => {
+        size = if is_tall { vec2(60, 100) } else { vec2(100, 60) }
+        world.resize(size)
+        model.resize(size)
+      }
+      :restart => {
+        world.restart(companies)
+        model = Pond(companies, model.pen_size, world.age)
+        model.step(arranged_light(world, world.age - 1))
+      }
+      :frame(pace, milliseconds) => {
+        first = world.age
+        world.advance(F32(milliseconds) / 1000, pace)
+        for age in first..world.age { model.step(arranged_light(world, age)) }
+      }
+    }
+
+    expect world.pond == model
+  }
+}
+
+// The light at a step, worked out apart from `World.light`.
+fn arranged_light(world: World, age: Int) -> Light {
+  (size, time) = (world.pond.pen_size, F32(age) / 30)
+  radii: [F32; 5] = [5.6, 3.8, 4.6, 3.2, 8]
+  discs = List.filled_by(5, k => Disc { center: world.props.place(k) * size, radius: radii[k] })
+  Light {
+    boughs: sky.boughs_at(time, size, world.leafiness),
+    pads: [discs[0], discs[1], discs[2], discs[3]],
+    lens: discs[4],
+    time,
+  }
 }
 
 test "a restart releases other fish under the same light" {

@@ -20,6 +20,9 @@ const bank = srgb(0x07202e)
 pub data Scene { layout: Layout, light: Light, time: F32, dusk: F32 }
 
 pub fn Scene.draw(self, canvas: HTMLCanvasElement, world: World) {
+  // The viewer is shown the light that the fish feel.
+  proved require identical(@light, world.light())
+
   var frame = Frame.new(canvas)
 
   // The lit floor is drawn once and shown in every pen, so the pens can't look differently lit.
