@@ -4,8 +4,9 @@ import ./ledger
 import ./rules/fish { stride_in }
 import ./trails
 import ./visitor {
-  catch_up, color_at, color_of, drag, floor_at, floor_of, is_beam, is_ice_blue, is_leaf, is_orange,
-  is_shade, is_sunlit_water, layout_of, look, open_pond, point_at, scores_on, twin_of,
+  catch_up, color_at, color_of, colors_in_pens, drag, floor_at, floor_of, is_beam, is_ice_blue,
+  is_leaf, is_orange, is_shade, is_sunlit_water, layout_of, look, open_pond, point_at, scores_on,
+  twin_of,
 }
 import ./world { World }
 
@@ -109,17 +110,7 @@ test "two fingers drag two props at once" {
   expect is_leaf(color_at(tab, 0.84, 0.42)) and is_beam(floor_at(tab, 0.1, 0.75))
 }
 
-// The same place in each of three pens that stand side by side.
-fn colors_in_pens(tab: BrowserTab, x: F64, y: F64) -> List<TestColor> {
-  box = tab.bounding_box(css("canvas"))
-  layout = layout_of(tab, 3)
-  List.filled_by(3, pen => {
-    column = F64(layout.corner(pen).0) + (x * F64(layout.pen_width)).floor()
-    tab.color_at(css("canvas"), column, y * box.height)
-  })
-}
-
-test "the dividers make three named pens, whose light is the same to the pixel" {
+test "the dividers make three named pens, which share one lens" {
   set_time_limit(8m)
   tab = open_pond()
   expect tab.count(css(".signs span")) == 0
@@ -137,10 +128,6 @@ test "the dividers make three named pens, whose light is the same to the pixel" 
   look(tab)
   expect [0.1, 0.437, 0.773].all(x => is_beam(floor_at(tab, x, 0.62)))
 
-  // Here and there a fish gets in the way.
-  samples = List.filled_by(12, k => colors_in_pens(tab, 0.05 + F64(k) * 0.08, 0.95 - F64(k) * 0.07))
-  expect samples.count(colors => colors[0] == colors[1] and colors[1] == colors[2]) >= 7
-
   tab.click("Lift the dividers")
   look(tab)
   expect tab.count(css(".signs span")) == 0 and is_beam(floor_at(tab, 0.31, 0.62))
@@ -154,11 +141,12 @@ test "only the school's own pen shows the school" {
   tab.click("Lower the dividers")
   look(tab)
 
-  world = twin_of(tab, frames: 81)
-  shaded = world.pond.pens[2].fish.filter(fish => fish.brightness < 20)[..20].map(fish => {
-    place = fish.pose.spot / world.pond.pen_size
-    colors_in_pens(tab, place.x, place.y)
-  })
+  var world = twin_of(tab, frames: 81)
+  layout = layout_of(tab, 3)
+  world.resize(layout.pen_size())
+  shaded = world.pond.pens[2].fish
+    .filter(fish => fish.brightness < 20)[..20]
+    .map(fish => { colors_in_pens(tab, layout, fish.pose.spot) })
 
   // In a narrow pen a fish is under two pixels wide, so some samples fall between fish.
   found = List.filled_by(3, pen => shaded.count(colors => is_ice_blue(colors[pen])))

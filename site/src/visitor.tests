@@ -1,8 +1,9 @@
 // What the page's tests do as a visitor would: open the pond, touch it and look at it.
-import shading { Vec2 }
+import shading { Vec2, floor }
 import test_tabs { BrowserTab, TestColor, css, open_blank_tab, wait }
 import ./layout { Layout, PenCount }
 import ./rules/fish { Tally }
+import ./trails { place_of }
 import ./world { World }
 
 const frame_rate = 10
@@ -99,6 +100,32 @@ pub fn floor_of(tab: BrowserTab, world: World, spot: Vec2) -> TestColor {
 // The color at a spot that's given in the world's units.
 pub fn color_of(tab: BrowserTab, world: World, spot: Vec2) -> TestColor {
   color_at(tab, spot.x / world.pond.pen_size.x, spot.y / world.pond.pen_size.y)
+}
+
+// The color at the same spot in each of the three pens, while the dividers are down.
+pub fn colors_in_pens(tab: BrowserTab, layout: Layout, spot: Vec2) -> List<TestColor> {
+  // This is the middle of a pixel, since a point on its edge can be rounded into the one before.
+  pixel = (spot / layout.pixel_size()).map(floor) + 0.5
+  List.filled_by(3, pen => {
+    (left, top) = layout.corner(pen)
+    tab.color_at(css("canvas"), F64(left) + F64(pixel.x), F64(top) + F64(pixel.y))
+  })
+}
+
+// Whether the water at a spot is in plain view, away from the dividers, the pads and the lens.
+pub fn is_in_view(world: World, spot: Vec2) -> Bool {
+  (light, from_walls) = (world.light(), spot.min(world.pond.pen_size - spot))
+  min(from_walls.x, from_walls.y) > 2
+    and light.pads.all(pad => (spot - pad.center).length() > pad.radius + 0.5)
+    and (spot - light.lens.center).length() > light.lens.radius * 1.5
+}
+
+// Whether a spot is away from one pen's fish, their shadows, and this many marks of their trails.
+pub fn is_clear_of(world: World, pen: Size, mark_count: Size, spot: Vec2) -> Bool {
+  size = world.pond.pen_size
+  marks = world.trails[pen].latest(mark_count, world.pond.pens[pen], size)
+  world.pond.pens[pen].fish.all(one => (one.pose.spot - spot).length() > 3)
+    and marks.all(mark => (place_of(mark) * size - spot).length() > 1.2)
 }
 
 pub fn is_sunlit_water(color: TestColor) -> Bool {
