@@ -102,6 +102,33 @@ fn arranged_light(world: World, age: Int) -> Light {
   }
 }
 
+test "each pen's trails are where its own fish have been, and how bright it was there" {
+  var world = World([:lone, :small_groups, :school]), history = List<Pond>()
+  for _ in 0..5 {
+    for _ in 0..3 {
+      world.step()
+      if world.pond.steps % 3 == 0 { history.push(world.pond) }
+    }
+  }
+
+  history.push(world.pond)
+  size = world.pond.pen_size
+  for number, pen in world.pond.pens {
+    rows = world.trails[number].latest(100, pen, size).chunks(24).map(row => row.list())
+    expect rows.size == history.size
+    for k in 0..24 {
+      // One fish has left the whole of each trail.
+      expect any fish in 0..pen.fish.size {
+        every moment, pond in history {
+          (mark, one) = (rows[moment][k], pond.pens[number].fish[fish])
+          (trails.place_of(mark) * size - one.pose.spot).length() < 0.02
+            and trails.brightness_of(mark) == F32(one.brightness)
+        }
+      }
+    }
+  }
+}
+
 test "a restart releases other fish under the same light" {
   var world = World([:lone])
   first_fish = world.pond.pens[0].fish[0].pose.spot
