@@ -24,6 +24,16 @@ pub fn Ledger.new(pen_count: Size) -> Ledger { Ledger { pens: List.filled(pen_co
 
 // Call this after each step, with the light that the step had.
 pub fn Ledger.note(edit self, pond: Pond, light: Light) {
+  proved require @pens.size == pond.pens.size
+  claim @pens.size == old @pens.size
+
+  // Every pen is entered at the same step, each with the counts of its own fish.
+  claim if pond.steps % steps_per_entry == 0 {
+    every number, account in @pens { pond.pens[number].adds_up_to(account.total, pond.steps) }
+  } else {
+    identical(self, old self)
+  }
+
   if pond.steps % steps_per_entry != 0 { return }
   for number in 0..@pens.size { @pens[number].enter(pond.score(number)) }
   for _ in 0..probe_count {

@@ -30,6 +30,13 @@ pub type World {
   age: Int = 0,
   steps_due: F32 = 0,
 }
+  claim @ledger.pens.size == @pond.pens.size and @trails.size == @pond.pens.size
+  // The scores that the viewer compares have one count for each fish at each of the same steps.
+  claim every number, account in @ledger.pens {
+    steps_scored = @pond.steps - @pond.steps % ledger.steps_per_entry
+    account.total.shade + account.total.exposure
+      == @pond.pens[number].company.fish_count() * steps_scored
+  }
 
 pub fn World.new(companies: [Company]) -> World {
   var world = World { pond: Pond([], vec2(100, 60), 0), ledger: Ledger(0), trails: [] }
@@ -40,6 +47,9 @@ pub fn World.new(companies: [Company]) -> World {
 // Releases new fish in all the pens at once, so that their scores cover the same steps. The light
 // carries on as it was.
 pub fn World.restart(edit self, companies: [Company]) {
+  claim @pond.steps == 1 and @pond.pens.size == companies.size
+  claim every number, pen in @pond.pens { pen.company == companies[number] }
+
   @pond = Pond(companies, @pond.pen_size, @age + 1)
   @ledger = Ledger(companies.size)
   @trails = companies.map(_ => Trails())
@@ -75,6 +85,13 @@ fn World.step(edit self) {
   // The fish take one step, in the light that the viewer has arranged, and nothing else moves them.
   claim identical(@pond, stepped(old @pond, old @light()))
   claim identical(@props, old @props)
+  claim if @pond.steps % ledger.steps_per_entry == 0 {
+    every number, account in @ledger.pens {
+      @pond.pens[number].adds_up_to(account.total, @pond.steps)
+    }
+  } else {
+    identical(@ledger, old @ledger)
+  }
 
   light = @light()
   @pond.step(light)

@@ -1,7 +1,7 @@
 // The fish that share one pen.
 import math { tau }
 import shading { Vec2, direction, noise, random, sqrt, vec2 }
-import ./fish { Fish, Pose, brightness_of, keep_inside }
+import ./fish { Fish, Pose, Tally, brightness_of, keep_inside }
 import ./light { Light }
 import ./steering
 
@@ -79,6 +79,12 @@ pub spec fn Pen.has_moved(self, before: Pen, size: Vec2, step: Int) -> Bool {
   @fish.size == before.fish.size and every k, one in @fish {
     identical(one.pose.heading, headings[k]) and one.has_swum(before.fish[k], size)
   }
+}
+
+// Says that a total has the shade of all this pen's fish, and one count for each at each step.
+pub spec fn Pen.adds_up_to(self, total: Tally, steps: Int) -> Bool {
+  total.shade == @fish.sum(one => one.tally.shade)
+    and total.shade + total.exposure == @company.fish_count() * steps
 }
 
 fn next_headings(poses: [Pose], company: Company, size: Vec2, step: Int) -> List<Vec2> {

@@ -90,8 +90,7 @@ pub fn Pond.resize(edit self, pen_size: PenSize) {
 // The counts of all the fish in one pen.
 pub fn Pond.score(self, number: Size) -> Tally {
   require number < @pens.size
-  claim result.shade == @pens[number].fish.sum(one => one.tally.shade)
-  claim result.shade + result.exposure == @pens[number].company.fish_count() * @steps
+  claim @pens[number].adds_up_to(result, @steps)
 
   var total = Tally {}
   for k, one in @pens[number].fish {
