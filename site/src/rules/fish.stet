@@ -28,7 +28,12 @@ pub fn Tally.count(edit self, brightness: Brightness) {
 pub data Fish { pose: Pose, brightness: Brightness = 0, tally: Tally = Tally {} }
 
 // `level` is an amount of light from 0.0 to 1.0.
-pub fn brightness_of(level: F32) -> Brightness { (level * 100).to_int_clamped(0, 100) }
+pub fn brightness_of(level: F32) -> Brightness {
+  // It's the level in whole percents, rounded down, with a little room for an F32's own rounding.
+  claim if 0 <= level <= 1 { -0.001 <= F64(level) * 100 - F64(result) <= 1.001 }
+
+  (level * 100).to_int_clamped(0, 100)
+}
 
 pub fn speed_in(brightness: Brightness) -> Speed { 200 + 13 * brightness }
 
@@ -90,7 +95,18 @@ pub fn keep_inside(spot: Vec2, size: Vec2) -> Vec2 {
   claim if size.x >= 0 and size.y >= 0 { 0 <= result.x <= size.x and 0 <= result.y <= size.y }
   claim if 0 <= spot.x <= size.x and 0 <= spot.y <= size.y { result == spot }
 
+  // A wall only holds a fish back. It never carries one along itself, or across the pen.
+  claim if size.x >= 0 and size.y >= 0 {
+    is_held_back(result.x, spot.x, size.x) and is_held_back(result.y, spot.y, size.y)
+  }
+
   vec2(keep_within(spot.x, size.x), keep_within(spot.y, size.y))
+}
+
+spec fn is_held_back(kept: F32, x: F32, limit: F32) -> Bool {
+  (if x < 0 { kept == 0 })
+    and (if 0 <= x <= limit { kept == x })
+    and (if x > limit { kept == limit })
 }
 
 // Unlike `clamp`, this doesn't let a NaN through.

@@ -91,8 +91,18 @@ fn next_headings(poses: [Pose], company: Company, size: Vec2, step: Int) -> List
   require poses.size == company.fish_count()
   claim result.size == poses.size
 
+  // A fish heeds only its own group.
+  claim every group in 0..company.group_count {
+    is_steered_apart(result, poses, company, group, size, step)
+  }
+
   var headings = List<Vec2>()
   for group in 0..company.group_count {
+    invariant headings.size == group * company.group_size
+    invariant every done in 0..group {
+      is_steered_apart(headings, poses, company, done, size, step)
+    }
+
     first = group * company.group_size
     headings.append(
       steering.next_headings(poses[first..first + company.group_size], size, first, step)
@@ -100,4 +110,21 @@ fn next_headings(poses: [Pose], company: Company, size: Vec2, step: Int) -> List
   }
 
   headings
+}
+
+// Says that one group's headings are those that it would get with no other fish in the pen.
+spec fn is_steered_apart(
+  headings: [Vec2],
+  poses: [Pose],
+  company: Company,
+  group: Int,
+  size: Vec2,
+  step: Int,
+) -> Bool {
+  (first, end) = (group * company.group_size, (group + 1) * company.group_size)
+  0 <= first <= end <= min(headings.size, poses.size)
+    and identical(
+      headings[first..end],
+      steering.next_headings(poses[first..end], size, first, step)[..],
+    )
 }

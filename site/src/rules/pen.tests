@@ -31,6 +31,23 @@ test "a lone fish takes no notice of the others" {
   expect pen.fish[0] == mixed_up.fish[0]
 }
 
+test "a group heeds all of its own fish, and no others" {
+  (company, size_of_group) = each((Company.small_groups, 4), (Company.shoals, 25))
+  expect company.group_size == size_of_group
+  moved = each(0, size_of_group - 1, size_of_group, company.fish_count() - 1)
+
+  // All the groups start in one place, so every fish could see the one that's moved.
+  var pen = Pen(company, size, 1)
+  for k in 0..pen.fish.size { pen.fish[k].pose.spot = size / 2 + direction(F32(k)) * 3 }
+  var disturbed = copy pen
+  disturbed.fish[moved].pose.spot = size / 2
+  run(edit pen, clear_sky(), 2)
+  run(edit disturbed, clear_sky(), 2)
+  for k, one in pen.fish {
+    expect (one != disturbed.fish[k]) == (k / size_of_group == moved / size_of_group)
+  }
+}
+
 test "a school with one flank in shade swings toward it" {
   side: F32 = each(-1, 1)
   var pen = Pen(:school, size, 1)
