@@ -133,6 +133,21 @@ test "the dividers make three named pens, which share one lens" {
   expect tab.count(css(".signs span")) == 0 and is_beam(floor_at(tab, 0.31, 0.62))
 }
 
+test "a prop stays under the pointer if the dividers are lowered or lifted during its drag" {
+  set_time_limit(8m)
+  tab = open_pond()
+  point_at(tab, 0.55, 0.3)
+  tab.pointer_down()
+  for (x, y) in [(0.8, 0.45), (0.7, 0.55)] {
+    tab.press("d")
+    wait(100ms)
+    point_at(tab, x, y)
+    wait(1s)
+    look(tab)
+    expect is_beam(floor_at(tab, x, y))
+  }
+}
+
 test "only the school's own pen shows the school" {
   set_time_limit(8m)
   tab = open_pond()

@@ -1,11 +1,12 @@
 // Moving the props, by a mouse, by several fingers at once or by the keys.
 import shading { Vec2, vec2 }
+import ./layout { PenCount }
 import ./props { PropId }
 import ./session
 
 // `offset` goes from the pointer to the prop's center. A drag belongs to the pen that it began in,
-// so a prop doesn't jump when the pointer crosses a divider.
-data Grip { prop: PropId, pen: Size, offset: Vec2 }
+// so a prop doesn't jump when the pointer crosses a divider. That's one of `pen_count` pens.
+data Grip { prop: PropId, pen: Size, pen_count: PenCount, offset: Vec2 }
 
 // The key is the pointer's id.
 var grips = Map<Int, Grip>()
@@ -20,13 +21,13 @@ pub live is_dragging = @grips.size > 0
 // Pressing on open water calls the lens over.
 pub fn press(event: PointerEvent) {
   if event.button != 0 { return }
-  pen = session.layout.pen_at(on_canvas(event))
+  (pen, pen_count) = (session.layout.pen_at(on_canvas(event)), session.layout.pen_count)
   place = session.layout.place_in(pen, on_canvas(event))
   if prop_at(place) is some(prop) {
-    @grips[event.id] = Grip { prop, pen, offset: session.world.props.place(prop) - place }
+    @grips[event.id] = Grip { prop, pen, pen_count, offset: session.world.props.place(prop) - place }
     session.tap_prop(prop)
   } else {
-    @grips[event.id] = Grip { prop: props.lens, pen, offset: Vec2.zero() }
+    @grips[event.id] = Grip { prop: props.lens, pen, pen_count, offset: Vec2.zero() }
   }
 
   @has_moved_anything = true
@@ -35,7 +36,12 @@ pub fn press(event: PointerEvent) {
 
 pub fn follow(event: PointerEvent) {
   point = on_canvas(event)
-  if @grips.get(event.id) is some(grip) {
+  if edit @grips.get(event.id) is some(grip) {
+    // If the dividers have moved since, the drag carries on in the pen that's under the pointer.
+    if grip.pen_count != session.layout.pen_count {
+      (grip.pen, grip.pen_count) = (session.layout.pen_at(point), session.layout.pen_count)
+    }
+
     session.send_prop(grip.prop, session.layout.place_in(grip.pen, point) + grip.offset)
   } else {
     @is_over_prop =
