@@ -6,7 +6,7 @@ A shallow pond in the browser, drawn by WebGPU. Its fish can't tell which way th
 - **Turn on long trails** to see the last half minute of their fortunes.
 - You can also pause, run fast, restart, or take the trees away. About explains it, and lists the keys.
 
-Left alone, about a quarter of the floor is shaded. Lone fish spend about 40% of their time in shade, groups of 4 about 55%, and the school about 75%. Shoals of 25 do nearly as well as the school, and sometimes better.
+Left alone, about a quarter of the floor is shaded. Lone fish spend about 45% of their time in shade, groups of 4 about 60%, and shoals of 25 and the school about 75%. Those are averages, and in one run of a few minutes the school can be off by 10 points or more.
 
     stet run      # builds it, and serves it at http://127.0.0.1:8080
     stet prove    # proves the claims

@@ -149,3 +149,21 @@ test "left to itself, more company means more shade, in a wide pen or a tall one
   scores = world.ledger.pens.map(account => percent_in_shade(account.total) else 0)
   expect floor + 5 < scores[0] and scores[0] + 5 < scores[1] and scores[1] + 5 < scores[2]
 }
+
+// Each run lasts for two of the boughs' rounds. One run says little, least of all for the school.
+test "the shares of shade are those that README.md gives, on average over eight runs" {
+  set_time_limit(15m)
+  companies = [Company.lone, :small_groups, :shoals, :school]
+  var world = World(companies), sums = [0, 0, 0, 0]
+  for size in [vec2(120, 50), vec2(100, 60), vec2(77, 78), vec2(60, 100)] {
+    world.resize(size)
+    for _ in 0..2 {
+      world.restart(companies)
+      for _ in 0..260 * steps_per_second { world.step() }
+      expect 22 <= (percent_in_shade(world.ledger.floor) else 0) <= 28
+      for pen, account in world.ledger.pens { sums[pen] += percent_in_shade(account.total) else 0 }
+    }
+  }
+
+  for pen, figure in [45, 60, 75, 75] { expect (F64(sums[pen]) / 8 - F64(figure)).abs() <= 5 }
+}
