@@ -24,7 +24,13 @@ pub fn press(event: PointerEvent) {
   (pen, pen_count) = (session.layout.pen_at(on_canvas(event)), session.layout.pen_count)
   place = session.layout.place_in(pen, on_canvas(event))
   if prop_at(place) is some(prop) {
-    @grips[event.id] = Grip { prop, pen, pen_count, offset: session.world.props.place(prop) - place }
+    @grips[event.id] = Grip {
+      prop,
+      pen,
+      pen_count,
+      offset: session.world.props.place(prop) - place,
+    }
+
     session.tap_prop(prop)
   } else {
     @grips[event.id] = Grip { prop: props.lens, pen, pen_count, offset: Vec2.zero() }

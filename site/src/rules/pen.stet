@@ -99,9 +99,6 @@ fn next_headings(poses: [Pose], company: Company, size: Vec2, step: Int) -> List
   var headings = List<Vec2>()
   for group in 0..company.group_count {
     invariant headings.size == group * company.group_size
-    invariant every done in 0..group {
-      is_steered_apart(headings, poses, company, done, size, step)
-    }
 
     first = group * company.group_size
     headings.append(

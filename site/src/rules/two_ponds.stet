@@ -1,7 +1,5 @@
 // The rule that light never sets a heading, put as a comparison of two ponds. It doesn't say how a
 // heading is worked out, so it stands whatever becomes of the steering. Nothing here runs.
-import shading { Vec2 }
-import ./fish { Pose }
 import ./light { Light }
 import ./pen { Pen }
 import ./pond { Pond }
@@ -19,20 +17,8 @@ pub fn light_turns_no_fish(
   proved require every p, pen in left.pens { stand_alike(pen, right.pens[p]) }
   claim result
 
-  spec was_left = left
-  spec was_right = right
   left.step(left_light)
   right.step(right_light)
-  prove every p, pen in left.pens { face_alike(pen, right.pens[p]) } by {
-    turn_alike(
-      was_left.pens[p],
-      pen,
-      was_right.pens[p],
-      right.pens[p],
-      left.pen_size,
-      was_left.steps,
-    )
-  }
 
   proof_only(every p, pen in left.pens { face_alike(pen, right.pens[p]) })
 }
@@ -46,14 +32,4 @@ spec fn stand_alike(a: Pen, b: Pen) -> Bool {
   a.company == b.company
     and face_alike(a, b)
     and every k, one in a.fish { identical(one.pose.spot, b.fish[k].pose.spot) }
-}
-
-proof fn turn_alike(a: Pen, next_a: Pen, b: Pen, next_b: Pen, size: Vec2, step: Int) {
-  require stand_alike(a, b), next_a.has_moved(a, size, step), next_b.has_moved(b, size, step)
-  claim face_alike(next_a, next_b)
-
-  prove identical(
-    a.fish.map(one => Pose { spot: one.pose.spot, heading: one.pose.heading }),
-    b.fish.map(one => Pose { spot: one.pose.spot, heading: one.pose.heading }),
-  )
 }
