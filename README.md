@@ -14,20 +14,28 @@ Left alone, about a quarter of the floor is shaded. Lone fish spend about 45% of
 
 ## Its rules
 ### Proved
-These are claims in site/src/rules, about every step that finishes. Other modules can only change the `Pond` through its own methods.
+These are claims in site/src/rules, world.stet and ledger.stet. Other modules can only change the `Pond` through its own methods, and the page can only step it through `World.step`.
 
-- **Light never sets a heading.** The heading that a step gives a fish is worked out from where the fish in its pen were, which way they faced, the pen's size and the step's number, and from nothing else.
-- **Light sets a fish's speed.** A fish moves straight along its heading by the stride for the brightness that it feels, unless a wall stops it. A brighter spot always gives a longer stride, and no stride is zero.
+- **Light never sets a heading.** The heading that a step gives a fish is worked out from where the fish in its group were, which way they faced, their numbers, the pen's size and the step's number, and from nothing else. So if two ponds are alike in those, their fish face the same ways after a step, whatever light each has had or gets now. Resizing the pens turns no fish.
+- **Light sets a fish's speed.** A fish moves along its heading by the stride for the brightness that it feels, which is the light's level in whole percents. A wall only holds it back. A greater brightness always gives a longer stride, and no stride is zero.
 - **Every pen gets the same light.** At each step, every fish in every pen feels one and the same pattern, at its own spot. The pens all have one size.
-- **Every fish adds one count at each step:** to shade if it feels less than 38% of full light, which is about half of the open sun, and otherwise to exposure. So a pen's two totals add up to its fish times the steps, which are the same for all pens. Resizing the pens changes no count.
+- **That's the light that the viewer arranges.** It has the lens and each pad where they are at that moment, and a frame is drawn from the same `World.light`.
+- **Every fish adds one count at each step:** to shade if it feels less than 38% of full light, which is about half of the open sun, and otherwise to exposure. Resizing the pens changes no count.
+- **The scores can be fairly compared.** Every 15 steps, all the pens' totals are entered at once, each from its own fish. So a pen's two totals add up to its fish times the steps, which are the same for all pens. A share of shade is rounded to the nearest percent.
 - **No fish is lost, or leaves its pen.**
 
-It's also proved, in ledger.stet, that a share of shade is rounded to the nearest percent.
+### Where the proofs stop
+- They're about calls that finish. It isn't proved that a step can't panic, and some indexes and sums are checked as it runs.
+- They use `Light.at` and the steering as they are. What pattern the light makes, which way the steering turns a fish, and that a heading stays 1.0 long are only tested.
+- They cover one step at a time, and a frame that takes no step. That a frame's steps follow one another with nothing in between is tested, against a plain model under generated drags, resizes and restarts.
+- They end at the values that go to the shaders and the scoreboard, and begin after a pointer or a key has moved a prop.
 
 ### Only tested
-- The pattern of light itself, and how its level becomes a brightness. The claims use those functions as they are.
-- That companions stay together, that a school swings toward its shaded flank, and that the school beats the groups of 4, which beat lone fish. Those are tendencies, tried in a few long runs, and a short run can go the other way.
-- All that the page shows: the floor, the fish, the trails, the pads, the lens, the ripples, the dividers and the scoreboard. The tests read pixels from a software GPU, and it hasn't been run on a real one.
+- That companions stay together, that a school swings toward its shaded flank, and that the school beats the groups of 4, which beat lone fish. Those are tendencies, tried in a few seeded runs, so even a harmless change to the steering can tip one of them.
+- The shares of shade that are given above. The fish's are held to within 5 points, as averages of eight runs in pens of four shapes, and the floor's to within 3.
+- All that the page shows: the floor, the fish, the trails, the pads, the lens, the ripples, the dividers and the scoreboard. That includes that each pen's floor is dark where the fish feel shade, and that each pen shows only its own fish and trails. The tests read pixels from a software GPU, and it hasn't been run on a real one.
+
+A page test runs a twin of the page's world beside it, which agrees with it to the last count. The twin says where the fish and the trails are, and what the scores should be.
 
 ### Where the brief was silent
 - A fish heeds only its own group, and swims through any other. That lets a pen hold 24 lone fish or 9 small groups, so that its score isn't one fish's luck.
@@ -42,7 +50,7 @@ It's all in site/src. Start with rules/pen.stet, and then rules/steering.stet.
 
 | | |
 |-|-|
-| rules/ | The light, the fish, the pens and the pond. They run on the CPU, 30 steps a second. |
+| rules/ | The light, the fish, the pens and the pond. They run on the CPU, 30 steps a second. two_ponds.stet is only a proof. |
 | world.stet | Runs the pond under its light, with the props that the viewer moves, the trails and the ledger of scores. |
 | draw/ | The shaders. scene.stet has the order of the passes. They call the same `Light.at` that the fish do. |
 | app.stet, session.stet | The page and its state. hands.stet and commands.stet take the input. |
