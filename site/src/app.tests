@@ -42,6 +42,17 @@ test "a fish is orange in the sun, and ice blue in the shade" {
   expect shaded.count(is_ice_blue) >= 9 and not shaded.any(is_orange)
 }
 
+test "a paused fish turns orange when its shade is taken away" {
+  set_time_limit(8m)
+  tab = open_pond()
+  tab.click("Pause")
+  tab.click("Trees")
+  wait(1s)
+  look(tab)
+  uncovered = fish_colors(tab, twin_of(tab, frames: 1), 0, 10)
+  expect uncovered.count(is_orange) >= 9 and not uncovered.any(is_ice_blue)
+}
+
 test "the floor shows open sun, a bough's shadow and the lens's beam" {
   set_time_limit(8m)
   tab = open_pond()
