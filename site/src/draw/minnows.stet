@@ -5,14 +5,21 @@ import math { tau }
 import shading { Quad, Rgba, Vec2, black, random, rgb, saturate, sin, smoothstep, sqrt, vec2 }
 import ../rules/fish { Fish, darkest_exposure, stride_in }
 import ../rules/light { slant }
+import ../world { World }
 
 // `beat` is the angle that the tail has reached in its cycle. `warmth` runs from 0.0 in shade to
 // 1.0 in the sun, and so does `luck`, which makes some fish larger and brighter than others.
 pub data Minnow { center: Vec2, heading: Vec2, beat: F32, warmth: F32, luck: F32 }
 
+// One pen's fish, as they look now.
+pub fn of_pen(world: World, pen: Size) -> List<Minnow> {
+  fish = world.pond.pens[pen].fish
+  List.filled_by(fish.size, k => Minnow(fish[k], k, world.lag()))
+}
+
 // `lag` is the part of the last step that shouldn't show yet. Frames come more often than
 // steps, and this keeps them smooth.
-pub fn Minnow.new(fish: Fish, number: Int, lag: F32) -> Minnow {
+fn Minnow.new(fish: Fish, number: Int, lag: F32) -> Minnow {
   (luck, is_shaded) = (random(number), fish.brightness < darkest_exposure)
 
   // A tail beats twice in 30 steps of shade, and five times in 30 steps of exposure.
