@@ -3,8 +3,8 @@
 import graphics { Fragment }
 import math { tau }
 import shading { Quad, Rgba, Vec2, black, random, rgb, saturate, sin, smoothstep, sqrt, vec2 }
-import ../rules/fish { Fish, darkest_exposure, stride_in }
-import ../rules/light { slant }
+import ../rules/fish { Fish, brightness_of, darkest_exposure, stride_in }
+import ../rules/light { Light, slant }
 import ../world { World }
 
 // `beat` is the angle that the tail has reached in its cycle. `warmth` runs from 0.0 in shade to
@@ -13,23 +13,25 @@ pub data Minnow { center: Vec2, heading: Vec2, beat: F32, warmth: F32, luck: F32
 
 // One pen's fish, as they look now.
 pub fn of_pen(world: World, pen: Size) -> List<Minnow> {
-  fish = world.pond.pens[pen].fish
-  List.filled_by(fish.size, k => Minnow(fish[k], k, world.lag()))
+  (fish, light) = (world.pond.pens[pen].fish, world.light())
+  List.filled_by(fish.size, k => Minnow(fish[k], k, world.lag(), light))
 }
 
 // `lag` is the part of the last step that shouldn't show yet. Frames come more often than
 // steps, and this keeps them smooth.
-fn Minnow.new(fish: Fish, number: Int, lag: F32) -> Minnow {
+fn Minnow.new(fish: Fish, number: Int, lag: F32, light: Light) -> Minnow {
   (luck, is_shaded) = (random(number), fish.brightness < darkest_exposure)
 
   // A tail beats twice in 30 steps of shade, and five times in 30 steps of exposure.
   beats = F32((fish.tally.shade * 2 + fish.tally.exposure * 5) % 30)
     - lag * (if is_shaded { 2 } else { 5 })
+  center = fish.pose.spot - fish.pose.heading * (stride_in(fish.brightness) * lag)
   Minnow {
-    center: fish.pose.spot - fish.pose.heading * (stride_in(fish.brightness) * lag),
+    center,
     heading: fish.pose.heading,
     beat: (beats / 30 + luck * 17) * tau,
-    warmth: warmth_at(F32(fish.brightness)),
+    // This isn't what the fish last felt, since the light can change while it's paused.
+    warmth: warmth_at(F32(brightness_of(light.at(center)))),
     luck,
   }
 }
