@@ -159,6 +159,21 @@ test "a prop stays under the pointer if the dividers are lowered or lifted durin
   }
 }
 
+test "a prop stays under the pointer if the window is turned upright during its drag" {
+  set_time_limit(8m)
+  tab = open_pond()
+  tab.click("Lower the dividers")
+  wait(100ms)
+  point_at(tab, 0.85, 0.3)
+  tab.pointer_down()
+  tab.resize(500, 900)
+  wait(100ms)
+  point_at(tab, 0.6, 0.15)
+  wait(1s)
+  look(tab)
+  expect is_beam(floor_at(tab, 0.6, 0.15))
+}
+
 test "only the school's own pen shows the school" {
   set_time_limit(8m)
   tab = open_pond()
