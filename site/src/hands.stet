@@ -1,61 +1,35 @@
 // Moving the props, by a mouse, by several fingers at once or by the keys.
 import shading { Vec2, vec2 }
-import ./layout { PenCount }
+import ./grips { Grips, prop_at }
 import ./props { PropId }
 import ./session
 
-// `offset` goes from the pointer to the prop's center. A drag belongs to the pen that it began in,
-// so a prop doesn't jump when the pointer crosses a divider. That's one of `pen_count` pens.
-data Grip { prop: PropId, pen: Size, pen_count: PenCount, offset: Vec2 }
-
-// The key is the pointer's id.
-var grips = Map<Int, Grip>()
+var grips = Grips()
 
 // This is the one that the arrow keys move.
 var chosen = props.lens
 
 pub var has_moved_anything = false
 pub var is_over_prop = false
-pub live is_dragging = @grips.size > 0
+pub live is_dragging = not @grips.is_empty()
 
-// Pressing on open water calls the lens over.
 pub fn press(event: PointerEvent) {
   if event.button != 0 { return }
-  (pen, pen_count) = (session.layout.pen_at(on_canvas(event)), session.layout.pen_count)
-  place = session.layout.place_in(pen, on_canvas(event))
-  if prop_at(place) is some(prop) {
-    @grips[event.id] = Grip {
-      prop,
-      pen,
-      pen_count,
-      offset: session.world.props.place(prop) - place,
-    }
-
-    session.tap_prop(prop)
-  } else {
-    @grips[event.id] = Grip { prop: props.lens, pen, pen_count, offset: Vec2.zero() }
-  }
-
+  if prop_under(event) is some(prop) { session.tap_prop(prop) }
+  @grips.press(event.id, on_canvas(event), session.layout, session.world.props)
   @has_moved_anything = true
   follow(event)
 }
 
 pub fn follow(event: PointerEvent) {
-  point = on_canvas(event)
-  if edit @grips.get(event.id) is some(grip) {
-    // If the dividers have moved since, the drag carries on in the pen that's under the pointer.
-    if grip.pen_count != session.layout.pen_count {
-      (grip.pen, grip.pen_count) = (session.layout.pen_at(point), session.layout.pen_count)
-    }
-
-    session.send_prop(grip.prop, session.layout.place_in(grip.pen, point) + grip.offset)
+  if @grips.follow(event.id, on_canvas(event), session.layout) is some((prop, goal)) {
+    session.send_prop(prop, goal)
   } else {
-    @is_over_prop =
-      prop_at(session.layout.place_in(session.layout.pen_at(point), point)) is not none
+    @is_over_prop = prop_under(event) is not none
   }
 }
 
-pub fn release(event: PointerEvent) { _ = @grips.swap_remove(event.id) }
+pub fn release(event: PointerEvent) { @grips.release(event.id) }
 
 pub fn choose_next() {
   @chosen = if @chosen == props.lens { 0 } else { @chosen + 1 }
@@ -68,7 +42,9 @@ pub fn nudge(x: F32, y: F32) {
   session.nudge_prop(@chosen, vec2(x, y) * 3 / session.world.pond.pen_size)
 }
 
-fn prop_at(place: Vec2) -> PropId? { session.world.props.find(place, session.world.pond.pen_size) }
+fn prop_under(event: PointerEvent) -> PropId? {
+  prop_at(on_canvas(event), session.layout, session.world.props)
+}
 
 // From (0, 0) to (1, 1) across the canvas.
 fn on_canvas(event: PointerEvent) -> Vec2 {

@@ -1,0 +1,40 @@
+// Which pointer is holding which prop. A point runs from (0, 0) to (1, 1) across the canvas.
+import shading { Vec2 }
+import ./layout { Layout, PenCount }
+import ./props { PropId, Props, lens }
+
+// `offset` goes from the pointer to the prop's center. A drag belongs to the pen that it began in,
+// so a prop doesn't jump when the pointer crosses a divider. That's one of `pen_count` pens.
+data Grip { prop: PropId, pen: Size, pen_count: PenCount, offset: Vec2 }
+
+// The key is the pointer's id.
+pub type Grips { held: Map<Int, Grip> = Map() }
+
+pub fn Grips.new() -> Grips { Grips {} }
+
+pub fn Grips.is_empty(self) -> Bool { @held.size == 0 }
+
+pub fn prop_at(point: Vec2, layout: Layout, props: Props) -> PropId? {
+  props.find(layout.place_in(layout.pen_at(point), point), layout.pen_size())
+}
+
+// Takes hold of the prop that's at a point. On open water, it takes the lens by its center.
+pub fn Grips.press(edit self, pointer: Int, point: Vec2, layout: Layout, props: Props) {
+  (pen, touched) = (layout.pen_at(point), prop_at(point, layout, props))
+  offset = touched.map(prop => props.place(prop) - layout.place_in(pen, point)) else Vec2.zero()
+  @held[pointer] = Grip { prop: touched else lens, pen, pen_count: layout.pen_count, offset }
+}
+
+// The prop that a pointer holds, and the place where it should go now.
+pub fn Grips.follow(edit self, pointer: Int, point: Vec2, layout: Layout) -> (PropId, Vec2)? {
+  edit grip = try @held.get(pointer)
+
+  // If the dividers have moved since, the drag carries on in the pen that's under the pointer.
+  if grip.pen_count != layout.pen_count {
+    (grip.pen, grip.pen_count) = (layout.pen_at(point), layout.pen_count)
+  }
+
+  (grip.prop, layout.place_in(grip.pen, point) + grip.offset)
+}
+
+pub fn Grips.release(edit self, pointer: Int) { _ = @held.swap_remove(pointer) }
