@@ -1,11 +1,11 @@
 // Which pointer is holding which prop. A point runs from (0, 0) to (1, 1) across the canvas.
 import shading { Vec2 }
-import ./layout { Layout, PenCount }
+import ./layout { Layout }
 import ./props { PropId, Props, lens }
 
-// `offset` goes from the pointer to the prop's center. A drag belongs to the pen that it began in,
-// so a prop doesn't jump when the pointer crosses a divider. That's one of `pen_count` pens.
-data Grip { prop: PropId, pen: Size, pen_count: PenCount, offset: Vec2 }
+// `offset` goes from the pointer to the prop's center, in the world's units. A drag belongs to the
+// pen of `layout` that it began in, so a prop doesn't jump when the pointer crosses a divider.
+data Grip { prop: PropId, pen: Size, layout: Layout, offset: Vec2 }
 
 // The key is the pointer's id.
 pub type Grips { held: Map<Int, Grip> = Map() }
@@ -22,19 +22,17 @@ pub fn prop_at(point: Vec2, layout: Layout, props: Props) -> PropId? {
 pub fn Grips.press(edit self, pointer: Int, point: Vec2, layout: Layout, props: Props) {
   (pen, touched) = (layout.pen_at(point), prop_at(point, layout, props))
   offset = touched.map(prop => props.place(prop) - layout.place_in(pen, point)) else Vec2.zero()
-  @held[pointer] = Grip { prop: touched else lens, pen, pen_count: layout.pen_count, offset }
+  @held[pointer] = Grip { prop: touched else lens, pen, layout, offset: offset * layout.pen_size() }
 }
 
 // The prop that a pointer holds, and the place where it should go now.
 pub fn Grips.follow(edit self, pointer: Int, point: Vec2, layout: Layout) -> (PropId, Vec2)? {
   edit grip = try @held.get(pointer)
 
-  // If the dividers have moved since, the drag carries on in the pen that's under the pointer.
-  if grip.pen_count != layout.pen_count {
-    (grip.pen, grip.pen_count) = (layout.pen_at(point), layout.pen_count)
-  }
+  // If the pens have moved since, the drag carries on in the one that's under the pointer.
+  if grip.layout != layout { (grip.pen, grip.layout) = (layout.pen_at(point), layout) }
 
-  (grip.prop, layout.place_in(grip.pen, point) + grip.offset)
+  (grip.prop, layout.place_in(grip.pen, point) + grip.offset / layout.pen_size())
 }
 
 pub fn Grips.release(edit self, pointer: Int) { _ = @held.swap_remove(pointer) }
