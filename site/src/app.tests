@@ -121,6 +121,19 @@ test "two fingers drag two props at once" {
   expect is_leaf(color_at(tab, 0.84, 0.42)) and is_beam(floor_at(tab, 0.1, 0.75))
 }
 
+test "a second finger on open water doesn't snatch the lens from the first" {
+  set_time_limit(8m)
+  tab = open_pond()
+  (canvas, box) = (css("canvas"), tab.bounding_box(css("canvas")))
+  tab.finger_down(canvas, 0.55 * box.width, 0.3 * box.height, finger: 1)
+  tab.finger_down(canvas, 0.1 * box.width, 0.75 * box.height, finger: 2)
+  tab.finger_move(canvas, 0.7 * box.width, 0.5 * box.height, finger: 1)
+  tab.finger_move(canvas, 0.12 * box.width, 0.75 * box.height, finger: 2)
+  wait(1s)
+  look(tab)
+  expect is_beam(floor_at(tab, 0.7, 0.5))
+}
+
 test "the dividers make three named pens, which share one lens" {
   set_time_limit(8m)
   tab = open_pond()
