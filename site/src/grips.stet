@@ -9,6 +9,10 @@ data Grip { prop: PropId, pen: Size, layout: Layout, offset: Vec2 }
 
 // The key is the pointer's id.
 pub type Grips { held: Map<Int, Grip> = Map() }
+  // No two pointers ever pull at one prop.
+  claim every a, left in @held {
+    every b, right in @held { a == b or left.prop != right.prop }
+  }
 
 pub fn Grips.new() -> Grips { Grips {} }
 
@@ -20,6 +24,11 @@ pub fn prop_at(point: Vec2, layout: Layout, props: Props) -> PropId? {
 
 // Takes hold of the prop that's at a point. On open water, it takes the lens by its center.
 pub fn Grips.press(edit self, pointer: Int, point: Vec2, layout: Layout, props: Props) {
+  // Every other pointer keeps what it has.
+  claim every other, grip in old @held {
+    other == pointer or identical(@held.get(other), some(grip))
+  }
+
   (pen, touched) = (layout.pen_at(point), prop_at(point, layout, props))
   offset = touched.map(prop => props.place(prop) - layout.place_in(pen, point)) else Vec2.zero()
   @held[pointer] = Grip { prop: touched else lens, pen, layout, offset: offset * layout.pen_size() }

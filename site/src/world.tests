@@ -57,7 +57,12 @@ test "the lens exposes a fish that's under the trees" {
   expect world.pond.pens[pen].fish[k].brightness == 100
 }
 
-pub type Act = drag(PropId, u8, u8) | toggle_trees | resize(is_tall: Bool) | restart | frame(Pace, u8)
+pub type Act =
+  | drag(PropId, u8, u8)
+  | toggle_trees
+  | resize(is_tall: Bool)
+  | restart
+  | frame(Pace, u8)
 
 test "whatever the viewer does, the fish only ever step in the light as it's arranged" (
   acts: List<Act>,
