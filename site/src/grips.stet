@@ -22,16 +22,21 @@ pub fn prop_at(point: Vec2, layout: Layout, props: Props) -> PropId? {
   props.find(layout.place_in(layout.pen_at(point), point), layout.pen_size())
 }
 
-// Takes hold of the prop that's at a point. On open water, it takes the lens by its center.
+// Takes hold of the prop that's at a point, unless another pointer has it. On open water, it takes
+// the lens by its center.
 pub fn Grips.press(edit self, pointer: Int, point: Vec2, layout: Layout, props: Props) {
   // Every other pointer keeps what it has.
   claim every other, grip in old @held {
     other == pointer or identical(@held.get(other), some(grip))
   }
 
+  @release(pointer)
   (pen, touched) = (layout.pen_at(point), prop_at(point, layout, props))
-  offset = touched.map(prop => props.place(prop) - layout.place_in(pen, point)) else Vec2.zero()
-  @held[pointer] = Grip { prop: touched else lens, pen, layout, offset: offset * layout.pen_size() }
+  prop = touched else lens
+  if @held.any((_, grip) => grip.prop == prop) { return }
+
+  offset = touched.map(id => props.place(id) - layout.place_in(pen, point)) else Vec2.zero()
+  @held[pointer] = Grip { prop, pen, layout, offset: offset * layout.pen_size() }
 }
 
 // The prop that a pointer holds, and the place where it should go now.

@@ -40,3 +40,14 @@ test "a prop is held by the spot where it was taken, however the pens are rearra
     expect held == prop and (from_pointer - reach).length() < 0.01
   }
 }
+
+test "a prop that's let go can be taken by another pointer, or again by one whose release was lost" {
+  (layout, props, prop) = (Layout(1200, 600, 1), Props(), each(0..=lens))
+  var grips = Grips(), point = props.place(prop)
+  for pointer in [1, 2, 1] { grips.press(pointer, point, layout, props) }
+  expect grips.follow(1, point, layout)?.0 == prop and grips.follow(2, point, layout) is none
+
+  grips.release(1)
+  grips.press(2, point, layout, props)
+  expect grips.follow(2, point, layout)?.0 == prop and grips.follow(1, point, layout) is none
+}
