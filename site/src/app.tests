@@ -365,6 +365,17 @@ test "the keys move the lens and then a pad, and the hint goes away" {
   expect not tab.is_visible("Drag the lens or a lily pad.")
 }
 
+test "a key that's held down throws its switch just once" {
+  tab = open_tab("/")
+  (key, button) = each(("p", "Pause"), ("f", "Fast"), ("s", "Trees"), ("t", "Long trails"))
+  before = tab.attribute(button, "aria-pressed")
+  tab.key_down(key)
+  for _ in 0..3 {
+    tab.key_repeat(key)
+    expect tab.attribute(button, "aria-pressed") != before
+  }
+}
+
 test "the explanation opens and closes" {
   tab = open_tab("/")
   tab.click("About")
