@@ -49,5 +49,8 @@ pub fn with_keys() -> List<shortcuts.Command<Command>> {
 }
 
 pub fn press(key: KeyEvent) {
+  // Holding a key down keeps a prop moving, and does anything else just once.
+  claim before run(command) { not key.repeat or command is :left | :right | :up | :down }
+
   if @listener.press(key, with_keys()) is some(command) { run(command) }
 }
