@@ -357,7 +357,8 @@ test "the keys move the lens and then a pad, and the hint goes away" {
   (lens, pad) = (world.light().lens.center, world.light().pads[0].center)
   for _ in 0..6 { tab.press("down") }
   tab.press("n")
-  for _ in 0..5 { tab.press("up") }
+  tab.key_down("up")
+  for _ in 0..4 { tab.key_repeat("up") }
   wait(1s)
   look(tab)
   expect is_beam(floor_of(tab, world, lens + vec2(0, 18)))

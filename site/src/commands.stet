@@ -52,5 +52,6 @@ pub fn press(key: KeyEvent) {
   // Holding a key down keeps a prop moving, and does anything else just once.
   claim before run(command) { not key.repeat or command is :left | :right | :up | :down }
 
-  if @listener.press(key, with_keys()) is some(command) { run(command) }
+  pressed = @listener.press(key, with_keys()) else return
+  if not key.repeat or pressed is :left | :right | :up | :down { run(pressed) }
 }
