@@ -32,6 +32,16 @@ test "a fish turns back for a companion that has fallen behind, and not for one 
 
 test "a companion that's out of sight makes no difference" { expect swerve_for(vec2(-40, 20)) == 0 }
 
+test "a fish in a shoal turns toward the one companion in sight, whichever that is" {
+  pose = Pose { spot: vec2(50, 30), heading: east }
+  var shoal = List.filled(25, Pose { spot: vec2(5, 5), heading: east })
+  shoal[0] = pose
+  shoal[each(1..25)].spot = vec2(50, 38)
+  expect any step in 0..30 {
+    next_headings(shoal, pen_size, 0, step)[0].y > next_headings([pose], pen_size, 0, step)[0].y
+  }
+}
+
 test "a fish turns away from each wall" {
   outward = each(vec2(1, 0), vec2(0, 1), vec2(-1, 0), vec2(0, -1))
   spot = pen_size / 2 + outward * (pen_size / 2 - 1)
