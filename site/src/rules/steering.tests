@@ -59,3 +59,18 @@ test "a heading stays 1.0 long, and turns only a little" (fish: List<(u8, u8, u8
     expect heading.dot(group[number].heading) > 0.98
   }
 }
+
+type GroupSize = Int where 1 <= it <= 1000
+
+test "in a group of any size, a fish glances at every companion in time, and never at itself" (
+  size: GroupSize,
+) {
+  var seen = List.filled(size, false)
+  for step in 0..2000 {
+    offsets = glance_offsets(size, step)
+    expect Set.of(offsets).size == min(size - 1, glances)
+    for offset in offsets { seen[offset] = true }
+  }
+
+  expect seen == List.filled_by(size, offset => offset > 0)
+}
