@@ -49,8 +49,9 @@ pub fn next_headings(group: [Pose], pen_size: Vec2, seed: Int, step: Int) -> Lis
 fn glance_offsets(group_size: Int, step: Int) -> List<Int> {
   count = (group_size - 1).clamp(0, glances)
   List.filled_by(count, k => {
-    share = (group_size - 1) / count
-    1 + k * share + (random(step *% glances +% k) * F32(share)).to_int_clamped(0, share - 1)
+    first = k * (group_size - 1) / count
+    share = (k + 1) * (group_size - 1) / count - first
+    1 + first + (random(step *% glances +% k) * F32(share)).to_int_clamped(0, share - 1)
   })
 }
 
