@@ -325,6 +325,22 @@ test "without the trees, a bough's shadow is gone" {
   expect [0.2, 0.24, 0.28].count(x => is_sunlit_water(floor_at(tab, x, 0.5))) >= 2
 }
 
+test "once the trees are gone, the legend doesn't pass off the floor's average as its shade now" {
+  set_time_limit(8m)
+  tab = open_pond()
+  wait(3s)
+  var twin = twin_of(tab, frames: 31)
+  tab.click("Trees")
+  twin.has_trees = false
+  wait(2s)
+  catch_up(edit twin, tab, 20)
+
+  // The pads, which are all that's left, cover about 4%.
+  floor = ledger.percent_in_shade(twin.ledger.floor) else 0
+  expect floor > 15
+  expect tab.texts(css(".legend .floor")) == ["On average, shade has covered {floor}% of the floor"]
+}
+
 test "someone who prefers less motion finds the pond paused" {
   tab = open_blank_tab()
   tab.set_reduced_motion(true)
