@@ -33,3 +33,12 @@ test "the floor's score is the share of it that's shaded" {
   run(edit ledger, edit pond, light, 300)
   expect percent_in_shade(ledger.floor) == 22
 }
+
+test "the floor's score is an average over the same entries as the fish's" (shaded: List<Bool>) {
+  var pond = Pond([:lone], size, 1), ledger = Ledger(1)
+  for is_shaded in shaded {
+    light = if is_shaded { under_bough(size / 2, 1000) } else { clear_sky() }
+    run(edit ledger, edit pond, light, steps_per_entry)
+    expect percent_in_shade(ledger.floor) == percent_in_shade(ledger.pens[0].total)
+  }
+}
