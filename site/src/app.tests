@@ -227,7 +227,7 @@ test "the scoreboard has one count for each fish at each step" {
   expect scores_on(tab) == books.pens.map(account => account.total)
   floor = ledger.percent_in_shade(books.floor) else 0
   expect 20 < floor < 30
-  expect tab.texts(css(".legend .floor")) == ["Shade covers {floor}% of the floor"]
+  expect tab.texts(css(".legend .floor")) == ["On average, shade has covered {floor}% of the floor"]
 
   // Each pen's graph has its four entries, and the floor's line. In an SVG, y runs down.
   for pen, account in books.pens {
