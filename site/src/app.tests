@@ -415,6 +415,17 @@ test "on a phone the pens are stacked, and everything fits" {
   }
 }
 
+// This leaves room for the first word of any name, beside the menu's arrow.
+const narrowest_menu = 90.0
+
+test "in half of a phone's screen, the scores still have their names" {
+  set_time_limit(8m)
+  tab = open_pond()
+  wait(1s)
+  tab.resize(360, 400)
+  expect tab.bounding_boxes(css("select")).all(box => box.width >= narrowest_menu)
+}
+
 test "the pond and its scores outlast a lost GPU" {
   set_time_limit(8m)
   tab = open_pond()
