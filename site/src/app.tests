@@ -426,6 +426,26 @@ test "in half of a phone's screen, the scores still have their names" {
   expect tab.bounding_boxes(css("select")).all(box => box.width >= narrowest_menu)
 }
 
+// The sizes include both sides of each one at which the styles change.
+test "in a window of any size, every control and score is in view and clear of the others" {
+  set_time_limit(8m)
+  tab = open_pond()
+  wait(1s)
+  for width in [320, 480, 568, 640, 641, 760, 761, 1150, 1151] {
+    for height in [256, 400, 520, 521, 900] {
+      tab.resize(width, height)
+      boxes = tab.bounding_boxes(css("button, canvas, select, .share, .score svg"))
+      for k, box in boxes {
+        expect box.x >= 0 and box.x + box.width <= F64(width) and box.y + box.height <= F64(height)
+        expect not boxes[..k].any(other => other.overlaps(box))
+      }
+
+      expect tab.bounding_boxes(css("select")).all(box => box.width >= narrowest_menu)
+      expect tab.bounding_box(css("canvas")).height >= 50
+    }
+  }
+}
+
 test "the pond and its scores outlast a lost GPU" {
   set_time_limit(8m)
   tab = open_pond()
