@@ -55,3 +55,8 @@ line.floor { stroke: white; stroke-dasharray: 3 3; vector-effect: non-scaling-st
   .score { grid-template: "name share" auto "graph graph" 0.9rem / auto 1fr; }
   .counts, .legend { display: none; }
 }
+
+/* There's no room here for a name and a share on one line. */
+@media (max-height: 520px) and (max-width: 640px) {
+  .score { grid-template: "name" auto "share" auto "graph" 0.9rem / minmax(0, 1fr); }
+}
