@@ -14,7 +14,9 @@ pub view Scoreboard() {
     <p class="legend">
       <span class="shade">"Slow in shade"</span>
       <span class="exposure">"Fast in the sun"</span>
-      <span class="floor">"On average, shade has covered {wording.percent(@floor)} of the floor"</span>
+      <span class="floor">
+        "On average, shade has covered {wording.percent(@floor)} of the floor"
+      </span>
     </p>
   </footer>
 }
