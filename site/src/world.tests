@@ -1,4 +1,6 @@
+import graphics { Extent }
 import shading { Vec2 }
+import ./layout { Layout, PenCount }
 import ./ledger { percent_in_shade }
 import ./props { PropId }
 import ./rules/fish { Fish, Tally }
@@ -171,4 +173,18 @@ test "the shares of shade are those that README.md gives, on average over eight 
   }
 
   for pen, figure in [45, 60, 75, 75] { expect (F64(sums[pen]) / 8 - F64(figure)).abs() <= 5 }
+}
+
+test "the pond runs and keeps its scores in a window of any shape" (
+  width: Extent,
+  height: Extent,
+  pen_count: PenCount,
+) {
+  var world = World([:small_groups, :shoals])
+  world.resize(Layout(width, height, pen_count).pen_size())
+  for _ in 0..14 { world.step() }
+  for number, pen in world.pond.pens {
+    expect pen.fish.all(one => (one.pose.heading.length() - 1).abs() < 0.001)
+    expect world.ledger.pens[number].total == world.pond.score(number)
+  }
 }

@@ -16,8 +16,14 @@ pub type Neighbors {
   starts: List<i32>,
   members: List<i32>,
 }
+  claim @starts.size == (@last_column + 1) * (@last_row + 1) + 1
+  claim every start in @starts { 0 <= start <= @members.size }
+  claim every member in @members { 0 <= member < @members.size }
 
 pub fn Neighbors.new(poses: [Pose]) -> Neighbors {
+  require poses.size <= i32.max_value()
+  claim result.members.size == poses.size
+
   var corner = poses.first()?.spot else Vec2.zero(), far_corner = corner
   for pose in poses {
     (corner, far_corner) = (corner.min(pose.spot), far_corner.max(pose.spot))
@@ -32,10 +38,30 @@ pub fn Neighbors.new(poses: [Pose]) -> Neighbors {
 
   // This is a counting sort. Each start begins at its cell's end, and backs up as the cell fills.
   var starts = List.filled((last_column + 1) * (last_row + 1) + 1, i32(0))
-  for cell in cells { starts[cell] += 1 }
-  for cell in 1..starts.size { starts[cell] += starts[cell - 1] }
+  for number, cell in cells {
+    invariant every k, start in starts { start == cells[..number].count(other => other == k) }
+
+    starts[cell] += 1
+  }
+
+  for cell in 1..starts.size {
+    invariant every k, start in starts {
+      if k < cell {
+        start == cells.count(other => other <= k)
+      } else {
+        start == cells.count(other => other == k)
+      }
+    }
+
+    starts[cell] += starts[cell - 1]
+  }
+
   var members = List.filled(poses.size, i32(0))
   for number, cell in cells {
+    invariant every k, start in starts {
+      cells[number..].count(other => other == k) <= start <= cells.size
+    }
+
     starts[cell] -= 1
     members[starts[cell]] = i32(number)
   }

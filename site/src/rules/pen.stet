@@ -55,6 +55,9 @@ fn random_place(seed: Int, number: Int) -> Vec2 {
 pub fn Pen.step(edit self, light: Light, size: Vec2, step: Int) {
   spec before = old @fish
 
+  // No spot, heading, light or pen can stop a step. Only a count that outgrows 64 bits could.
+  claim never panics except [Tally.count]
+
   claim @company == old @company
   claim every k, one in @fish { one.has_felt(light, before[k]) }
   claim @has_moved(old self, size, step)

@@ -25,6 +25,7 @@ const strongest_whim: F32 = 7 / F32(steps_per_second)
 // The headings of one group of companions after the next step. `seed` tells the group from others,
 // so that each has whims of its own.
 pub fn next_headings(group: [Pose], pen_size: Vec2, seed: Int, step: Int) -> List<Vec2> {
+  require group.size <= i32.max_value()
   claim result.size == group.size
 
   neighbors = Neighbors(group)
