@@ -13,14 +13,22 @@ fn center_of(group: [Fish]) -> Vec2 {
   sum / F32(group.size)
 }
 
+// A fish may stray for a moment, but no group may break up.
 test "companions stay together" {
-  var pen = Pen(each(Company.small_groups, Company.school), size, 1)
-  run(edit pen, clear_sky(), 10)
-  for first in 0..pen.fish.size by pen.company.group_size {
-    group = pen.fish[first..first + pen.company.group_size]
-    center = center_of(group)
-    expect group.all(one => (one.pose.spot - center).length() < 4 + sqrt(F32(group.size)))
+  company = each(Company.small_groups, Company.shoals, Company.school)
+  close = 4 + sqrt(F32(company.group_size))
+  var distances = List<F32>()
+  for seed in 1..=10 {
+    var pen = Pen(company, size, seed)
+    run(edit pen, clear_sky(), 10)
+    for group in pen.fish.chunks(company.group_size) {
+      center = center_of(group)
+      for one in group { distances.push((one.pose.spot - center).length()) }
+    }
   }
+
+  expect distances.count(distance => distance < close) * 100 >= distances.size * 95
+  expect distances.all(distance => distance < close * 2)
 }
 
 test "a lone fish takes no notice of the others" {

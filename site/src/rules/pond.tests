@@ -26,16 +26,23 @@ test "a fish keeps its place in a pen that's stretched" {
   expect pond.pens[0].fish[5].pose.spot == before * vec2(0.5, 2)
 }
 
+// One run says little: the groups' lead over lone fish averages 10 points, but can be nothing.
 test "under drifting shade, small groups do better than lone fish, and a school does best" {
-  set_time_limit(3m)
-  var pond = Pond([:lone, :small_groups, :school], size, 1), light = clear_sky()
-  for step in 0..90 * steps_per_second {
-    light.time = F32(step) / steps_per_second
-    light.boughs = sky.boughs_at(light.time, size, 1)
-    pond.step(light)
+  set_time_limit(8m)
+  var sums = [0, 0, 0]
+  for seed in 1..=10 {
+    var pond = Pond([:lone, :small_groups, :school], size, seed), light = clear_sky()
+    for step in 0..90 * steps_per_second {
+      light.time = F32(step) / steps_per_second
+      light.boughs = sky.boughs_at(light.time, size, 1)
+      pond.step(light)
+    }
+
+    for k in 0..3 {
+      sums[k] += pond.score(k).shade * 100 / (pond.pens[k].fish.size * pond.steps)
+    }
   }
 
-  percents =
-    List.filled_by(3, k => pond.score(k).shade * 100 / (pond.pens[k].fish.size * pond.steps))
-  expect percents[0] + 10 < percents[1] and percents[1] + 10 < percents[2]
+  (lone, groups, school) = (sums[0] / 10, sums[1] / 10, sums[2] / 10)
+  expect lone + 5 < groups and groups + 15 < school
 }
