@@ -45,12 +45,8 @@ pub fn Ledger.note(edit self, pond: Pond, light: Light) {
 }
 
 fn Account.enter(edit self, total: Tally) {
-  @recent.push(
-    percent_in_shade(Tally {
-      shade: total.shade - @total.shade,
-      exposure: total.exposure - @total.exposure,
-    }) else 0
-  )
+  added = Tally { shade: total.shade - @total.shade, exposure: total.exposure - @total.exposure }
+  @recent.push(percent_in_shade(added) else panic("no fish has counted since the last entry"))
   if @recent.size > most_entries { _ = @recent.remove(0) }
   @total = total
 }
