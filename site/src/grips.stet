@@ -25,7 +25,10 @@ pub fn prop_at(point: Vec2, layout: Layout, props: Props) -> PropId? {
 // Takes hold of the prop that's at a point, unless another pointer has it. On open water, it takes
 // the lens by its center.
 pub fn Grips.press(edit self, pointer: Int, point: Vec2, layout: Layout, props: Props) {
-  // Every other pointer keeps what it has.
+  spec wanted = prop_at(point, layout, props) else lens
+
+  // It gets the prop whenever that's free, and every other pointer keeps what it has.
+  claim if every _, grip in old @held { grip.prop != wanted } { @held.get(pointer)?.prop == wanted }
   claim every other, grip in old @held {
     other == pointer or identical(@held.get(other), some(grip))
   }

@@ -60,6 +60,7 @@ pub fn World.restart(edit self, companies: [Company]) {
 
 pub fn World.resize(edit self, pen_size: PenSize) {
   claim @pond.pen_size == pen_size and @pond.steps == old @pond.steps
+  claim identical(@ledger, old @ledger) and identical(@props, old @props)
 
   if pen_size != @pond.pen_size { @pond.resize(pen_size) }
 }

@@ -144,6 +144,7 @@ test "a restart releases other fish under the same light" {
   world.restart([:lone])
   expect world.pond.steps == 1 and (world.light().boughs[0].center - bough).length() < 0.1
   expect (world.pond.pens[0].fish[0].pose.spot - first_fish).length() > 1
+  expect world.trails == [Trails()] and world.ledger == Ledger(1)
 }
 
 test "left to itself, more company means more shade, in a wide pen or a tall one" {
