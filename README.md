@@ -12,9 +12,13 @@ Left alone, about a quarter of the floor is shaded. Lone fish spend about 45% of
     stet prove    # proves the claims
     stet test     # runs the tests, which takes a couple of minutes and needs Chromium
 
+## Questions for the owner
+- **Should the school beat the shoals?** It does no better than shoals of 25, since both get about 75%. Giving it a lead would mean tuning the steering again.
+- **Should moving the dividers restart the scores?** It changes the pens' shape, and the fish's places stretch while the shadows keep their size, so some fish are carried into or out of shade. That happens in every pen at once, and the scores carry on.
+
 ## Its rules
 ### Proved
-These are claims in site/src/rules, world.stet and ledger.stet. Other modules can only change the `Pond` through its own methods, and the page can only step it through `World.step`.
+These are claims in site/src/rules, world.stet, ledger.stet, grips.stet and commands.stet. Other modules can only change the `Pond` through its own methods, and the page can only step it through `World.step`.
 
 - **Light never sets a heading.** The heading that a step gives a fish is worked out from where the fish in its group were, which way they faced, their numbers, the pen's size and the step's number, and from nothing else. So if two ponds are alike in those, their fish face the same ways after a step, whatever light each has had or gets now. Resizing the pens turns no fish.
 - **Light sets a fish's speed.** A fish moves along its heading by the stride for the brightness that it feels, which is the light's level in whole percents. A wall only holds it back. A greater brightness always gives a longer stride, and no stride is zero.
@@ -23,15 +27,18 @@ These are claims in site/src/rules, world.stet and ledger.stet. Other modules ca
 - **Every fish adds one count at each step:** to shade if it feels less than 38% of full light, which is about half of the open sun, and otherwise to exposure. Resizing the pens changes no count.
 - **The scores can be fairly compared.** Every 15 steps, all the pens' totals are entered at once, each from its own fish. So a pen's two totals add up to its fish times the steps, which are the same for all pens. A share of shade is rounded to the nearest percent.
 - **No fish is lost, or leaves its pen.**
+- **Stepping a pen's fish can't panic,** unless a count outgrows 64 bits.
+- **No two fingers hold one prop.** A press takes the prop that's found for it if that's free, and takes nothing from another finger. Finding it is only tested.
+- **A held key's repeats run no command but the four arrows'.**
 
 ### Where the proofs stop
-- They're about calls that finish. It isn't proved that a step can't panic, and some indexes and sums are checked as it runs.
+- They're about calls that finish. Outside a pen's step, as in the ledger, the trails and the drawing, some indexes and sums are checked as it runs.
 - They use `Light.at` and the steering as they are. What pattern the light makes, which way the steering turns a fish, and that a heading stays 1.0 long are only tested.
-- They cover one step at a time, and a frame that takes no step. That a frame's steps follow one another with nothing in between is tested, against a plain model under generated drags, resizes and restarts.
-- They end at the values that go to the shaders and the scoreboard, and begin after a pointer or a key has moved a prop.
+- They cover one step at a time, and a frame that takes no step. That a frame takes the steps that are due, and none while paused, is only tested. So is that they follow one another with nothing in between, against a plain model under generated drags, resizes and restarts.
+- They end at the light that goes to the shaders and the totals that go to the scoreboard. The graphs and the floor's share of shade are only tested, and so is where a pointer or a key moves a prop.
 
 ### Only tested
-- That companions stay together, that a school swings toward its shaded flank, and that the school beats the groups of 4, which beat lone fish. Those are tendencies, tried in a few seeded runs, so even a harmless change to the steering can tip one of them.
+- That companions stay together, that a school swings toward its shaded flank, and that the school beats the groups of 4, which beat lone fish. Those are tendencies, and one run can go against them. The first and the last are held over ten seeds. The swing, and the ranking in a whole world, each rest on two runs, so a harmless change to the steering could tip them.
 - The shares of shade that are given above. The fish's are held to within 5 points, as averages of eight runs in pens of four shapes, and the floor's to within 3.
 - All that the page shows: the floor, the fish, the trails, the pads, the lens, the ripples, the dividers and the scoreboard. That includes that each pen's floor is dark where the fish feel shade, and that each pen shows only its own fish and trails. The tests read pixels from a software GPU, and it hasn't been run on a real one.
 
@@ -41,6 +48,10 @@ A page test runs a twin of the page's world beside it, which agrees with it to t
 - A fish heeds only its own group, and swims through any other. That lets a pen hold 24 lone fish or 9 small groups, so that its score isn't one fish's luck.
 - There are always three pens. Lifting the dividers shows all three in the same water, and their scores carry on.
 - A pen has the same area in any window. When its shape changes, the fish's places stretch with it.
+- The first finger on a prop keeps it. While the lens is held, a press on open water doesn't call it.
+- A fish's color shows the light where it is now, even while it's paused. A trail's shows what it felt at the time.
+- The floor's share of shade is an average since the restart, as the scores are.
+- Below 30 frames a second, Fast is less than four times as fast, since a frame takes four steps at most.
 - Changing one pen's fish restarts every pen, so that all the scores cover the same steps.
 - Ripples, the water's sparkle, the fish's shadows and the dimming behind long trails are only in the picture. The fish don't feel them.
 - The pond starts paused for someone whose device asks for less motion.
@@ -53,6 +64,6 @@ It's all in site/src. Start with rules/pen.stet, and then rules/steering.stet.
 | rules/ | The light, the fish, the pens and the pond. They run on the CPU, 30 steps a second. two_ponds.stet is only a proof. |
 | world.stet | Runs the pond under its light, with the props that the viewer moves, the trails and the ledger of scores. |
 | draw/ | The shaders. scene.stet has the order of the passes. They call the same `Light.at` that the fish do. |
-| app.stet, session.stet | The page and its state. hands.stet and commands.stet take the input. |
+| app.stet, session.stet | The page and its state. hands.stet and commands.stet take the input, and grips.stet says which pointer holds which prop. |
 
 The page uses Stet's look, icons, dialog, tooltips and shortcuts. It leaves out extra/zoomable and extra/gestures, which turn all the fingers into one pan or zoom, since here each finger drags a thing of its own.
