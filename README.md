@@ -12,11 +12,14 @@ Left alone, about a quarter of the floor is shaded. Lone fish spend about 45% of
     stet prove    # proves the claims
     stet test     # runs the tests, which takes a couple of minutes and needs Chromium
 
-## Questions for the owner
-- **Should the school beat the shoals?** It does no better than shoals of 25, since both get about 75%. Giving it a lead would mean tuning the steering again.
-- **Should moving the dividers restart the scores?** It changes the pens' shape, and the fish's places stretch while the shadows keep their size, so some fish are carried into or out of shade. That happens in every pen at once, and the scores carry on.
-
 ## Its rules
+### Trials
+- **A setup** is each pen's fish, the places of the lens and pads, whether the trees are on, and the pens' shape with the dividers down. Starting a trial lowers the dividers, ends any drag, and brings a gliding prop or fading shade to where it was going. A paused pond stays paused.
+- **A trial** is five rounds of 900 steps. Each round has its own release and its own stretch of the trees' drift, and every trial uses the same five. So the same setup always gives the same counts.
+- **While it runs,** the setup is locked, and the pens keep their shape in any window. It can be skipped to its result, or stopped, which records nothing. Then free play restarts with its fish, props and trees.
+- **The greatest unrounded share wins a round.** A tie for first has no winner.
+- **The notebook** keeps the latest 20 finished trials in the browser, newest first. They're numbered from 1, and no number is reused. If it can't read or save them, it says so, and all else works.
+
 ### Proved
 These are claims in site/src/rules, world.stet, ledger.stet, grips.stet and commands.stet. Other modules can only change the `Pond` through its own methods, and the page can only step it through `World.step`.
 
@@ -47,7 +50,8 @@ A page test runs a twin of the page's world beside it, which agrees with it to t
 ### Where the brief was silent
 - A fish heeds only its own group, and swims through any other. That lets a pen hold 24 lone fish or 9 small groups, so that its score isn't one fish's luck.
 - There are always three pens. Lifting the dividers shows all three in the same water, and their scores carry on.
-- A pen has the same area in any window. When its shape changes, the fish's places stretch with it.
+- A pen has the same area in any window. When its shape changes in free play, the fish's places stretch with it, and the scores carry on.
+- The school needn't beat the shoals.
 - The first finger on a prop keeps it. While the lens is held, a press on open water doesn't call it.
 - A fish's color shows the light where it is now, even while it's paused. A trail's shows what it felt at the time.
 - The floor's share of shade is an average since the restart, as the scores are.
