@@ -5,9 +5,10 @@ import graphics
 import shading { Vec2, saturate }
 import ./draw/scene { Scene }
 import ./layout { Layout }
+import ./pacing { Pace }
 import ./props { PropId }
 import ./rules/pen { Company }
-import ./world { Pace, World }
+import ./world { World }
 
 pub var companies: List<Company> = [:lone, :small_groups, :school]
 
@@ -64,7 +65,7 @@ pub fn play(canvas: HTMLCanvasElement) {
 }
 
 fn show(canvas: HTMLCanvasElement, shown: World, time: F32, dusk: F32) {
-  scene = Scene { layout: @layout, light: shown.light(), time, dusk }
+  scene = Scene { layout: @layout, light: shown.light(), lag: shown.lag(), time, dusk }
   scene.draw(canvas, shown)
 }
 

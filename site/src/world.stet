@@ -1,6 +1,7 @@
 // The pond and everything above it, as time goes by.
 import shading { saturate, vec2 }
 import ./ledger { Ledger }
+import ./pacing { Pace, Pacer }
 import ./props { Props }
 import ./rules/fish { steps_per_second }
 import ./rules/light { Light, pad_count }
@@ -9,17 +10,8 @@ import ./rules/pond { PenSize, Pond }
 import ./rules/sky
 import ./trails { Trails }
 
-// A slow machine falls behind, rather than spend longer and longer on each frame.
-const most_steps_at_once: F32 = 4
-
-pub table Pace | speedup: F32 {
-  paused       | 0
-  normal       | 1
-  fast         | 4
-}
-
 // `leafiness` follows `has_trees`, so that their shade fades in and out. `age` counts the steps
-// that have been taken, through every restart, and `steps_due` those that are owed.
+// that have been taken, through every restart.
 pub type World {
   pub readonly pond: Pond,
   pub readonly ledger: Ledger,
@@ -28,7 +20,7 @@ pub type World {
   pub has_trees: Bool = true,
   leafiness: F32 = 1,
   age: Int = 0,
-  steps_due: F32 = 0,
+  pacer: Pacer = Pacer(),
 }
   claim @ledger.pens.size == @pond.pens.size and @trails.size == @pond.pens.size
   // The scores that the viewer compares have one count for each fish at each of the same steps.
@@ -75,11 +67,7 @@ pub fn World.advance(edit self, seconds: F32, pace: Pace = :normal) {
 
   @props.glide(seconds)
   @leafiness = saturate(@leafiness + (if @has_trees { seconds } else { -seconds }))
-  @steps_due += min(seconds * pace.speedup * steps_per_second, most_steps_at_once)
-  while @steps_due >= 1 {
-    @step()
-    @steps_due -= 1
-  }
+  for _ in 0..@pacer.steps_for(seconds, pace) { @step() }
 }
 
 fn World.step(edit self) {
@@ -111,7 +99,7 @@ fn stepped(take pond: Pond, light: Light) -> Pond {
 }
 
 // The part of the last step that shouldn't show yet, from 0.0 to 1.0.
-pub fn World.lag(self) -> F32 { 1 - @steps_due }
+pub fn World.lag(self) -> F32 { @pacer.lag() }
 
 // The one pattern of light that falls on every pen.
 pub fn World.light(self) -> Light {

@@ -12,9 +12,9 @@ import ../world { World }
 pub data Minnow { center: Vec2, heading: Vec2, beat: F32, warmth: F32, luck: F32 }
 
 // One pen's fish, as they look now.
-pub fn of_pen(world: World, pen: Size) -> List<Minnow> {
+pub fn of_pen(world: World, pen: Size, lag: F32) -> List<Minnow> {
   (fish, light) = (world.pond.pens[pen].fish, world.light())
-  List.filled_by(fish.size, k => Minnow(fish[k], k, world.lag(), light))
+  List.filled_by(fish.size, k => Minnow(fish[k], k, lag, light))
 }
 
 // `lag` is the part of the last step that shouldn't show yet. Frames come more often than

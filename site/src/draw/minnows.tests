@@ -16,7 +16,7 @@ test "whatever the viewer does, a fish is orange in the sun and blue in the shad
     }
 
     // Between these two levels, a fish is changing color.
-    for minnow in [0, 1].flat_map(pen => of_pen(world, pen)) {
+    for minnow in [0, 1].flat_map(pen => of_pen(world, pen, world.lag())) {
       level = world.light().at(minnow.center)
       if level < 0.25 { expect minnow.warmth == 0 }
       if level > 0.51 { expect minnow.warmth == 1 }
