@@ -3,10 +3,7 @@
 import graphics { Extent }
 import shading { Camera2d, Vec2, sqrt, vec2 }
 import ./rules/pond { PenSize }
-
-// A pen has this area in the world's units whatever its shape, so that the fish are equally crowded
-// in any window.
-const pen_area: F32 = 6000
+import ./setup { pen_area }
 
 pub type PenCount = Int where 1 <= it <= 3
 

@@ -9,7 +9,7 @@ pub const steps_per_entry = steps_per_second / 2
 pub const most_entries = 180
 
 // This many spots of the floor are tested for shade at each entry.
-const probe_count = 100
+pub const probe_count = 100
 
 pub type Percent = Int where 0 <= it <= 100
 

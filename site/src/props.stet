@@ -10,6 +10,9 @@ import ./rules/light { Disc, pad_count }
 pub type PropId = Int where 0 <= it <= pad_count
 pub const lens: PropId = pad_count
 
+pub type Place = Vec2 where 0 <= it.x <= 1 and 0 <= it.y <= 1
+pub type Places = [Place; pad_count + 1]
+
 // A prop glides from its `place` toward its `goal`.
 data Prop { place: Vec2, goal: Vec2, radius: F32 }
 
@@ -25,6 +28,19 @@ pub fn Props.new() -> Props {
       resting(vec2(0.55, 0.3), 8),
     ],
   }
+}
+
+pub fn Props.resting_at(places: Places) -> Props {
+  var props = Props()
+  for id, place in places { props.all[id] = resting(place, props.all[id].radius) }
+  props
+}
+
+// Where the props will come to rest.
+pub fn Props.goals(self) -> Places {
+  var places: Places = [Vec2.zero(); pad_count + 1]
+  for id, prop in @all { places[id] = prop.goal }
+  places
 }
 
 fn resting(place: Vec2, radius: F32) -> Prop { Prop { place, goal: place, radius } }

@@ -8,6 +8,7 @@ import ./rules/light { Light, pad_count }
 import ./rules/pen { Company }
 import ./rules/pond { PenSize, Pond }
 import ./rules/sky
+import ./setup { Setup, Shape }
 import ./trails { Trails }
 
 // `leafiness` follows `has_trees`, so that their shade fades in and out. `age` counts the steps
@@ -34,6 +35,30 @@ pub fn World.new(companies: [Company]) -> World {
   var world = World { pond: Pond([], vec2(100, 60), 0), ledger: Ledger(0), trails: [] }
   world.restart(companies)
   world
+}
+
+// A world that has just been restarted at this age, and owes nothing to earlier play.
+pub fn World.from_setup(setup: Setup, age: Int) -> World {
+  var world = World {
+    pond: Pond([], setup.shape.pen_size(), 0),
+    ledger: Ledger(0),
+    trails: [],
+    props: Props.resting_at(setup.places),
+    has_trees: setup.has_trees,
+    leafiness: if setup.has_trees { 1 } else { 0 },
+    age,
+  }
+
+  world.restart(setup.companies)
+  world
+}
+
+// What the viewer has arranged, as it will be once the props and the shade have settled.
+pub fn World.setup(self, shape: Shape) -> Setup {
+  require @pond.pens.size == 3
+
+  companies = [@pond.pens[0].company, @pond.pens[1].company, @pond.pens[2].company]
+  Setup { companies, places: @props.goals(), has_trees: @has_trees, shape }
 }
 
 // Releases new fish in all the pens at once, so that their scores cover the same steps. The light
@@ -70,7 +95,7 @@ pub fn World.advance(edit self, seconds: F32, pace: Pace = :normal) {
   for _ in 0..@pacer.steps_for(seconds, pace) { @step() }
 }
 
-fn World.step(edit self) {
+pub fn World.step(edit self) {
   // The fish take one step, in the light that the viewer has arranged, and nothing else moves them.
   claim identical(@pond, stepped(old @pond, old @light()))
   claim identical(@props, old @props)

@@ -1,0 +1,75 @@
+// A trial that's under way. Its world is its own, and nothing but a step can change it.
+import ./outcome { Outcome, Round, round_count, steps_per_round }
+import ./pacing { Pace, Pacer }
+import ./setup { Setup }
+import ./world { World }
+
+// `world` has the round that's being run, and `earlier` the counts of those before it.
+pub type Trial {
+  pub readonly setup: Setup,
+  pub readonly world: World,
+  earlier: List<Round> = [],
+  pacer: Pacer = Pacer(),
+}
+  claim @earlier.size < round_count and 1 <= @world.pond.steps <= steps_per_round
+  claim @world.pond.pens.size == 3
+  claim every number, pen in @world.pond.pens { pen.company == @setup.companies[number] }
+  claim every round in @earlier { round.is_whole(@setup) }
+
+pub fn Trial.new(setup: Setup) -> Trial {
+  claim identical(result.setup, setup)
+
+  Trial { setup, world: start_of_round(setup, 0) }
+}
+
+// A world's age picks both its release and the trees' drift, so each round has its own.
+fn start_of_round(setup: Setup, round: Size) -> World {
+  World.from_setup(setup, round * steps_per_round)
+}
+
+// Moves on by the time that one frame took.
+pub fn Trial.advance(edit self, seconds: F32, pace: Pace) {
+  claim identical(@setup, old @setup)
+
+  steps = @pacer.steps_for(seconds, pace)
+  @run(steps)
+}
+
+// Takes this many steps, or as many as are left.
+pub fn Trial.run(edit self, steps: Size) {
+  claim identical(@setup, old @setup)
+  claim @steps_taken() == min(old @steps_taken() + steps, 4500)
+
+  for _ in 0..steps { @step() }
+}
+
+// A round takes its first step as its fish are released.
+fn Trial.step(edit self) {
+  if @world.pond.steps < steps_per_round {
+    @world.step()
+  } else if @round_number() < round_count {
+    @earlier.push(counts_of(@world))
+    @world = start_of_round(@setup, @earlier.size)
+  }
+}
+
+fn counts_of(world: World) -> Round {
+  pens = world.ledger.pens
+  Round { pens: [pens[0].total, pens[1].total, pens[2].total], floor: world.ledger.floor }
+}
+
+// It counts from 1.
+pub fn Trial.round_number(self) -> Int { @earlier.size + 1 }
+
+pub fn Trial.steps_taken(self) -> Int { @earlier.size * steps_per_round + @world.pond.steps }
+
+pub fn Trial.lag(self) -> F32 { @pacer.lag() }
+
+// It's none until the last step has been taken.
+pub fn Trial.outcome(self) -> Outcome? {
+  claim (result is none) == (@steps_taken() < 4500)
+  claim if result is some(found) { identical(found.setup, @setup) }
+
+  if @steps_taken() < round_count * steps_per_round { return none }
+  Outcome(@setup, @earlier + [counts_of(@world)])
+}
