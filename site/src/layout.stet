@@ -3,17 +3,21 @@
 import graphics { Extent }
 import shading { Camera2d, Vec2, sqrt, vec2 }
 import ./rules/pond { PenSize }
-import ./setup { pen_area }
+import ./setup { Shape, pen_area }
 
 pub type PenCount = Int where 1 <= it <= 3
 
-// All of these are in pixels. `gap` is the thickness of a divider.
+// The lengths are in pixels. `gap` is the thickness of a divider. In a trial the pens have a
+// `shape` to keep, which may leave a margin at the `left` and the `top`.
 pub data Layout {
   pen_count: PenCount,
   is_stacked: Bool,
   pen_width: Extent,
   pen_height: Extent,
   gap: Size,
+  shape: Shape? = none,
+  left: Size = 0,
+  top: Size = 0,
 }
 
 // Every pen gets the same whole number of pixels, so a pixel or two may be left at the far edge.
@@ -29,15 +33,55 @@ pub fn Layout.new(width: Extent, height: Extent, pen_count: PenCount) -> Layout 
   }
 }
 
+// Three pens of a given shape, in the middle of the canvas. They're side by side or stacked,
+// whichever makes them larger.
+pub fn Layout.keeping(shape: Shape, width: Extent, height: Extent) -> Layout {
+  usual = Layout(width, height, 3)
+  var best = usual.shrunk_to(shape)
+  share = (min(width, height) - usual.gap * 2) / 3
+  if share >= 1 {
+    (pen_width, pen_height) = if usual.is_stacked { (share, height) } else { (width, share) }
+    crosswise = Layout { ..usual, is_stacked: not usual.is_stacked, pen_width, pen_height }
+    other = crosswise.shrunk_to(shape)
+    if other.pen_width * other.pen_height > best.pen_width * best.pen_height { best = other }
+  }
+
+  (across, down) = best.span()
+  Layout { ..best, left: max(width - across, 0) / 2, top: max(height - down, 0) / 2 }
+}
+
+// Shortens one side of the pens, to give them a shape to the nearest pixel.
+fn Layout.shrunk_to(self, shape: Shape) -> Layout {
+  width = (@pen_height * shape.width + shape.height / 2) / shape.height
+  height = (@pen_width * shape.height + shape.width / 2) / shape.width
+  Layout {
+    ..self,
+    shape,
+    pen_width: width.clamp(1, @pen_width),
+    pen_height: height.clamp(1, @pen_height),
+  }
+}
+
+// The width and the height of all the pens together, with their dividers.
+pub fn Layout.span(self) -> (Size, Size) {
+  (left, top) = @corner(@pen_count - 1)
+  (left - @left + @pen_width, top - @top + @pen_height)
+}
+
 // The column and the row of a pen's top left pixel.
 pub fn Layout.corner(self, pen: Size) -> (Size, Size) {
-  if @is_stacked { (0, pen * (@pen_height + @gap)) } else { (pen * (@pen_width + @gap), 0) }
+  if @is_stacked {
+    (@left, @top + pen * (@pen_height + @gap))
+  } else {
+    (@left + pen * (@pen_width + @gap), @top)
+  }
 }
 
 // With the dividers lifted there's one view, and the fish of all the pens show in its water.
 pub fn Layout.shows(self, pen: Size, view: Size) -> Bool { @pen_count == 1 or pen == view }
 
-// The pen that's nearest to a point, which runs from (0, 0) to (1, 1) across the canvas.
+// The pen that's nearest to a point, which runs from (0, 0) to (1, 1) across the canvas. This and
+// `place_in` are for free play, where the pens fill it.
 pub fn Layout.pen_at(self, point: Vec2) -> Size {
   along = if @is_stacked { point.y } else { point.x }
   (along * F32(@pen_count)).to_int_clamped(0, @pen_count - 1)
@@ -53,7 +97,9 @@ pub fn Layout.place_in(self, pen: Size, point: Vec2) -> Vec2 {
 // The width of a pixel, in the world's units.
 pub fn Layout.pixel_size(self) -> F32 { sqrt(pen_area / F32(@pen_width * @pen_height)) }
 
-pub fn Layout.pen_size(self) -> PenSize { vec2(F32(@pen_width), F32(@pen_height)) * @pixel_size() }
+pub fn Layout.pen_size(self) -> PenSize {
+  @shape?.pen_size() else (vec2(F32(@pen_width), F32(@pen_height)) * @pixel_size())
+}
 
 // Shows one pen.
 pub fn Layout.camera(self) -> Camera2d { Camera2d { top_left: Vec2.zero(), size: @pen_size() } }

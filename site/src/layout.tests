@@ -20,3 +20,36 @@ test "a point on the canvas is found in its pen" {
   expect (wide.place_in(2, vec2(0.75, 0.1)) - vec2(0.237, 0.1)).length() < 0.002
   expect (tall.place_in(1, vec2(0.75, 0.5)) - vec2(0.75, 0.5)).length() < 0.002
 }
+
+test "a trial's pens go whichever way makes them larger, in the middle of the canvas" {
+  tall = Layout.keeping(Shape { width: 2, height: 3 }, 700, 900)
+  expect (tall.pen_width, tall.pen_height, tall.corner(1)) == (228, 342, (236, 279))
+  wide = Layout.keeping(Shape { width: 3, height: 1 }, 1200, 620)
+  expect (wide.pen_width, wide.pen_height, wide.corner(1)) == (600, 200, (300, 210))
+}
+
+test "in the window where it began, a trial's pens are free play's" (
+  width: Extent,
+  height: Extent,
+) {
+  free = Layout(width, height, 3)
+  kept = Layout.keeping(Shape { width: free.pen_width, height: free.pen_height }, width, height)
+  expect Layout { ..kept, shape: none, left: 0, top: 0 } == free and kept.left + kept.top <= 1
+}
+
+test "in any window, a trial's pens are in view and have their shape to a pixel" (
+  shape: Shape,
+  width: Extent,
+  height: Extent,
+) {
+  kept = Layout.keeping(shape, width, height)
+  expect kept.pen_size() == shape.pen_size()
+  skew = kept.pen_width * shape.height - kept.pen_height * shape.width
+  expect skew.abs() <= max(shape.width, shape.height)
+
+  // Three pens need three pixels, as in free play.
+  (left, top) = kept.corner(2)
+  if max(width, height) >= 3 {
+    expect left + kept.pen_width <= width and top + kept.pen_height <= height
+  }
+}

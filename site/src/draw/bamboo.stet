@@ -13,13 +13,13 @@ pub fn poles(layout: Layout) -> List<Quad> {
     (left, top) = layout.corner(k + 1)
     if layout.is_stacked {
       Quad {
-        center: vec2(width / 2, F32(top) - gap / 2),
+        center: vec2(F32(left) + width / 2, F32(top) - gap / 2),
         across: vec2(0, gap * overhang),
         down: vec2(width / 2, 0),
       }
     } else {
       Quad {
-        center: vec2(F32(left) - gap / 2, height / 2),
+        center: vec2(F32(left) - gap / 2, F32(top) + height / 2),
         across: vec2(gap * overhang, 0),
         down: vec2(0, height / 2),
       }
