@@ -17,16 +17,14 @@ main {
   background: var(--deep-water);
 }
 
+/* Its height goes by the window alone, since the pond's is part of a trial's setup. */
 main > header {
-  display: flex;
-  flex-wrap: wrap;
-  align-items: center;
-  justify-content: space-between;
-  gap: 0.4rem 1.5rem;
+  display: grid;
+  grid-template-columns: minmax(0, 1fr) auto;
+  gap: 0.2rem 0.25rem;
   padding: 0.5rem 1rem;
 }
 
-h1 { margin: 0; font-size: 1.4rem; font-weight: 500; line-height: 1.2; }
 .toolbar { display: flex; align-items: center; gap: 0.25rem; }
 
 /* The pond, and what's written over it. */
@@ -35,9 +33,11 @@ h1 { margin: 0; font-size: 1.4rem; font-weight: 500; line-height: 1.2; }
 canvas { inset: 0; width: 100%; height: 100%; touch-action: none; }
 canvas.over-prop { cursor: grab; }
 canvas.dragging { cursor: grabbing; }
+canvas.locked { cursor: not-allowed; }
 
-.signs { inset: 0; display: grid; grid-auto-flow: column; grid-auto-columns: 1fr; pointer-events: none; }
-.signs.stacked { grid-auto-flow: row; grid-auto-rows: 1fr; }
+/* Where a trial leaves a margin around the pens, the signs move out into it. */
+.signs { inset: max(var(--top) - 2.7rem, 0%) var(--left); display: grid; grid-auto-flow: column; grid-auto-columns: 1fr; pointer-events: none; }
+.signs.stacked { inset: var(--top) max(var(--left) - 7rem, 0%); grid-auto-flow: row; grid-auto-rows: 1fr; }
 
 .signs > *, .notice {
   padding: 0.25rem 0.9rem;
@@ -52,15 +52,21 @@ canvas.dragging { cursor: grabbing; }
 .toolbar [aria-pressed="true"] { color: var(--primary); background: #ffffff18; }
 .toolbar .primary { margin-left: 0.5rem; }
 
-@media (max-width: 1150px) {
+@media (max-width: 1270px) {
   .toolbar .words { display: none; }
 }
 
-@media (max-width: 760px) {
-  main > header { justify-content: center; padding-inline: 0.4rem; }
-  h1 { font-size: 1.15rem; }
-  .toolbar { flex-wrap: wrap; justify-content: center; gap: 0.1rem; }
+@media (max-width: 860px) {
+  main > header { padding-inline: 0.4rem; }
+  .toolbar { gap: 0; }
   .toolbar .ghost { padding-inline: 0.5rem; }
+  .signs > * { padding: 0.1rem 0.6rem; font-size: 0.8rem; }
+}
+
+@media (max-width: 700px) {
+  main > header { grid-template-columns: minmax(0, 1fr); padding-block: 0.25rem; }
+  .toolbar { justify-content: center; }
+  .toolbar .ghost { flex: 0 1 2.2rem; min-width: 0; padding-inline: 0; }
 }
 
 .notice strong { font-weight: inherit; color: var(--primary); }

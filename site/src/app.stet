@@ -5,6 +5,8 @@ import widgets/tooltips
 import ./about { About }
 import ./commands
 import ./hands
+import ./layout { Layout }
+import ./masthead { Masthead }
 import ./rules/pond
 import ./scoreboard { Scoreboard }
 import ./session
@@ -15,7 +17,6 @@ import ./world
 // No handler or task can step the fish in a light of its own.
 claim never uses pond.Pond.step except [world.World.step]
 
-var screen: HTMLCanvasElement? = none
 var has_gpu: Bool? = none
 
 // A browser may take its GPU away, as after a long sleep, and then have none for a while.
@@ -32,7 +33,7 @@ task find_gpu {
 }
 
 task play {
-  run while @has_gpu == true and @screen is some(canvas)
+  run while @has_gpu == true and session.screen is some(canvas)
 
   await session.play(canvas)
 }
@@ -40,7 +41,7 @@ task play {
 view Page() {
   <main class="dark" on.keydown={commands.press(event)}>
     <header>
-      <h1>"The School Finds the Shade"</h1>
+      <Masthead/>
       <Toolbar/>
     </header>
     <Pond/>
@@ -57,17 +58,14 @@ view Pond() {
       aria-label="A shallow pond with fish, lily pads, a lens and the drifting shade of trees"
       class.over-prop={hands.is_over_prop}
       class.dragging={hands.is_dragging}
-      on.mount={@screen = element}
+      class.locked={session.is_locked}
+      on.mount={session.set_screen(element)}
       on.pointerdown={hands.press(event)}
       on.pointermove={hands.follow(event)}
       on.pointerup={hands.release(event)}
       on.pointercancel={hands.release(event)}
     ></canvas>
-    if session.is_divided {
-      <div class="signs" class.stacked={session.layout.is_stacked}>
-        for k, company in session.companies key k { <span>{wording.name_of(company)}</span> }
-      </div>
-    }
+    if session.is_divided { <Signs layout={session.layout}/> }
     if @has_gpu == false {
       <p class="notice">"This page needs WebGPU."</p>
     } else if not hands.has_moved_anything and not session.is_divided {
@@ -78,3 +76,19 @@ view Pond() {
     }
   </div>
 }
+
+// These keep to the pens, which needn't fill the pond during a trial.
+view Signs(layout: Layout) {
+  live span = layout.span()
+
+  <div
+    class="signs"
+    class.stacked={layout.is_stacked}
+    style.--top="{margin_percent(layout.top, @span.1)}%"
+    style.--left="{margin_percent(layout.left, @span.0)}%"
+  >
+    for k, company in session.companies key k { <span>{wording.name_of(company)}</span> }
+  </div>
+}
+
+fn margin_percent(margin: Size, span: Size) -> F64 { F64(margin) * 100 / F64(span + margin * 2) }

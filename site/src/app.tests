@@ -431,7 +431,7 @@ test "in a window of any size, every control and score is in view and clear of t
   set_time_limit(8m)
   tab = open_pond()
   wait(1s)
-  for width in [320, 480, 568, 640, 641, 760, 761, 1150, 1151] {
+  for width in [320, 480, 568, 640, 641, 700, 701, 760, 761, 860, 861, 1150, 1151, 1270, 1271] {
     for height in [256, 400, 520, 521, 900] {
       tab.resize(width, height)
       boxes = tab.bounding_boxes(css("button, canvas, select, .share, .score svg"))

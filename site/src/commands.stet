@@ -2,6 +2,7 @@
 import widgets/shortcuts
 import ./hands
 import ./session
+import ./setup { Setup }
 
 pub table Command | label: Str    | keys: Str | tip: Str {
   pause           | "Pause"       | "p"       | "Pause the fish"
@@ -10,6 +11,7 @@ pub table Command | label: Str    | keys: Str | tip: Str {
   trees           | "Trees"       | "s"       | "Turn the trees' shade on or off"
   trails          | "Long trails" | "t"       | "Show the last half minute of trails"
   dividers        | "Dividers"    | "d"       | "Lower or lift the dividers"
+  trial           | "Run a trial" | "e"       | "Run a trial of five rounds, with the pond as it is"
   about           | "About"       | "?"       | "Explain how it works"
   next            | "Next"        | "n"       | "Choose the next pad or the lens"
   left            | "Left"        | "left"    | "Move it left"
@@ -23,7 +25,13 @@ var listener = shortcuts.Listener()
 
 pub fn close_about() { @shows_about = false }
 
+// A trial locks all that could change its setup.
+pub fn is_locked(command: Command) -> Bool {
+  session.is_locked and command is not :pause | :fast | :trails | :about
+}
+
 pub fn run(command: Command) {
+  if is_locked(command) { return }
   match command {
     :pause => session.toggle_pace(:paused)
     :fast => session.toggle_pace(:fast)
@@ -31,6 +39,7 @@ pub fn run(command: Command) {
     :trees => session.toggle_trees()
     :trails => session.toggle_long_exposure()
     :dividers => session.toggle_dividers()
+    :trial => run_trial(session.current_setup())
     :about => @shows_about = true
     :next => hands.choose_next()
     :left => hands.nudge(-1, 0)
@@ -38,6 +47,11 @@ pub fn run(command: Command) {
     :up => hands.nudge(0, -1)
     :down => hands.nudge(0, 1)
   }
+}
+
+fn run_trial(setup: Setup) {
+  hands.release_all()
+  session.start_trial(setup)
 }
 
 pub fn with_keys() -> List<shortcuts.Command<Command>> {

@@ -14,7 +14,7 @@ pub var is_over_prop = false
 pub live is_dragging = not @grips.is_empty()
 
 pub fn press(event: PointerEvent) {
-  if event.button != 0 { return }
+  if event.button != 0 or session.is_locked { return }
   if prop_under(event) is some(prop) { session.tap_prop(prop) }
   @grips.press(event.id, on_canvas(event), session.layout, session.world.props)
   @has_moved_anything = true
@@ -25,11 +25,13 @@ pub fn follow(event: PointerEvent) {
   if @grips.follow(event.id, on_canvas(event), session.layout) is some((prop, goal)) {
     session.send_prop(prop, goal)
   } else {
-    @is_over_prop = prop_under(event) is not none
+    @is_over_prop = not session.is_locked and prop_under(event) is not none
   }
 }
 
 pub fn release(event: PointerEvent) { @grips.release(event.id) }
+
+pub fn release_all() { (@grips, @is_over_prop) = (Grips(), false) }
 
 pub fn choose_next() {
   @chosen = if @chosen == props.lens { 0 } else { @chosen + 1 }

@@ -36,6 +36,10 @@ line.floor { stroke: white; stroke-dasharray: 3 3; vector-effect: non-scaling-st
   font-size: 0.8rem;
 }
 
+/* No figure may wrap a line, or the pens' shape in a trial would depend on the scores before it. */
+.counts { white-space: nowrap; contain: inline-size; }
+.legend b { display: inline-block; width: 3.6ch; font-weight: inherit; text-align: center; white-space: nowrap; }
+
 .legend span::before { content: ""; display: inline-block; width: 1rem; margin-right: 0.4rem; vertical-align: middle; }
 .legend .shade::before { border-top: 0.5rem solid var(--shade); }
 .legend .exposure::before { border-top: 0.5rem solid var(--exposure); }

@@ -15,7 +15,7 @@ pub view Scoreboard() {
       <span class="shade">"Slow in shade"</span>
       <span class="exposure">"Fast in the sun"</span>
       <span class="floor">
-        "On average, shade has covered {wording.percent(@floor)} of the floor"
+        "On average, shade has covered "<b>{wording.percent(@floor)}</b>" of the floor"
       </span>
     </p>
   </footer>
@@ -26,6 +26,7 @@ view Score(number: Size, account: Account, floor: Percent) {
     <select
       aria-label="Fish in pen {number + 1}"
       value={session.companies[number]}
+      disabled={session.is_locked}
       on.change={session.set_company(number, value)}
     >
       for company in Company.all {

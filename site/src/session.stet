@@ -8,6 +8,8 @@ import ./layout { Layout }
 import ./pacing { Pace }
 import ./props { PropId }
 import ./rules/pen { Company }
+import ./setup { Setup, Shape }
+import ./trial { Trial }
 import ./world { World }
 
 pub var companies: List<Company> = [:lone, :small_groups, :school]
@@ -22,9 +24,16 @@ pub var is_divided = false
 pub var is_long_exposure = false
 pub var world = World(@companies)
 pub var layout = Layout(1600, 900, 1)
+pub var screen: HTMLCanvasElement? = none
+
+// While there's a trial, its own world is run and shown in place of `world`.
+pub var trial: Trial? = none
+pub live is_locked = @trial is not none
 
 // The world changes at every frame, and this only twice a second.
-pub live ledger = @world.ledger
+pub live ledger = if @trial is some(trial) { trial.world.ledger } else { @world.ledger }
+
+pub fn set_screen(canvas: HTMLCanvasElement) { @screen = canvas }
 
 pub fn restart() { @world.restart(@companies) }
 
@@ -49,6 +58,32 @@ pub fn nudge_prop(id: PropId, by: Vec2) { @world.props.nudge(id, by) }
 
 pub fn send_prop(id: PropId, goal: Vec2) { @world.props.send(id, goal) }
 
+// What the viewer has arranged, in the shape that the pens have with the dividers down.
+pub fn current_setup() -> Setup {
+  (width, height) = measure(@screen else panic("the pond has no canvas"))
+  divided = Layout(width, height, 3)
+  @world.setup(Shape { width: divided.pen_width, height: divided.pen_height })
+}
+
+pub fn start_trial(setup: Setup) {
+  started = Trial(setup)
+  (@companies, @is_divided) = (setup.companies.list(), true)
+  @world = started.world
+  @trial = started
+}
+
+// Free play restarts with the trial's fish, props and trees.
+pub fn end_trial() {
+  ended = @trial.take() else return
+  @world = ended.world
+  if @screen is some(canvas) { fit_to(canvas) }
+  restart()
+}
+
+fn finish_trial_if_over() {
+  if @trial?.outcome() is not none { end_trial() }
+}
+
 // Runs the world on a canvas, until the task that called it stops.
 pub fn play(canvas: HTMLCanvasElement) {
   var last_frame = await Window.next_frame(), dusk: F32 = 0, water_time = 0.0
@@ -57,21 +92,43 @@ pub fn play(canvas: HTMLCanvasElement) {
     fit_to(canvas)
     seconds = F32(now - last_frame) / 1000
     last_frame = now
-    @world.advance(seconds, @pace)
+    advance(seconds)
     if @pace != :paused { water_time += seconds }
     dusk = saturate(dusk + (if @is_long_exposure { seconds } else { -seconds }) * 2)
-    show(canvas, @world, F32(water_time), dusk)
+    if @trial is some(trial) {
+      show(canvas, trial.world, trial.lag(), F32(water_time), dusk)
+    } else {
+      show(canvas, @world, @world.lag(), F32(water_time), dusk)
+    }
   }
 }
 
-fn show(canvas: HTMLCanvasElement, shown: World, time: F32, dusk: F32) {
-  scene = Scene { layout: @layout, light: shown.light(), lag: shown.lag(), time, dusk }
+fn advance(seconds: F32) {
+  if edit @trial is some(trial) {
+    trial.advance(seconds, @pace)
+  } else {
+    @world.advance(seconds, @pace)
+  }
+
+  finish_trial_if_over()
+}
+
+fn show(canvas: HTMLCanvasElement, shown: World, lag: F32, time: F32, dusk: F32) {
+  scene = Scene { layout: @layout, light: shown.light(), lag, time, dusk }
   scene.draw(canvas, shown)
 }
 
 fn fit_to(canvas: HTMLCanvasElement) {
+  (width, height) = measure(canvas)
+  if @trial is some(trial) {
+    @layout = Layout.keeping(trial.setup.shape, width, height)
+  } else {
+    @layout = Layout(width, height, if @is_divided { 3 } else { 1 })
+    @world.resize(@layout.pen_size())
+  }
+}
+
+fn measure(canvas: HTMLCanvasElement) -> (graphics.Extent, graphics.Extent) {
   graphics.resize_to_display(canvas, most_pixels: 3_000_000)
-  (width, height) = (canvas.width.clamp(1, 16384), canvas.height.clamp(1, 16384))
-  @layout = Layout(width, height, if @is_divided { 3 } else { 1 })
-  @world.resize(@layout.pen_size())
+  (canvas.width.clamp(1, 16384), canvas.height.clamp(1, 16384))
 }

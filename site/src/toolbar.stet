@@ -11,7 +11,11 @@ pub view Toolbar() {
     <Tool command={:trees} is_on={session.world.has_trees}><Icon name={icons.trees}/></Tool>
     <Tool command={:trails} is_on={session.is_long_exposure}><Icon name={icons.route}/></Tool>
     <Tool command={:about}><Icon name={icons.info}/></Tool>
-    <button class="primary" on.click={commands.run(:dividers)}>
+    <button
+      class="primary"
+      disabled={commands.is_locked(:dividers)}
+      on.click={commands.run(:dividers)}
+    >
       <Icon name={icons.columns_3}/>
       if session.is_divided { "Lift the dividers" } else { "Lower the dividers" }
     </button>
@@ -24,6 +28,7 @@ view Tool(command: Command, is_on: Bool? = none, children: view()) {
     class="ghost"
     aria-label={command.label}
     aria-pressed={is_on}
+    disabled={commands.is_locked(command)}
     data-tip={command.tip}
     data-tip-keys={command.keys}
     on.click={commands.run(command)}

@@ -9,16 +9,19 @@ import ./world { World }
 const frame_rate = 10
 
 // A test's GPU is slow, so nothing is drawn until the test asks to `look`.
-pub fn open_pond() -> BrowserTab {
+pub fn open_pond(width: Int = 900, height: Int = 680) -> BrowserTab {
   tab = open_blank_tab()
   tab.add_gpu()
-  tab.resize(900, 680)
+  tab.resize(width, height)
   tab.set_frame_rate(frame_rate)
   tab.set_gpu_drawing(false)
   tab.visit("/")
   wait(1s / frame_rate)
   tab
 }
+
+// The window that the cases of trials begin in. Its pens have the shape of `usual_setup`.
+pub fn open_wide_pond() -> BrowserTab { open_pond(width: 1280, height: 800) }
 
 // Draws the next frame.
 pub fn look(tab: BrowserTab) {
@@ -45,7 +48,7 @@ pub fn layout_of(tab: BrowserTab, pen_count: PenCount) -> Layout {
   Layout(canvas_pixels(tab, "width"), canvas_pixels(tab, "height"), pen_count)
 }
 
-fn canvas_pixels(tab: BrowserTab, side: Str) -> Int {
+pub fn canvas_pixels(tab: BrowserTab, side: Str) -> Int {
   tab.attribute(css("canvas"), side)?.to_int() else panic("the canvas has no {side}")
 }
 
