@@ -1,4 +1,5 @@
 // What a trial found, and who won its rounds.
+import json { Json }
 import ./ledger { probe_count, steps_per_entry }
 import ./rules/fish { Tally }
 import ./setup { Setup }
@@ -24,6 +25,8 @@ fn has_counts(tally: Tally, count: Size) -> Bool {
 
 pub type Outcome { pub readonly setup: Setup, pub readonly rounds: List<Round> }
   claim @rounds.size == round_count and every round in @rounds { round.is_whole(@setup) }
+
+pub Outcome is Json
 
 pub fn Outcome.new(setup: Setup, take rounds: List<Round>) -> Outcome {
   proved require rounds.size == round_count and every round in rounds { round.is_whole(setup) }
