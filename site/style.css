@@ -5,6 +5,7 @@
   --font-size: 15px;
   --font-heading: "Iowan Old Style", "Palatino Linotype", Palatino, Georgia, serif;
   --deep-water: #07202e;
+  --shade: #6cc4f0;
 }
 
 body { margin: 0; overflow: hidden; }
@@ -53,13 +54,13 @@ canvas.locked { cursor: not-allowed; }
 .toolbar .primary { margin-left: 0.5rem; }
 
 @media (max-width: 1270px) {
-  .toolbar .words { display: none; }
+  main > header .words { display: none; }
 }
 
 @media (max-width: 860px) {
   main > header { padding-inline: 0.4rem; }
   .toolbar { gap: 0; }
-  .toolbar .ghost { padding-inline: 0.5rem; }
+  main > header .ghost { padding-inline: 0.5rem; }
   .signs > * { padding: 0.1rem 0.6rem; font-size: 0.8rem; }
 }
 

@@ -24,6 +24,9 @@ pub view About(on.close) {
           "Turn the trees off. Does a small group or a great school fit better under a lily pad?"
         </li>
         <li>"Gather the pads into one raft, and see who settles under it."</li>
+        <li>
+          "Run a trial with the trees off, and another with the pads in a raft. Every trial has the same five rounds, so the notebook shows just what the raft changed."
+        </li>
       </ul>
       <details>
         <summary>"Keys"</summary>

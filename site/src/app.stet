@@ -7,6 +7,8 @@ import ./commands
 import ./hands
 import ./layout { Layout }
 import ./masthead { Masthead }
+import ./notebook { Notebook }
+import ./notes
 import ./rules/pond
 import ./scoreboard { Scoreboard }
 import ./session
@@ -47,6 +49,7 @@ view Page() {
     <Pond/>
     <Scoreboard/>
     if commands.shows_about { <About on.close={commands.close_about()}/> }
+    if notes.is_open { <Notebook/> }
     <tooltips.Tooltips/>
   </main>
 }

@@ -1,6 +1,7 @@
 // What the buttons and the keys do.
 import widgets/shortcuts
 import ./hands
+import ./notes
 import ./session
 import ./setup { Setup }
 
@@ -12,6 +13,7 @@ pub table Command | label: Str    | keys: Str | tip: Str {
   trails          | "Long trails" | "t"       | "Show the last half minute of trails"
   dividers        | "Dividers"    | "d"       | "Lower or lift the dividers"
   trial           | "Run a trial" | "e"       | "Run a trial of five rounds, with the pond as it is"
+  notebook | "Notebook" | "b" | "Open the notebook of trials"
   about           | "About"       | "?"       | "Explain how it works"
   next            | "Next"        | "n"       | "Choose the next pad or the lens"
   left            | "Left"        | "left"    | "Move it left"
@@ -27,7 +29,7 @@ pub fn close_about() { @shows_about = false }
 
 // A trial locks all that could change its setup.
 pub fn is_locked(command: Command) -> Bool {
-  session.is_locked and command is not :pause | :fast | :trails | :about
+  session.is_locked and command is not :pause | :fast | :trails | :notebook | :about
 }
 
 pub fn run(command: Command) {
@@ -40,6 +42,7 @@ pub fn run(command: Command) {
     :trails => session.toggle_long_exposure()
     :dividers => session.toggle_dividers()
     :trial => run_trial(session.current_setup())
+    :notebook => notes.open()
     :about => @shows_about = true
     :next => hands.choose_next()
     :left => hands.nudge(-1, 0)
@@ -49,7 +52,8 @@ pub fn run(command: Command) {
   }
 }
 
-fn run_trial(setup: Setup) {
+pub fn run_trial(setup: Setup) {
+  notes.close()
   hands.release_all()
   session.start_trial(setup)
 }

@@ -4,6 +4,7 @@ import icons { Icon }
 import ./commands { Command }
 import ./outcome { round_count, steps_per_round }
 import ./session
+import ./toolbar { Tool }
 
 pub view Masthead() {
   <div class="masthead">
@@ -20,6 +21,7 @@ pub view Masthead() {
         {Command.trial.label}
       </button>
     }
+    <Tool command={:notebook}><Icon name={icons.notebook_text}/></Tool>
   </div>
 }
 

@@ -1,5 +1,4 @@
 .scoreboard {
-  --shade: #6cc4f0;
   --exposure: #e8762c;
   display: grid;
   grid-template-columns: repeat(3, minmax(0, 1fr));

@@ -5,6 +5,7 @@ import graphics
 import shading { Vec2, saturate }
 import ./draw/scene { Scene }
 import ./layout { Layout }
+import ./notes
 import ./pacing { Pace }
 import ./props { PropId }
 import ./rules/pen { Company }
@@ -81,7 +82,9 @@ pub fn end_trial() {
 }
 
 fn finish_trial_if_over() {
-  if @trial?.outcome() is not none { end_trial() }
+  outcome = @trial?.outcome() else return
+  end_trial()
+  notes.record(outcome)
 }
 
 // Runs the world on a canvas, until the task that called it stops.

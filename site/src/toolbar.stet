@@ -23,7 +23,7 @@ pub view Toolbar() {
 }
 
 // A narrow window shows only the icon.
-view Tool(command: Command, is_on: Bool? = none, children: view()) {
+pub view Tool(command: Command, is_on: Bool? = none, children: view()) {
   <button
     class="ghost"
     aria-label={command.label}

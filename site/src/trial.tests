@@ -1,5 +1,6 @@
 import shading { vec2 }
 import ./ledger { Ledger, percent_in_shade }
+import ./rules/fish { Tally }
 import ./rules/light { Disc, Light }
 import ./rules/pond { Pond }
 import ./rules/sky
@@ -10,6 +11,11 @@ pub fn outcome_for(setup: Setup) -> Outcome {
   var trial = Trial(setup)
   trial.run(4500)
   trial.outcome() else panic("it didn't finish")
+}
+
+pub fn totals_for(setup: Setup) -> List<Tally> {
+  found = outcome_for(setup)
+  [0, 1, 2].map(pen => found.total(pen))
 }
 
 // These fish are quick to run.

@@ -1,6 +1,6 @@
 // What the page's tests do as a visitor would: open the pond, touch it and look at it.
 import shading { Vec2, floor }
-import test_tabs { BrowserTab, TestColor, css, open_blank_tab, wait }
+import test_tabs { BrowserTab, TestColor, css, in_row, open_blank_tab, wait }
 import ./layout { Layout, PenCount }
 import ./rules/fish { Tally }
 import ./trails { place_of }
@@ -71,6 +71,19 @@ pub fn scores_on(tab: BrowserTab) -> List<Tally> {
     numbers = text.replace(",", "").words().list().filter_map(word => word.to_int())
     Tally { shade: numbers[0], exposure: numbers[1] }
   })
+}
+
+// The same, for an entry of the open notebook.
+pub fn counts_of_trial(tab: BrowserTab, number: Int) -> List<Tally> {
+  cells = tab.texts(in_row("Trial {number}", css("td.shaded, td.exposed")))
+  numbers = cells.filter_map(cell => cell.replace(",", "").to_int())
+  List.filled_by(3, pen => Tally { shade: numbers[pen * 2], exposure: numbers[pen * 2 + 1] })
+}
+
+// The numbers of the open notebook's entries, from the top.
+pub fn trials_on(tab: BrowserTab) -> List<Int> {
+  expect tab.is_visible(css("dialog.notebook"))
+  tab.texts(css("article h3")).filter_map(title => title.strip_prefix("Trial ")?.to_int())
 }
 
 // x and y run from 0.0 to 1.0 across the canvas.
