@@ -27,7 +27,11 @@ pub view Masthead() {
 
 // The round is shown where the trial's button was, so that a double click doesn't stop it.
 view TrialControls(round: Int, steps: Int) {
-  <button on.click={session.end_trial()}><Icon name={icons.square}/>"Stop"</button>
+  <button on.click={session.stop_trial()}><Icon name={icons.square}/>"Stop"</button>
+  <button aria-busy={session.skip_to_result.running} on.click={session.skip_to_result()}>
+    <Icon name={icons.skip_forward}/>
+    "Skip to the result"
+  </button>
   <div class="round" tabindex="-1" autofocus>
     <p role="status">"Round {round} of {round_count}"</p>
     <p class="lock"><Icon name={icons.lock}/><span>"Setup locked"</span></p>

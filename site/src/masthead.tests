@@ -3,10 +3,10 @@ import test_tabs { BrowserTab, css, wait }
 import ./layout { Layout }
 import ./rules/fish { Tally }
 import ./setup { usual_setup }
-import ./trial { Trial }
+import ./trial { Trial, totals_for }
 import ./visitor {
-  canvas_pixels, color_at, colors_in_pens, drag, floor_at, is_beam, is_leaf, look, open_wide_pond,
-  scores_on,
+  canvas_pixels, color_at, colors_in_pens, counts_of_trial, drag, floor_at, is_beam, is_leaf, look,
+  open_wide_pond, point_at, scores_on, skip_to_result, trials_on,
 }
 
 with test_tabs
@@ -66,12 +66,13 @@ test "nothing moves a trial's props, and its pens keep their shape in another wi
   drag(tab, (0.285, 0.2), (0.28, 0.42))
   drag(tab, (0.05, 0.9), (0.05, 0.9))
   for key in ["down", "s", "r", "d", "e"] { tab.press(key) }
+  wait(30s)
   tab.resize(700, 1100)
   wait(1s)
 
   // Only a wide window shows the counts.
   tab.resize(1280, 800)
-  expect scores_on(tab) == scores_after(60)
+  expect scores_on(tab) == scores_after(960)
 
   // Every pen has the lens's brass rim on a circle around its old place.
   tab.resize(700, 1100)
@@ -85,8 +86,11 @@ test "nothing moves a trial's props, and its pens keep their shape in another wi
     expect rims.all(rim => rim.r > rim.g > rim.b and rim.b < 130)
   }
 
+  skip_to_result(tab)
+  expect counts_of_trial(tab, 1) == totals_for(usual_setup())
+
   // Afterward they're stacked to fill the pond, and a pad can be dragged.
-  tab.click("Stop")
+  tab.click("Back to the pond")
   expect tab.texts(css(".share")) == List.filled(3, "– in shade")
   drag(tab, (0.87, 0.066), (0.4, 0.28))
   wait(1s)
@@ -114,4 +118,79 @@ test "in a window of any size, a trial's controls fit, and neither they nor the 
     tab.click("Stop")
     tab.click("Lift the dividers")
   }
+}
+
+test "earlier play, the pace, the frame rate, a pause and a skip change no count" {
+  set_time_limit(8m)
+  tab = open_wide_pond()
+  wait(1m)
+  tab.click("Restart")
+  tab.click("Fast")
+  tab.set_frame_rate(24)
+  tab.click("Run a trial")
+  wait(20s)
+  tab.click("Pause")
+  wait(1s)
+  expect tab.is_visible("Round 3 of 5")
+  skip_to_result(tab)
+  expect counts_of_trial(tab, 1) == totals_for(usual_setup())
+  expect tab.attribute("Pause", "aria-pressed") == "true"
+}
+
+test "a trial ends a drag, and takes the lens and the shade as they're about to be" {
+  set_time_limit(8m)
+  tab = open_wide_pond()
+  tab.click("Trees")
+  point_at(tab, 0.3, 0.75)
+  tab.pointer_down()
+  tab.press("e")
+  point_at(tab, 0.6, 0.5)
+  look(tab)
+  expect is_beam(floor_at(tab, 0.1, 0.75))
+
+  // The pointer is still down when the trial ends, and it has no hold on the lens.
+  tab.press_in("Skip to the result", "enter")
+  wait(1s)
+  tab.press("escape")
+  point_at(tab, 0.5, 0.1)
+  tab.pointer_up()
+  wait(10s)
+  tab.click("Run a trial")
+  skip_to_result(tab)
+  expect trials_on(tab) == [2, 1] and counts_of_trial(tab, 2) == counts_of_trial(tab, 1)
+  summary = "Trees off. On average, shade covered 4% of the floor."
+  expect tab.texts(css(".summary p")) == [summary, summary]
+}
+
+test "a trial that's stopped in its last second, or during a skip, or by a reload, leaves no entry" {
+  set_time_limit(8m)
+  tab = open_wide_pond()
+  tab.type("Fish in pen 3", "Lone fish")
+  tab.click("Run a trial")
+  wait(149_500ms)
+  expect progress_on(tab) == ("Round 5 of 5", "886")
+  tab.click("Stop")
+  expect scores_on(tab) == List.filled(3, Tally {}) and tab.value("Fish in pen 3") == "lone"
+  drag(tab, (0.285, 0.2), (0.1, 0.6))
+  wait(1s)
+  look(tab)
+  expect is_leaf(color_at(tab, 0.095, 0.6))
+
+  // A skip that was stopped doesn't come back to take over the next trial.
+  tab.click("Run a trial")
+  tab.click("Skip to the result")
+  wait(50ms)
+  expect tab.is_visible("Round 2 of 5")
+  tab.click("Stop")
+  tab.click("Run a trial")
+  wait(1s)
+  expect progress_on(tab) == ("Round 1 of 5", "31")
+
+  tab.reload()
+  tab.click("Notebook")
+  expect trials_on(tab) == []
+  tab.press("escape")
+  tab.click("Run a trial")
+  skip_to_result(tab)
+  expect trials_on(tab) == [1]
 }

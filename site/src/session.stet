@@ -3,6 +3,7 @@
 import browser
 import graphics
 import shading { Vec2, saturate }
+import worker
 import ./draw/scene { Scene }
 import ./layout { Layout }
 import ./notes
@@ -73,8 +74,30 @@ pub fn start_trial(setup: Setup) {
   @trial = started
 }
 
+// The work is done on another core, a third of a round at a time so that its progress shows. If no
+// worker can be loaded, as on a device that has gone offline, the page does it between its frames.
+pub action skip_to_result() {
+  skip if running
+
+  while @trial is some(before) {
+    @trial = await worker.run(() => before.after(300)) else break
+    finish_trial_if_over()
+  }
+
+  while @is_locked {
+    await sleep(1ms)
+    if edit @trial is some(trial) { trial.run(10) }
+    finish_trial_if_over()
+  }
+}
+
+pub fn stop_trial() {
+  skip_to_result.stop()
+  end_trial()
+}
+
 // Free play restarts with the trial's fish, props and trees.
-pub fn end_trial() {
+fn end_trial() {
   ended = @trial.take() else return
   @world = ended.world
   if @screen is some(canvas) { fit_to(canvas) }
@@ -108,7 +131,7 @@ pub fn play(canvas: HTMLCanvasElement) {
 
 fn advance(seconds: F32) {
   if edit @trial is some(trial) {
-    trial.advance(seconds, @pace)
+    if not skip_to_result.running { trial.advance(seconds, @pace) }
   } else {
     @world.advance(seconds, @pace)
   }

@@ -43,6 +43,12 @@ pub fn Trial.run(edit self, steps: Size) {
   for _ in 0..steps { @step() }
 }
 
+// The same, for a worker, which has to return a copy.
+pub fn Trial.after(take self, steps: Size) -> Trial {
+  @run(steps)
+  self
+}
+
 // A round takes its first step as its fish are released.
 fn Trial.step(edit self) {
   if @world.pond.steps < steps_per_round {

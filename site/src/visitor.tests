@@ -1,6 +1,6 @@
 // What the page's tests do as a visitor would: open the pond, touch it and look at it.
 import shading { Vec2, floor }
-import test_tabs { BrowserTab, TestColor, css, in_row, open_blank_tab, wait }
+import test_tabs { BrowserTab, TestColor, becomes_true, css, in_row, open_blank_tab, wait }
 import ./layout { Layout, PenCount }
 import ./rules/fish { Tally }
 import ./trails { place_of }
@@ -71,6 +71,11 @@ pub fn scores_on(tab: BrowserTab) -> List<Tally> {
     numbers = text.replace(",", "").words().list().filter_map(word => word.to_int())
     Tally { shade: numbers[0], exposure: numbers[1] }
   })
+}
+
+pub fn skip_to_result(tab: BrowserTab) {
+  tab.click("Skip to the result")
+  expect becomes_true(5s, () => tab.is_visible(css("dialog.notebook")))
 }
 
 // The same, for an entry of the open notebook.
