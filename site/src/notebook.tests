@@ -1,16 +1,17 @@
 import json
-import test_tabs { BrowserTab, css, in_row, open_blank_tab, open_tab, role, wait }
+import test_tabs { BrowserTab, css, open_blank_tab, open_tab, wait }
 import ./book { book_of }
-import ./outcome { Outcome }
 import ./rules/fish { Tally }
 import ./setup { usual_setup }
 import ./trial { totals_for }
 import ./visitor {
-  color_at, counts_of_trial, drag, is_leaf, look, open_wide_pond, scores_on, trials_on,
+  color_at, counts_of_trial, drag, is_leaf, look, open_wide_pond, scores_on, skip_to_result,
+  trials_on,
 }
 
 with test_tabs
 
+// This browser is quick, but has no layout, so its pens don't have the usual shape.
 fn open_notebook(saved: Str) -> BrowserTab {
   tab = open_blank_tab()
   tab.store(:local, "notebook", saved)
@@ -76,4 +77,89 @@ test "a full notebook can be read without scrolling sideways" {
     expect box.x >= 0 and box.x + box.width <= F64(width)
     expect not tab.overflows_horizontally(css("dialog, article, .results, td"))
   }
+}
+
+test "a trial that's run again on a phone has its old counts, and leaves its setup behind" {
+  set_time_limit(8m)
+  tab = open_wide_pond()
+  tab.click("Run a trial")
+  skip_to_result(tab)
+  tab.resize(360, 740)
+  tab.reload()
+  wait(200ms)
+  drag(tab, (0.87, 0.2), (0.3, 0.8))
+  tab.click("Trees")
+  tab.type("Fish in pen 1", "Shoals of 25")
+  wait(1s)
+
+  tab.click("Notebook")
+  tab.click("Run again")
+  tab.click("Notebook")
+  expect tab.is_disabled("Run again") and tab.is_enabled("Delete trial 1")
+  tab.click("Back to the pond")
+  skip_to_result(tab)
+  expect trials_on(tab) == [2, 1] and counts_of_trial(tab, 2) == totals_for(usual_setup())
+
+  tab.click("Back to the pond")
+  look(tab)
+  expect tab.attribute("Trees", "aria-pressed") == "true" and tab.value("Fish in pen 1") == "lone"
+  for y in [0.066, 0.403, 0.74] { expect is_leaf(color_at(tab, 0.882, y)) }
+}
+
+fn finish_a_trial(tab: BrowserTab) {
+  tab.press("escape")
+  tab.click("Run a trial")
+  skip_to_result(tab)
+}
+
+test "the notebook keeps the latest 20, and doesn't reuse the number of one that's deleted" {
+  set_time_limit(8m)
+  tab = open_notebook(json.encode(book_of(20)))
+  finish_a_trial(tab)
+  expect trials_on(tab) == List.filled_by(20, k => 21 - k)
+  tab.click("Delete trial 21")
+  tab.reload()
+  finish_a_trial(tab)
+  expect trials_on(tab) == [22] + List.filled_by(19, k => 20 - k)
+}
+
+test "a notebook that can't be read says so, and a trial still gives its counts" {
+  set_time_limit(8m)
+  tab = open_wide_pond()
+  tab.store(:local, "notebook", "nonsense")
+  tab.reload()
+  tab.click("Notebook")
+  warning = "The notebook couldn't read its saved entries, so it has started afresh."
+  expect trials_on(tab) == [] and tab.texts(css("dialog .alert")) == [warning]
+  finish_a_trial(tab)
+  expect counts_of_trial(tab, 1) == totals_for(usual_setup())
+  expect tab.texts(css("dialog .alert")) == [warning]
+
+  tab.reload()
+  tab.click("Notebook")
+  expect trials_on(tab) == [1] and tab.count(css("dialog .alert")) == 0
+}
+
+test "a notebook that can't be saved says so, and holds its entries until it can be" {
+  set_time_limit(8m)
+  tab = open_notebook(json.encode(book_of(1)))
+  tab.set_storage_full(true)
+  for _ in 0..2 { finish_a_trial(tab) }
+  expect trials_on(tab) == [3, 2, 1] and tab.has_text(css("dialog .alert"), "couldn't save")
+
+  tab.set_storage_full(false)
+  tab.click("Delete trial 1")
+  expect tab.count(css("dialog .alert")) == 0
+  tab.reload()
+  tab.click("Notebook")
+  expect trials_on(tab) == [3, 2]
+}
+
+test "trials that run in two tabs at once are both kept, under different numbers" {
+  set_time_limit(8m)
+  tabs = [open_tab("/"), open_tab("/")]
+  for tab in tabs { tab.click("Run a trial") }
+  for tab in tabs { tab.click("Skip to the result") }
+  wait(1s)
+  for tab in tabs { expect trials_on(tab) == [2, 1] }
 }
