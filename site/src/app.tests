@@ -453,7 +453,9 @@ test "the pond and its scores outlast a lost GPU" {
   tab.lose_gpu(missing_for: 1s)
   wait(3s)
   look(tab)
-  expect steps_scored(tab) > 45 and is_beam(floor_at(tab, 0.55, 0.3))
+
+  // The school is passing under the middle of the lens, so this looks nearer its top.
+  expect steps_scored(tab) > 45 and is_beam(floor_at(tab, 0.56, 0.205))
 }
 
 test "a browser with no GPU is told what's missing" {

@@ -13,7 +13,7 @@ pub table Command | label: Str    | keys: Str | tip: Str {
   trails          | "Long trails" | "t"       | "Show the last half minute of trails"
   dividers        | "Dividers"    | "d"       | "Lower or lift the dividers"
   trial           | "Run a trial" | "e"       | "Run a trial of five rounds, with the pond as it is"
-  notebook | "Notebook" | "b" | "Open the notebook of trials"
+  notebook        | "Notebook"    | "b"       | "Open the notebook of trials"
   about           | "About"       | "?"       | "Explain how it works"
   next            | "Next"        | "n"       | "Choose the next pad or the lens"
   left            | "Left"        | "left"    | "Move it left"

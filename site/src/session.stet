@@ -4,6 +4,7 @@ import browser
 import graphics
 import shading { Vec2, saturate }
 import worker
+import ./draw/minnows
 import ./draw/scene { Scene }
 import ./layout { Layout }
 import ./notes
@@ -140,7 +141,9 @@ fn advance(seconds: F32) {
 }
 
 fn show(canvas: HTMLCanvasElement, shown: World, lag: F32, time: F32, dusk: F32) {
-  scene = Scene { layout: @layout, light: shown.light(), lag, time, dusk }
+  pixel_ratio = F32(canvas.width) / F32(max(canvas.client_width, 1))
+  fish_scale = minnows.scale_for(1 / (@layout.pixel_size() * pixel_ratio))
+  scene = Scene { layout: @layout, light: shown.light(), lag, fish_scale, time, dusk }
   scene.draw(canvas, shown)
 }
 

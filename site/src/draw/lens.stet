@@ -26,8 +26,8 @@ pub fn color_at(lens: Disc, pixel: Fragment, pixel_size: F32) -> Rgba {
   on_rim = smoothstep(pixel_size, -pixel_size, outside.abs() - rim_width)
 
   glint = smoothstep(0.3, 0.1, (outside + 1.3).abs()) * smoothstep(0.8, 0.98, sunward.abs())
-  halo = smoothstep(lens.radius * 0.45, 0, outside.abs()).powi(3) * 0.12
-  focus = exp(-(offset / lens.radius).length_squared() * 5) * 0.16
+  halo = smoothstep(lens.radius * 0.45, 0, outside.abs()).powi(3) * 0.04
+  focus = exp(-(offset / lens.radius).length_squared() * 5) * 0.02
   glow = rgb(1, 0.95, 0.85) * (glint * (0.3 + sunward * 0.2) + focus) + rgb(1, 0.85, 0.25) * halo
   glow.mix(brass, on_rim).with_alpha(on_rim)
 }

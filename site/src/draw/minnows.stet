@@ -9,12 +9,16 @@ import ../world { World }
 
 // `beat` is the angle that the tail has reached in its cycle. `warmth` runs from 0.0 in shade to
 // 1.0 in the sun, and so does `luck`, which makes some fish larger and brighter than others.
-pub data Minnow { center: Vec2, heading: Vec2, beat: F32, warmth: F32, luck: F32 }
+pub data Minnow { center: Vec2, heading: Vec2, beat: F32, warmth: F32, luck: F32, scale: F32 = 1 }
+
+// In a small pen the fish are drawn larger than life, or they'd be specks. `unit` is the length of
+// one of the world's units in CSS pixels, which are about the same to the eye on any screen.
+pub fn scale_for(unit: F32) -> F32 { sqrt(12 / unit).clamp(1, 2.6) }
 
 // One pen's fish, as they look now.
-pub fn of_pen(world: World, pen: Size, lag: F32) -> List<Minnow> {
+pub fn of_pen(world: World, pen: Size, lag: F32, scale: F32 = 1) -> List<Minnow> {
   (fish, light) = (world.pond.pens[pen].fish, world.light())
-  List.filled_by(fish.size, k => Minnow(fish[k], k, lag, light))
+  List.filled_by(fish.size, k => Minnow { ..Minnow(fish[k], k, lag, light), scale })
 }
 
 // `lag` is the part of the last step that shouldn't show yet. Frames come more often than
@@ -38,7 +42,7 @@ fn Minnow.new(fish: Fish, number: Int, lag: F32, light: Light) -> Minnow {
 
 pub fn warmth_at(brightness: F32) -> F32 { smoothstep(-12, 12, brightness - darkest_exposure) }
 
-fn Minnow.half_length(self) -> F32 { 0.66 + @luck * 0.3 }
+fn Minnow.half_length(self) -> F32 { (0.66 + @luck * 0.3) * @scale }
 
 pub fn Minnow.quad(self) -> Quad {
   across = @heading * @half_length()
@@ -58,10 +62,15 @@ pub fn Minnow.color_at(self, pixel: Fragment, pixel_size: F32) -> Rgba {
   (on_body, on_fins) = (smoothstep(-edge, edge, body(at)), smoothstep(-edge, edge, fins(at)))
   back = smoothstep(0.2, 0, at.y)
   cool = rgb(0.06, 0.34, 0.7).mix(rgb(0.55, 1.3, 1.7), back * (0.35 + @luck * 0.65))
-  warm = rgb(0.55, 0.025, 0.005).mix(rgb(2.3, 0.2 + @luck * @luck * 0.45, 0.02), back)
+  warm = rgb(0.7, 0.02, 0.004).mix(rgb(1.9, 0.12 + @luck * 0.08, 0.01), back)
   eye = smoothstep(0.06, 0.025, (at - vec2(0.7, 0.115)).length())
   skin = cool.mix(warm, @warmth) * (0.34 + @luck * 0.76)
-  skin.mix(black, eye * 0.85).with_alpha(max(on_body, on_fins * 0.7))
+  fish = skin.mix(black, eye * 0.85)
+
+  // Orange is nearly as bright as sunlit sand or the lens's beam, so it has a dark outline.
+  outline = smoothstep(-edge, edge, max(body(at), fins(at)) + 0.08) * @warmth * 0.92
+  coverage = max(on_body, on_fins * 0.7)
+  fish.mix(rgb(0.09, 0.004, 0.002), (1 - coverage) * @warmth).with_alpha(max(coverage, outline))
 }
 
 // A place on the fish as if it were straight. x runs from -1.0 at the tail to 1.0 at the nose, and

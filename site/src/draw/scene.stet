@@ -18,7 +18,7 @@ const bank = srgb(0x07202e)
 // `time` is in seconds, and moves the water. As `dusk` goes from 0.0 to 1.0, the pond dims and the
 // trails grow long and bright. That's only in the picture, and the fish feel the same light.
 // `lag` is the part of the last step that shouldn't show yet.
-pub data Scene { layout: Layout, light: Light, lag: F32, time: F32, dusk: F32 }
+pub data Scene { layout: Layout, light: Light, lag: F32, fish_scale: F32, time: F32, dusk: F32 }
 
 pub fn Scene.draw(self, canvas: HTMLCanvasElement, world: World) {
   // The viewer is shown the light that the fish feel.

@@ -13,7 +13,7 @@ pub fn draw(scene: Scene, edit pass: RenderPass, view: Size, floor: Texture, wor
     if not scene.layout.shows(number, view) { continue }
     marks = world.trails[number].latest(ribbons.length_at(scene.dusk), pen, world.pond.pen_size)
     ribbons.draw(edit pass, gpu.Buffer.of(marks), scene.dusk, scene.layout.pixel_size())
-    school.append(minnows.of_pen(world, number, scene.lag))
+    school.append(minnows.of_pen(world, number, scene.lag, scale: scene.fish_scale))
   }
 
   draw_fish(scene, edit pass, gpu.Buffer.of(school))

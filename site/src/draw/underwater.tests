@@ -1,8 +1,9 @@
 import shading { Vec2 }
-import test_tabs { TestColor, wait }
+import test_tabs { BrowserTab, TestColor, css, wait }
 import ../trails { most_marks, place_of }
 import ../visitor {
-  catch_up, color_of, colors_in_pens, is_clear_of, is_in_view, layout_of, look, open_pond, twin_of,
+  catch_up, color_of, colors_in_pens, drag, is_clear_of, is_in_view, layout_of, look, open_pond,
+  twin_of,
 }
 
 with test_tabs
@@ -48,4 +49,40 @@ test "each pen shows its own trails and no others, until the dividers are lifted
   for owner in 0..3 {
     expect spots_on_trails(twin, owner).count(spot => is_glowing(color_of(tab, twin, spot))) >= 32
   }
+}
+
+// How many pixels near a spot of the school's pen are deep orange. The sunlit floor's green is over
+// 140, so these stand out by their darkness as well as their hue.
+fn bold_pixels(tab: BrowserTab, spot: Vec2, reach: Int) -> Int {
+  (layout, side) = (layout_of(tab, 3), reach * 2 + 1)
+  ((left, top), middle) = (layout.corner(2), spot / layout.pixel_size())
+  colors = List.filled_by(side * side, k => {
+    (x, y) = (left + k % side - reach, top + k / side - reach)
+    tab.color_at(css("canvas"), F64(x) + F64(middle.x), F64(y) + F64(middle.y))
+  })
+
+  colors.count(color => color.g < 120 and color.r > color.g + 25)
+}
+
+test "on a phone, a sunlit fish is more than a faint speck, even under the lens" {
+  set_time_limit(8m)
+  tab = open_pond(width: 360, height: 740)
+  var twin = twin_of(tab, frames: 1)
+  tab.click("Pause")
+  tab.type("Fish in pen 3", "Lone fish")
+  twin.restart([:lone, :small_groups, :lone])
+  tab.click("Lower the dividers")
+  look(tab)
+  twin.resize(layout_of(tab, 3).pen_size())
+
+  spots = minnows.of_pen(twin, 2, twin.lag()).map(fish => fish.center)
+  sunlit = spots.filter(spot => twin.light().at(spot) > 0.7 and is_in_view(twin, spot))
+  expect sunlit.size >= 5
+  for spot in sunlit { expect bold_pixels(tab, spot, 4) >= 6 }
+
+  place = sunlit[0] / twin.pond.pen_size
+  drag(tab, (0.55, 0.1), (F64(place.x), F64(place.y) * 0.326))
+  wait(3s)
+  look(tab)
+  expect bold_pixels(tab, sunlit[0], 6) >= 12
 }
