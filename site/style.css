@@ -70,5 +70,10 @@ canvas.locked { cursor: not-allowed; }
   .toolbar .ghost { flex: 0 1 2.2rem; min-width: 0; padding-inline: 0; }
 }
 
+@media (max-width: 400px) {
+  .toolbar .primary { padding-inline: 0.5rem; }
+  .toolbar .primary svg { display: none; }
+}
+
 .notice strong { font-weight: inherit; color: var(--primary); }
 dialog { background: var(--deep-water); }

@@ -415,6 +415,15 @@ test "on a phone the pens are stacked, and everything fits" {
   }
 }
 
+test "on a phone the menus show their names whole, and the pond is as large as before trials" {
+  tab = open_pond(width: 360, height: 740)
+  expect tab.bounding_box(css("canvas")).height >= 494
+
+  // A menu is as wide as its longest name needs, unless its column holds it in.
+  column = tab.bounding_boxes(css(".score"))[0]
+  expect tab.bounding_boxes(css("select")).all(menu => menu.width < column.width - 2)
+}
+
 // This leaves room for the first word of any name, beside the menu's arrow.
 const narrowest_menu = 90.0
 

@@ -28,7 +28,7 @@ pub view Masthead() {
 // The round is shown where the trial's button was, so that a double click doesn't stop it.
 view TrialControls(round: Int, steps: Int) {
   <button on.click={session.stop_trial()}><Icon name={icons.square}/>"Stop"</button>
-  <button aria-busy={session.skip_to_result.running} on.click={session.skip_to_result()}>
+  <button disabled={session.skip_to_result.running} on.click={session.skip_to_result()}>
     <Icon name={icons.skip_forward}/>
     "Skip to the result"
   </button>

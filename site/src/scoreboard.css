@@ -45,11 +45,13 @@ line.floor { stroke: white; stroke-dasharray: 3 3; vector-effect: non-scaling-st
 .legend .floor::before { border-top: 1px dashed white; }
 
 @media (max-width: 760px) {
-  .scoreboard { column-gap: 0.7rem; padding-inline: 0.6rem; }
+  .scoreboard { column-gap: 0.35rem; padding-inline: 0.4rem; }
   .score { grid-template: "name" auto "share" auto "graph" 1.5rem / minmax(0, 1fr); }
   .share { font-size: 0.8rem; text-align: left; }
   .share strong { font-size: 1.2rem; }
-  select { padding-left: 0.4rem; font-size: 0.8rem; }
+  select { width: fit-content; max-width: 100%; padding-inline: 0.35rem 1.15rem; font-size: 0.8rem; }
+  /* These are the two strokes of the menu's arrow. */
+  select { background-position: right 9px center, right 4.5px center; }
   .counts { display: none; }
   .legend { column-gap: 0.8rem; font-size: 0.72rem; }
 }
