@@ -19,6 +19,7 @@ pub data Account { total: Tally = Tally {}, recent: List<Percent> = [] }
 // `floor` counts spots and not fish. It's what a fish would score if light made no difference to
 // it.
 pub type Ledger { pub readonly pens: List<Account>, pub readonly floor: Tally = Tally {} }
+  claim @floor.shade >= 0 and @floor.exposure >= 0
 
 pub fn Ledger.new(pen_count: Size) -> Ledger { Ledger { pens: List.filled(pen_count, Account {}) } }
 
@@ -34,9 +35,15 @@ pub fn Ledger.note(edit self, pond: Pond, light: Light) {
     identical(self, old self)
   }
 
+  claim if pond.steps % steps_per_entry == 0 {
+    @floor.shade + @floor.exposure == old @floor.shade + old @floor.exposure + probe_count
+  }
+
   if pond.steps % steps_per_entry != 0 { return }
   for number in 0..@pens.size { @pens[number].enter(pond.score(number)) }
-  for _ in 0..probe_count {
+  for done in 0..probe_count {
+    invariant @floor.shade + @floor.exposure == old @floor.shade + old @floor.exposure + done
+
     // These two strides spread the probes evenly over the floor.
     probe = F32((@floor.shade + @floor.exposure) % 10_000)
     spot = vec2(fract(probe * 0.7548777), fract(probe * 0.5698403)) * pond.pen_size

@@ -65,7 +65,8 @@ pub fn Round.is_won_by(self, pen: PenNumber) -> Bool {
   }
 
   every other, rival in @pens {
-    other == pen or @pens[pen].shade * rival.exposure > rival.shade * @pens[pen].exposure
+    other == pen
+      or i128(@pens[pen].shade) * rival.exposure > i128(rival.shade) * @pens[pen].exposure
   }
 }
 

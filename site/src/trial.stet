@@ -54,12 +54,16 @@ fn Trial.step(edit self) {
   if @world.pond.steps < steps_per_round {
     @world.step()
   } else if @round_number() < round_count {
-    @earlier.push(counts_of(@world))
+    @earlier.push(counts_of(@world, @setup))
     @world = start_of_round(@setup, @earlier.size)
   }
 }
 
-fn counts_of(world: World) -> Round {
+fn counts_of(world: World, setup: Setup) -> Round {
+  proved require world.pond.steps == steps_per_round and world.pond.pens.size == 3
+  proved require every number, pen in world.pond.pens { pen.company == setup.companies[number] }
+  claim result.is_whole(setup)
+
   pens = world.ledger.pens
   Round { pens: [pens[0].total, pens[1].total, pens[2].total], floor: world.ledger.floor }
 }
@@ -77,5 +81,5 @@ pub fn Trial.outcome(self) -> Outcome? {
   claim if result is some(found) { identical(found.setup, @setup) }
 
   if @steps_taken() < round_count * steps_per_round { return none }
-  Outcome(@setup, @earlier + [counts_of(@world)])
+  Outcome(@setup, @earlier + [counts_of(@world, @setup)])
 }

@@ -30,6 +30,10 @@ pub type World {
     account.total.shade + account.total.exposure
       == @pond.pens[number].company.fish_count() * steps_scored
   }
+  claim every account in @ledger.pens { account.total.shade >= 0 and account.total.exposure >= 0 }
+  claim @pond.steps >= 0
+  claim @ledger.floor.shade + @ledger.floor.exposure
+    == ledger.probe_count * (@pond.steps / ledger.steps_per_entry)
 
 pub fn World.new(companies: [Company]) -> World {
   var world = World { pond: Pond([], vec2(100, 60), 0), ledger: Ledger(0), trails: [] }
@@ -39,6 +43,9 @@ pub fn World.new(companies: [Company]) -> World {
 
 // A world that has just been restarted at this age, and owes nothing to earlier play.
 pub fn World.from_setup(setup: Setup, age: Int) -> World {
+  claim result.pond.steps == 1 and result.pond.pens.size == 3
+  claim every number, pen in result.pond.pens { pen.company == setup.companies[number] }
+
   var world = World {
     pond: Pond([], setup.shape.pen_size(), 0),
     ledger: Ledger(0),
@@ -99,6 +106,7 @@ pub fn World.step(edit self) {
   // The fish take one step, in the light that the viewer has arranged, and nothing else moves them.
   claim identical(@pond, stepped(old @pond, old @light()))
   claim identical(@props, old @props)
+  claim @pond.steps == old @pond.steps + 1
   claim if @pond.steps % ledger.steps_per_entry == 0 {
     every number, account in @ledger.pens {
       @pond.pens[number].adds_up_to(account.total, @pond.steps)

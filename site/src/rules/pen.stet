@@ -87,6 +87,8 @@ pub spec fn Pen.has_moved(self, before: Pen, size: Vec2, step: Int) -> Bool {
 // Says that a total has the shade of all this pen's fish, and one count for each at each step.
 pub spec fn Pen.adds_up_to(self, total: Tally, steps: Int) -> Bool {
   total.shade == @fish.sum(one => one.tally.shade)
+    and total.shade >= 0
+    and total.exposure >= 0
     and total.shade + total.exposure == @company.fish_count() * steps
 }
 
