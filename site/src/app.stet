@@ -9,15 +9,20 @@ import ./layout { Layout }
 import ./masthead { Masthead }
 import ./notebook { Notebook }
 import ./notes
+import ./outcome
 import ./rules/pond
 import ./scoreboard { Scoreboard }
 import ./session
 import ./toolbar { Toolbar }
+import ./trial
 import ./wording
 import ./world
 
 // No handler or task can step the fish in a light of its own.
 claim never uses pond.Pond.step except [world.World.step]
+
+// Nor can one make up an entry's counts. They come from a trial that has finished.
+claim never uses outcome.Outcome.new except [trial.Trial.outcome]
 
 var has_gpu: Bool? = none
 

@@ -15,6 +15,29 @@ pub type Trial {
   claim @world.pond.pens.size == 3
   claim every number, pen in @world.pond.pens { pen.company == @setup.companies[number] }
   claim every round in @earlier { round.is_whole(@setup) }
+  // Whatever frames and skips brought it here, it's just where its setup alone would have put it.
+  claim identical(some(@world), world_at(@setup, @earlier.size, @world.pond.steps))
+  claim every k, round in @earlier { has_counts_of(round, world_at(@setup, k, 900)) }
+
+// The world after this many steps of a round. Nothing but the setup goes into it.
+spec fn world_at(setup: Setup, round: Size, steps: Int) -> World? {
+  if steps <= 1 { released(setup, round) } else { stepped(try world_at(setup, round, steps - 1)) }
+}
+
+// These two are for claims. Their results are optional so that a proof can read a panic as none.
+fn released(setup: Setup, round: Size) -> World? { start_of_round(setup, round) }
+
+fn stepped(take world: World) -> World? {
+  world.step()
+  world
+}
+
+spec fn has_counts_of(round: Round, last: World?) -> Bool {
+  world = last else return false
+  round.floor == world.ledger.floor
+    and world.ledger.pens.size == 3
+    and every pen in 0..3 { round.pens[pen] == world.ledger.pens[pen].total }
+}
 
 pub fn Trial.new(setup: Setup) -> Trial {
   claim identical(result.setup, setup)
@@ -79,6 +102,11 @@ pub fn Trial.lag(self) -> F32 { @pacer.lag() }
 pub fn Trial.outcome(self) -> Outcome? {
   claim (result is none) == (@steps_taken() < 4500)
   claim if result is some(found) { identical(found.setup, @setup) }
+
+  // The same setup always gives the same counts.
+  claim if result is some(found) {
+    every k, round in found.rounds { has_counts_of(round, world_at(@setup, k, 900)) }
+  }
 
   if @steps_taken() < round_count * steps_per_round { return none }
   Outcome(@setup, @earlier + [counts_of(@world, @setup)])
