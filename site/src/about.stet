@@ -25,7 +25,7 @@ pub view About(on.close) {
         </li>
         <li>"Gather the pads into one raft, and see who settles under it."</li>
         <li>
-          "Run a trial with the trees off, and another with the pads in a raft. Every trial has the same five rounds, so the notebook shows just what the raft changed."
+          "Run a trial with the trees off, and another with the pads in a raft. Every trial has the same five rounds, so you can compare the two in the notebook."
         </li>
       </ul>
       <details>

@@ -54,6 +54,7 @@ pub fn run(command: Command) {
 
 pub fn run_trial(setup: Setup) {
   notes.close()
+  close_about()
   hands.release_all()
   session.start_trial(setup)
 }

@@ -163,3 +163,24 @@ test "trials that run in two tabs at once are both kept, under different numbers
   wait(1s)
   for tab in tabs { expect trials_on(tab) == [2, 1] }
 }
+
+test "the notebook opens over About, and the keys work once both are closed" {
+  set_time_limit(8m)
+  tab = open_wide_pond()
+  tab.type("Fish in pen 3", "Lone fish")
+  tab.click("Run a trial")
+  tab.click("Skip to the result")
+  tab.press("?")
+  expect tab.has_text(css("dialog"), "Run a trial with the trees off")
+  wait(1s)
+  tab.click("Delete trial 1")
+  for key in ["escape", "escape", "e"] { tab.press(key) }
+  expect tab.is_visible("Round 1 of 5") and tab.count(css("dialog")) == 0
+
+  // Running an entry again goes straight to the pond.
+  tab.click("Skip to the result")
+  tab.click("About")
+  wait(1s)
+  tab.click("Run again")
+  expect tab.is_visible("Round 1 of 5") and tab.count(css("dialog")) == 0
+}
