@@ -4,13 +4,18 @@ A shallow pond in the browser, drawn by WebGPU. Its fish can't tell which way th
 - **Drag the lens or the lily pads,** with as many fingers as you like. A press on open water calls the lens. It burns through the trees' drifting shade, but not through a pad.
 - **Lower the dividers** to see lone fish, groups of 4 and a school of 500 in pens of their own, under the same light. Each has a score and a graph, and you can choose what swims in each pen.
 - **Turn on long trails** to see the last half minute of their fortunes.
+- **Run a trial** to settle who finds shade best. It always has the same five rounds, so two arrangements can be compared in the **notebook**, which can also run one again.
 - You can also pause, run fast, restart, or take the trees away. About explains it, and lists the keys.
 
 Left alone, about a quarter of the floor is shaded. Lone fish spend about 45% of their time in shade, groups of 4 about 60%, and shoals of 25 and the school about 75%. Those are averages, and in one run of a few minutes the school can be off by 10 points or more.
 
     stet run      # builds it, and serves it at http://127.0.0.1:8080
     stet prove    # proves the claims
-    stet test     # runs the tests, which takes a couple of minutes and needs Chromium
+    stet test     # runs the tests, which takes about five minutes and needs Chromium
+
+## Questions for the owner
+- **Should the numbers outlast a notebook that can't be read?** The last number is saved with the entries, so if they're unreadable, the next trial is trial 1 again. So too, a number that couldn't be saved is given again after a reload.
+- **Should an entry say more about its pens' shape?** It's part of the setup, and a window that's a pixel different sends the fish on other paths. The map has the shape, but two entries can look alike and still differ in their counts.
 
 ## Its rules
 ### Trials
@@ -21,7 +26,7 @@ Left alone, about a quarter of the floor is shaded. Lone fish spend about 45% of
 - **The notebook** keeps the latest 20 finished trials in the browser, newest first. They're numbered from 1, and no number is reused. If it can't read or save them, it says so, and all else works.
 
 ### Proved
-These are claims in site/src/rules, world.stet, ledger.stet, grips.stet and commands.stet. Other modules can only change the `Pond` through its own methods, and the page can only step it through `World.step`.
+These are claims in site/src/rules, world.stet, ledger.stet, trial.stet, outcome.stet, book.stet, grips.stet and commands.stet. Other modules can only change the `Pond` through its own methods, and the page can only step it through `World.step`, in free play and in a trial alike.
 
 - **Light never sets a heading.** The heading that a step gives a fish is worked out from where the fish in its group were, which way they faced, their numbers, the pen's size and the step's number, and from nothing else. So if two ponds are alike in those, their fish face the same ways after a step, whatever light each has had or gets now. Resizing the pens turns no fish.
 - **Light sets a fish's speed.** A fish moves along its heading by the stride for the brightness that it feels, which is the light's level in whole percents. A wall only holds it back. A greater brightness always gives a longer stride, and no stride is zero.
@@ -29,6 +34,10 @@ These are claims in site/src/rules, world.stet, ledger.stet, grips.stet and comm
 - **That's the light that the viewer arranges.** It has the lens and each pad where they are at that moment, and a frame is drawn from the same `World.light`.
 - **Every fish adds one count at each step:** to shade if it feels less than 38% of full light, which is about half of the open sun, and otherwise to exposure. Resizing the pens changes no count.
 - **The scores can be fairly compared.** Every 15 steps, all the pens' totals are entered at once, each from its own fish. So a pen's two totals add up to its fish times the steps, which are the same for all pens. A share of shade is rounded to the nearest percent.
+- **The same setup always gives the same counts.** Whatever frames, paces and skips a trial has had, each round's counts are those of 900 steps from a start that depends only on the setup and the round's number.
+- **An entry has five whole rounds of one unchanged setup,** so each pen's counts add up to its fish times 4,500. A trial has a result once it has taken 4,500 steps, and never before.
+- **The greatest unrounded share wins a round,** and no round has two winners. Counting a pen's wins is only tested.
+- **The notebook has at most 20 entries, newest first.** A new one gets the next number, whatever has been deleted, and pushes out only the oldest of a full book. Deleting one changes no other.
 - **No fish is lost, or leaves its pen.**
 - **Stepping a pen's fish can't panic,** unless a count outgrows 64 bits.
 - **No two fingers hold one prop.** A press takes the prop that's found for it if that's free, and takes nothing from another finger. Finding it is only tested.
@@ -39,8 +48,11 @@ These are claims in site/src/rules, world.stet, ledger.stet, grips.stet and comm
 - They use `Light.at` and the steering as they are. What pattern the light makes, which way the steering turns a fish, and that a heading stays 1.0 long are only tested.
 - They cover one step at a time, and a frame that takes no step. That a frame takes the steps that are due, and none while paused, is only tested. So is that they follow one another with nothing in between, against a plain model under generated drags, resizes and restarts.
 - They end at the light that goes to the shaders and the totals that go to the scoreboard. The graphs and the floor's share of shade are only tested, and so is where a pointer or a key moves a prop.
+- Those about a trial begin at its setup and end at its result. A saved entry is checked for five whole rounds as it's read, but isn't run again, so counts that were edited to add up would pass.
 
 ### Only tested
+- That the page takes the setup that the viewer arranged, that a round's light follows that setup, and that each round has its own release and drift. The last two are compared with a plain model.
+- The lock on the controls, the fitting of a trial's pens, Skip, Stop and Run again, and saving, reading and showing the notebook. Skip runs in a worker, and took 7 seconds for the usual fish and 20 for three schools. If no worker can be loaded it runs between frames, which has only been tried by hand.
 - That companions stay together, that a school swings toward its shaded flank, and that the school beats the groups of 4, which beat lone fish. Those are tendencies, and one run can go against them. The first and the last are held over ten seeds. The swing, and the ranking in a whole world, each rest on two runs, so a harmless change to the steering could tip them.
 - The shares of shade that are given above. The fish's are held to within 5 points, as averages of eight runs in pens of four shapes, and the floor's to within 3.
 - All that the page shows: the floor, the fish, the trails, the pads, the lens, the ripples, the dividers and the scoreboard. That includes that each pen's floor is dark where the fish feel shade, and that each pen shows only its own fish and trails. The tests read pixels from a software GPU, and it hasn't been run on a real one.
@@ -58,6 +70,10 @@ A page test runs a twin of the page's world beside it, which agrees with it to t
 - Below 30 frames a second, Fast is less than four times as fast, since a frame takes four steps at most.
 - Changing one pen's fish restarts every pen, so that all the scores cover the same steps.
 - Ripples, the water's sparkle, the fish's shadows and the dimming behind long trails are only in the picture. The fish don't feel them.
+- In a small pen the fish are drawn larger than life, and a sunlit one has a dark outline. That's only in the picture too.
+- E runs a trial, and B opens the notebook. A trial locks N along with the arrows, and its controls take the title's place.
+- A trial's pens are side by side or stacked, whichever makes them larger. The dividers stay down afterward.
+- Delete doesn't ask first. Tabs share one notebook. Entries that can't be saved stay until the page is left, and a trial that finishes is saved in place of any that can't be read.
 - The pond starts paused for someone whose device asks for less motion.
 
 ## The code
@@ -67,7 +83,8 @@ It's all in site/src. Start with rules/pen.stet, and then rules/steering.stet.
 |-|-|
 | rules/ | The light, the fish, the pens and the pond. They run on the CPU, 30 steps a second. two_ponds.stet is only a proof. |
 | world.stet | Runs the pond under its light, with the props that the viewer moves, the trails and the ledger of scores. |
+| setup.stet, trial.stet, outcome.stet, book.stet | A trial: what goes into it, its rounds, what it found, and the saved list of those. |
 | draw/ | The shaders. scene.stet has the order of the passes. They call the same `Light.at` that the fish do. |
-| app.stet, session.stet | The page and its state. hands.stet and commands.stet take the input, and grips.stet says which pointer holds which prop. |
+| app.stet, session.stet | The page and its state. hands.stet and commands.stet take the input, and grips.stet says which pointer holds which prop. masthead.stet has a trial's controls, notes.stet saves the book, and notebook.stet shows it. |
 
-The page uses Stet's look, icons, dialog, tooltips and shortcuts. It leaves out extra/zoomable and extra/gestures, which turn all the fingers into one pan or zoom, since here each finger drags a thing of its own.
+The page uses Stet's look, icons, dialog, tooltips, shortcuts and extra/data_table. It leaves out extra/zoomable and extra/gestures, which turn all the fingers into one pan or zoom, since here each finger drags a thing of its own.
