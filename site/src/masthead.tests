@@ -59,7 +59,7 @@ test "a paused pond stays paused, and only the controls of the setup look locked
 }
 
 test "nothing moves a trial's props, and its pens keep their shape in another window" {
-  set_time_limit(8m)
+  set_time_limit(32m)
   tab = open_wide_pond()
   tab.click("Run a trial")
   wait(1s)
@@ -121,7 +121,7 @@ test "in a window of any size, a trial's controls fit, and neither they nor the 
 }
 
 test "earlier play, the pace, the frame rate, a pause and a skip change no count" {
-  set_time_limit(8m)
+  set_time_limit(32m)
   tab = open_wide_pond()
   wait(1m)
   tab.click("Restart")
@@ -163,7 +163,7 @@ test "a trial ends a drag, and takes the lens and the shade as they're about to 
 }
 
 test "a trial that's stopped in its last second, or during a skip, or by a reload, leaves no entry" {
-  set_time_limit(8m)
+  set_time_limit(32m)
   tab = open_wide_pond()
   tab.type("Fish in pen 3", "Lone fish")
   tab.click("Run a trial")

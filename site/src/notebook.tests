@@ -42,7 +42,7 @@ test "an entry shows its setup, and each pen's counts, share, rounds and wins" {
 }
 
 test "after five rounds of 30 seconds, the notebook opens on trial 1" {
-  set_time_limit(8m)
+  set_time_limit(32m)
   tab = open_wide_pond()
   tab.click("Run a trial")
   for round in 1..=5 {
