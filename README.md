@@ -2,6 +2,7 @@
 A shallow pond in the browser, drawn by WebGPU. Its fish can't tell which way the shade is. Each feels only how bright its own spot is, swims faster in the sun, and stays near its companions. That's enough: when one flank of a school slows down, the rest turn back for it, and the whole school swings toward cover. Fish are orange while they're exposed and blue while they're shaded, so you can watch it happen.
 
 - **Drag the lens or the lily pads,** with as many fingers as you like. A press on open water calls the lens. It burns through the trees' drifting shade, but not through a pad.
+- **Double-click or double-tap a pad to grow it,** and find out how large a pad the school needs.
 - **Lower the dividers** to see lone fish, groups of 4 and a school of 500 in pens of their own, under the same light. Each has a score and a graph, and you can choose what swims in each pen.
 - **Turn on long trails** to see the last half minute of their fortunes.
 - **Run a trial** to settle who finds shade best. It always has the same five rounds, so two arrangements can be compared in the **notebook**, which can also run one again.
@@ -13,17 +14,20 @@ Left alone, about a quarter of the floor is shaded. Lone fish spend about 45% of
     stet prove    # proves the claims
     stet test     # runs the tests, which takes about five minutes and needs Chromium
 
-## Questions for the owner
-- **Should the numbers outlast a notebook that can't be read?** The last number is saved with the entries, so if they're unreadable, the next trial is trial 1 again. So too, a number that couldn't be saved is given again after a reload.
-- **Should an entry say more about its pens' shape?** It's part of the setup, and a window that's a pixel different sends the fish on other paths. The map has the shape, but two entries can look alike and still differ in their counts.
-
 ## Its rules
+### Growing a pad
+- **A pad has one of four sizes:** 100%, 150%, 200% or 250% of its first width. Growing gives it the next, and after 250% comes 100% again. It changes no other prop, and the lens keeps its size.
+- **A double click or tap grows a pad.** That's two presses on the same pad that begin at most 400 milliseconds apart, where the first has ended without straying more than 10 pixels. A third press begins a new pair. G grows the pad that N has chosen.
+- **The fish feel each pad at the size that it's shown.** The pad and its shade change at once, even while paused, and the scores carry on. Until a pad is grown, the fish swim exactly as they did before pads could grow.
+- **A pad keeps its size** through Restart, the dividers, and any change of fish or window. A reload brings back the first sizes.
+
 ### Trials
-- **A setup** is each pen's fish, the places of the lens and pads, whether the trees are on, and the pens' shape with the dividers down. Starting a trial lowers the dividers, ends any drag, and brings a gliding prop or fading shade to where it was going. A paused pond stays paused.
+- **A setup** is each pen's fish, the places of the lens and pads, the pads' sizes, whether the trees are on, and the pens' shape with the dividers down. Starting a trial lowers the dividers, ends any drag, and brings a gliding prop or fading shade to where it was going. A paused pond stays paused.
 - **A trial** is five rounds of 900 steps. Each round has its own release and its own stretch of the trees' drift, and every trial uses the same five. So the same setup always gives the same counts.
 - **While it runs,** the setup is locked, and the pens keep their shape in any window. It can be skipped to its result, or stopped, which records nothing. Then free play restarts with its fish, props and trees.
 - **The greatest unrounded share wins a round.** A tie for first has no winner.
-- **The notebook** keeps the latest 20 finished trials in the browser, newest first. They're numbered from 1, and no number is reused. If it can't read or save them, it says so, and all else works.
+- **The notebook** keeps the latest 20 finished trials in the browser, newest first. They're numbered from 1, and no number is reused unless entries couldn't be read or saved. Then it says so, and all else works. An entry that was saved before pads could grow has them all at 100%.
+- **Luck alone can move a share by 10 points,** and the notebook says so. Pens 9 pixels taller took the groups of 4 from 62% to 52%. An entry shows its pens' shape only in its map.
 
 ### Proved
 These are claims in site/src/rules, world.stet, ledger.stet, trial.stet, outcome.stet, book.stet, grips.stet and commands.stet. Other modules can only change the `Pond` through its own methods, and the page can only step it through `World.step`, in free play and in a trial alike.
