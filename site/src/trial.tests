@@ -34,6 +34,12 @@ test "the shares rise from the floor to the school, and a pen's rounds differ" {
   }
 }
 
+// Visitors have such counts in their notebooks, and Run again has to give them the same ones.
+test "with no pad grown, a trial has the counts that it had before pads could grow" {
+  set_time_limit(4m)
+  expect totals_for(usual_setup()).map(total => total.shade) == [46_364, 88_861, 1_702_453]
+}
+
 test "pens with the same fish have the same counts, and win nothing" {
   set_time_limit(4m)
   found = outcome_for(usual_setup(companies: [:shoals, :shoals, :shoals]))
