@@ -8,31 +8,42 @@ import ./rules/light { Disc, pad_count }
 
 // The pads come first, and each prop is drawn over the ones before it.
 pub type PropId = Int where 0 <= it <= pad_count
+pub type PadId = Int where 0 <= it < pad_count
 pub const lens: PropId = pad_count
 
 pub type Place = Vec2 where 0 <= it.x <= 1 and 0 <= it.y <= 1
 pub type Places = [Place; pad_count + 1]
 
-// A prop glides from its `place` toward its `goal`.
-data Prop { place: Vec2, goal: Vec2, radius: F32 }
+// As a percentage of the pad's first width.
+pub type PadSize = Int where it is 100 | 150 | 200 | 250
+pub type PadSizes = [PadSize; pad_count]
 
-pub type Props { all: [Prop; pad_count + 1], pub readonly ripples: Ripples = Ripples() }
+// A prop glides from its `place` toward its `goal`.
+data Prop { place: Vec2, goal: Vec2 }
+
+const first_radii: [F32; pad_count + 1] = [5.6, 3.8, 4.6, 3.2, 8]
+
+pub type Props {
+  all: [Prop; pad_count + 1],
+  pub readonly pad_sizes: PadSizes = [100; pad_count],
+  pub readonly ripples: Ripples = Ripples(),
+}
 
 pub fn Props.new() -> Props {
   Props {
     all: [
-      resting(vec2(0.82, 0.7), 5.6),
-      resting(vec2(0.66, 0.8), 3.8),
-      resting(vec2(0.14, 0.2), 4.6),
-      resting(vec2(0.87, 0.2), 3.2),
-      resting(vec2(0.55, 0.3), 8),
+      resting(vec2(0.82, 0.7)),
+      resting(vec2(0.66, 0.8)),
+      resting(vec2(0.14, 0.2)),
+      resting(vec2(0.87, 0.2)),
+      resting(vec2(0.55, 0.3)),
     ],
   }
 }
 
 pub fn Props.resting_at(places: Places) -> Props {
   var props = Props()
-  for id, place in places { props.all[id] = resting(place, props.all[id].radius) }
+  for id, place in places { props.all[id] = resting(place) }
   props
 }
 
@@ -43,13 +54,41 @@ pub fn Props.goals(self) -> Places {
   places
 }
 
-fn resting(place: Vec2, radius: F32) -> Prop { Prop { place, goal: place, radius } }
+fn resting(place: Vec2) -> Prop { Prop { place, goal: place } }
 
 // Where a prop is in a pen of this size.
 pub fn Props.disc(self, id: PropId, pen_size: Vec2) -> Disc {
   claim identical(result.center, @place(id) * pen_size)
+  claim identical(result.radius, @radius(id))
 
-  Disc { center: @all[id].place * pen_size, radius: @all[id].radius }
+  Disc { center: @all[id].place * pen_size, radius: @radius(id) }
+}
+
+fn Props.radius(self, id: PropId) -> F32 {
+  // The lens keeps its size, and a pad at 100% has its first one to the last bit.
+  claim if id == lens or @pad_sizes[id] == 100 { result == first_radii[id] }
+  claim if id != lens {
+    -0.001 < F64(result) * 100 - F64(first_radii[id]) * F64(@pad_sizes[id]) < 0.001
+  }
+
+  if id == lens { first_radii[id] } else { first_radii[id] * (F32(@pad_sizes[id]) / 100) }
+}
+
+table size_after(size: PadSize) -> PadSize {
+  100  => 150
+  150  => 200
+  200  => 250
+  else => 100
+}
+
+pub fn Props.grow(edit self, pad: PadId) {
+  claim @pad_sizes[pad] == if old @pad_sizes[pad] == 250 { 100 } else { old @pad_sizes[pad] + 50 }
+
+  // Nothing moves, and no other prop changes its size.
+  claim identical(@all, old @all)
+  claim every other: PropId { other == pad or @radius(other) == old @radius(other) }
+
+  @pad_sizes[pad] = size_after(@pad_sizes[pad])
 }
 
 pub fn Props.place(self, id: PropId) -> Vec2 { @all[id].place }
@@ -66,7 +105,7 @@ pub fn Props.find(self, place: Vec2, pen_size: Vec2) -> PropId? {
 
 // There's a little slack, for a finger.
 fn Props.covers(self, id: PropId, place: Vec2, pen_size: Vec2) -> Bool {
-  ((place - @all[id].place) * pen_size).length() < @all[id].radius + 1
+  ((place - @all[id].place) * pen_size).length() < @radius(id) + 1
 }
 
 // A prop can't be sent out of the pen, where nobody could reach it again.
@@ -77,15 +116,16 @@ pub fn Props.send(edit self, id: PropId, goal: Vec2) {
 pub fn Props.nudge(edit self, id: PropId, by: Vec2) { @send(id, @all[id].goal + by) }
 
 // Makes a ring around a prop, to show that it has been picked.
-pub fn Props.tap(edit self, id: PropId) { @ripples.stir(@all[id].place, @all[id].radius) }
+pub fn Props.tap(edit self, id: PropId) { @ripples.stir(@all[id].place, @radius(id)) }
 
 // The lens is in the air, so it's quicker than a pad, and leaves no wake.
 pub fn Props.glide(edit self, seconds: F32) {
   for id in 0..@all.size {
     eagerness: F32 = if id == lens { 16 } else { 8 }
+    radius = @radius(id)
     edit prop = @all[id]
     if id != lens and (prop.goal - prop.place).length() > 0.004 {
-      @ripples.stir(prop.place, prop.radius)
+      @ripples.stir(prop.place, radius)
     }
 
     prop.place = prop.goal.mix(prop.place, exp(-eagerness * seconds))

@@ -40,3 +40,23 @@ test "a moving pad leaves a wake, and the lens doesn't" {
   props.glide(0.1)
   expect props.ripples.rings.map(ring => ring.place) == [Props().place(0)]
 }
+
+test "a pad grows to 150%, 200% and 250% around its middle, and then is as it was" {
+  var props = Props()
+  pad = each(0..pad_count)
+  first = props.disc(pad, size)
+  for scale in [F32(1.5), 2, 2.5, 1] {
+    props.grow(pad)
+    expect props.disc(pad, size) == Disc { center: first.center, radius: first.radius * scale }
+    expect every id in 0..=lens { id == pad or props.disc(id, size) == Props().disc(id, size) }
+  }
+
+  expect props == Props()
+}
+
+test "a grown pad is found out to its new rim" {
+  var props = Props()
+  for _ in 0..3 { props.grow(0) }
+  expect props.find(props.place(0) - vec2(0, 13.9) / size, size) == 0
+  expect props.find(props.place(0) - vec2(0, 15.1) / size, size) is none
+}

@@ -2,7 +2,7 @@ import graphics { Extent }
 import shading { Vec2 }
 import ./layout { Layout, PenCount }
 import ./ledger { percent_in_shade }
-import ./props { PropId }
+import ./props { PadId, PropId }
 import ./rules/fish { Fish, Tally }
 import ./rules/light { Disc }
 
@@ -47,6 +47,22 @@ test "a pad that's dragged over a fish shelters it, until it's dragged away" {
   expect world.pond.pens[pen].fish[k].tally == Tally { shade: 1, exposure: 2 }
 }
 
+test "a pad that grows over a fish shelters it, until it's small again" {
+  var world = World([:lone, :small_groups, :school])
+  (pad, pen) = (each(0..pad_count), each(0..3))
+  world.has_trees = false
+  k = fish_where(world, pen, one => one.brightness == 75 and one.pose.spot.y > 15)
+  reach = vec2(0, world.light().pads[pad].radius * 1.8)
+  spot = world.pond.pens[pen].fish[k].pose.spot - light.slant - reach
+
+  for _ in 0..3 { world.props.grow(pad) }
+  move_and_step(edit world, pad, spot)
+  expect world.pond.pens[pen].fish[k].tally == Tally { shade: 1, exposure: 1 }
+  world.props.grow(pad)
+  world.step()
+  expect world.pond.pens[pen].fish[k].tally == Tally { shade: 1, exposure: 2 }
+}
+
 test "the lens exposes a fish that's under the trees" {
   var world = World([:lone, :small_groups, :school])
   pen = each(0..3)
@@ -61,6 +77,7 @@ test "the lens exposes a fish that's under the trees" {
 
 pub type Act =
   | drag(PropId, u8, u8)
+  | grow(PadId)
   | toggle_trees
   | resize(is_tall: Bool)
   | restart
@@ -70,10 +87,14 @@ test "whatever the viewer does, the fish only ever step in the light as it's arr
   acts: List<Act>,
 ) {
   companies = [Company.lone, :small_groups]
-  var world = World(companies), model = copy world.pond
+  var world = World(companies), model = copy world.pond, growths = [0, 0, 0, 0]
   for act in acts {
     match act {
       :drag(prop, x, y) => world.props.send(prop, vec2(F32(x), F32(y)) / 255)
+      :grow(pad) => {
+        world.props.grow(pad)
+        growths[pad] += 1
+      }
       :toggle_trees => world.has_trees = not world.has_trees
       :resize(is_tall) => {
         size = if is_tall { vec2(60, 100) } else { vec2(100, 60) }
@@ -83,23 +104,26 @@ test "whatever the viewer does, the fish only ever step in the light as it's arr
       :restart => {
         world.restart(companies)
         model = Pond(companies, model.pen_size, world.age)
-        model.step(arranged_light(world, world.age - 1))
+        model.step(arranged_light(world, growths, world.age - 1))
       }
       :frame(pace, milliseconds) => {
         first = world.age
         world.advance(F32(milliseconds) / 1000, pace)
-        for age in first..world.age { model.step(arranged_light(world, age)) }
+        for age in first..world.age { model.step(arranged_light(world, growths, age)) }
       }
     }
 
-    expect world.pond == model
+    expect world.pond == model and world.light() == arranged_light(world, growths, world.age)
   }
 }
 
-// The light at a step, worked out apart from `World.light`.
-fn arranged_light(world: World, age: Int) -> Light {
+// The light at a step, worked out apart from `World.light`. `growths` says how many times each pad
+// has been grown.
+fn arranged_light(world: World, growths: [Int], age: Int) -> Light {
   (size, time) = (world.pond.pen_size, F32(age) / 30)
-  radii: [F32; 5] = [5.6, 3.8, 4.6, 3.2, 8]
+  var radii: [F32; 5] = [5.6, 3.8, 4.6, 3.2, 8]
+  scales: [F32; 4] = [1, 1.5, 2, 2.5]
+  for pad, count in growths { radii[pad] *= scales[count % 4] }
   discs = List.filled_by(5, k => Disc { center: world.props.place(k) * size, radius: radii[k] })
   Light {
     boughs: sky.boughs_at(time, size, world.leafiness),

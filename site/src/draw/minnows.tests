@@ -9,6 +9,7 @@ test "whatever the viewer does, a fish is orange in the sun and blue in the shad
   for act in acts {
     match act {
       :drag(prop, x, y) => world.props.send(prop, vec2(F32(x), F32(y)) / 255)
+      :grow(pad) => world.props.grow(pad)
       :toggle_trees => world.has_trees = not world.has_trees
       :resize(is_tall) => world.resize(if is_tall { vec2(60, 100) } else { vec2(100, 60) })
       :restart => world.restart(companies)
