@@ -1,5 +1,4 @@
 // All that a trial's counts depend on.
-import graphics { Extent }
 import shading { sqrt, vec2 }
 import ./props { Places }
 import ./rules/pen { Company }
@@ -9,8 +8,12 @@ import ./rules/pond { PenSize }
 // in any window.
 pub const pen_area: F32 = 6000
 
+// This is the range of a `graphics.Extent`. A setup is saved, and Stet can't compare a saved type
+// with its earlier copy if it names that library.
+pub type Side = Int where 1 <= it <= 16384
+
 // The proportions of a pen.
-pub data Shape { width: Extent, height: Extent }
+pub data Shape { width: Side, height: Side }
 
 // This goes by the ratio alone, so that a shape has the same size at any scale, to the last bit.
 pub fn Shape.pen_size(self) -> PenSize {
