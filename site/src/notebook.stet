@@ -83,7 +83,7 @@ view SetupMap(setup: Setup) {
     <svg width={@size.x} height={@size.y}>
       <rect width="100%" height="100%" rx="3"/>
       for id in 0..=props.lens {
-        disc = Props.resting_at(setup.places).disc(id, @size)
+        disc = Props.resting_at(setup.places, setup.pad_sizes).disc(id, @size)
         <circle
           class.lens={id == props.lens}
           cx={disc.center.x}

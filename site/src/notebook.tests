@@ -1,8 +1,9 @@
 import json
 import test_tabs { BrowserTab, css, open_blank_tab, open_tab, wait }
-import ./book { book_of }
+import ./book { Book, book_of }
+import ./outcome { Outcome, close_contest }
 import ./rules/fish { Tally }
-import ./setup { usual_setup }
+import ./setup { Setup, usual_setup }
 import ./trial { totals_for }
 import ./visitor {
   color_at, counts_of_trial, drag, is_leaf, look, open_wide_pond, scores_on, skip_to_result,
@@ -39,6 +40,17 @@ test "an entry shows its setup, and each pen's counts, share, rounds and wins" {
   // The pen is 63.7 by 94.3, and the lens is 55% of the way across and 30% of the way down.
   lens = ["cx", "cy", "r"].map(name => tab.attribute(css(".map .lens"), name)?.to_float()?.round())
   expect lens == [35.0, 28.0, 8.0] and tab.count(css(".map circle")) == 5
+}
+
+test "an entry's map shows each pad at the size that it had" {
+  var book = Book()
+  setup = Setup { ..usual_setup(), pad_sizes: [250, 100, 150, 200] }
+  book.add(Outcome(setup, close_contest().rounds))
+  tab = open_notebook(json.encode(book))
+  for k, radius in ["14.0", "3.8", "6.9", "6.4", "8.0"] {
+    drawn = tab.attribute(css(".map circle:nth-of-type({k + 1})"), "r")
+    expect drawn?.to_float()?.to_fixed(1) == radius
+  }
 }
 
 test "after five rounds of 30 seconds, the notebook opens on trial 1" {

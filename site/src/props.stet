@@ -41,8 +41,8 @@ pub fn Props.new() -> Props {
   }
 }
 
-pub fn Props.resting_at(places: Places) -> Props {
-  var props = Props()
+pub fn Props.resting_at(places: Places, pad_sizes: PadSizes) -> Props {
+  var props = Props { ..Props(), pad_sizes }
   for id, place in places { props.all[id] = resting(place) }
   props
 }

@@ -1,6 +1,7 @@
 // All that a trial's counts depend on.
 import shading { sqrt, vec2 }
-import ./props { Places }
+import ./props { PadSizes, Places }
+import ./rules/light { pad_count }
 import ./rules/pen { Company }
 import ./rules/pond { PenSize }
 
@@ -21,4 +22,11 @@ pub fn Shape.pen_size(self) -> PenSize {
   vec2(sqrt(pen_area * ratio), sqrt(pen_area / ratio))
 }
 
-pub data Setup { companies: [Company; 3], places: Places, has_trees: Bool, shape: Shape }
+// One that was saved before pads could grow has no `pad_sizes`, and gets the default.
+pub data Setup {
+  companies: [Company; 3],
+  places: Places,
+  pad_sizes: PadSizes = [100; pad_count],
+  has_trees: Bool,
+  shape: Shape,
+}

@@ -52,7 +52,8 @@ test "pens with the same fish have the same counts, and win nothing" {
 // The light at a step of a trial, worked out from its setup with no World.
 fn light_of(setup: Setup, step: Int) -> Light {
   (size, time) = (setup.shape.pen_size(), F32(step) / 30)
-  radii: [F32; 5] = [5.6, 3.8, 4.6, 3.2, 8]
+  var radii: [F32; 5] = [5.6, 3.8, 4.6, 3.2, 8]
+  for pad, percent in setup.pad_sizes { radii[pad] *= F32(percent / 50) / 2 }
   discs = List.filled_by(5, k => Disc { center: setup.places[k] * size, radius: radii[k] })
   boughs = sky.boughs_at(time, size, if setup.has_trees { 1 } else { 0 })
   Light { boughs, pads: [discs[0], discs[1], discs[2], discs[3]], lens: discs[4], time }
@@ -63,6 +64,7 @@ test "a trial has the counts of five plain runs of 900 steps, in its setup's lig
   setup = Setup {
     ..small_setup(),
     places: [vec2(0.5, 0.5), vec2(0, 1), vec2(0.3, 0.4), vec2(0.7, 0.1), vec2(0.4, 0.6)],
+    pad_sizes: each([100, 100, 100, 100], [200, 100, 250, 150]),
     has_trees: each(true, false),
     shape: Shape { width: 360, height: 161 },
   }
@@ -100,11 +102,13 @@ test "a round ends after its 900th step, and the next starts the scores and trai
 test "a setup has the props where they're going, and no shade that's fading" {
   var world = World(small_setup().companies)
   world.props.send(2, vec2(0.25, 0.75))
+  world.props.grow(2)
   world.has_trees = false
   world.advance(0.02)
 
   trial = Trial(world.setup(small_setup().shape))
   expect trial.setup.companies == small_setup().companies
   expect trial.world.props.place(2) == vec2(0.25, 0.75)
+  expect trial.world.props.pad_sizes == [100, 100, 150, 100]
   expect trial.world.light().boughs.all(bough => bough.density == 0)
 }

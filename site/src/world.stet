@@ -50,7 +50,7 @@ pub fn World.from_setup(setup: Setup, age: Int) -> World {
     pond: Pond([], setup.shape.pen_size(), 0),
     ledger: Ledger(0),
     trails: [],
-    props: Props.resting_at(setup.places),
+    props: Props.resting_at(setup.places, setup.pad_sizes),
     has_trees: setup.has_trees,
     leafiness: if setup.has_trees { 1 } else { 0 },
     age,
@@ -65,7 +65,7 @@ pub fn World.setup(self, shape: Shape) -> Setup {
   require @pond.pens.size == 3
 
   companies = [@pond.pens[0].company, @pond.pens[1].company, @pond.pens[2].company]
-  Setup { companies, places: @props.goals(), has_trees: @has_trees, shape }
+  Setup { companies, places: @props.goals(), pad_sizes: @props.pad_sizes, has_trees: @has_trees, shape }
 }
 
 // Releases new fish in all the pens at once, so that their scores cover the same steps. The light
