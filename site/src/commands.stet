@@ -16,6 +16,7 @@ pub table Command | label: Str    | keys: Str | tip: Str {
   notebook        | "Notebook"    | "b"       | "Open the notebook of trials"
   about           | "About"       | "?"       | "Explain how it works"
   next            | "Next"        | "n"       | "Choose the next pad or the lens"
+  grow            | "Grow"        | "g"       | "Grow the chosen pad to its next size"
   left            | "Left"        | "left"    | "Move it left"
   right           | "Right"       | "right"   | "Move it right"
   up              | "Up"          | "up"      | "Move it up"
@@ -45,6 +46,7 @@ pub fn run(command: Command) {
     :notebook => notes.open()
     :about => @shows_about = true
     :next => hands.choose_next()
+    :grow => hands.grow_chosen()
     :left => hands.nudge(-1, 0)
     :right => hands.nudge(1, 0)
     :up => hands.nudge(0, -1)

@@ -1,13 +1,13 @@
-// Moving the props, by a mouse, by several fingers at once or by the keys.
+// Moving the props and growing the pads, by a mouse, by several fingers at once or by the keys.
 import shading { Vec2, vec2 }
 import ./grips { Grips, prop_at }
-import ./props { PropId }
+import ./props { PadId, PropId }
 import ./session
 
 var grips = Grips()
 
-// This is the one that the arrow keys move.
-var chosen = props.lens
+// This is the one that the arrow keys move, and that G grows.
+var chosen: PropId = props.lens
 
 pub var has_moved_anything = false
 pub var is_over_prop = false
@@ -36,6 +36,11 @@ pub fn release_all() { (@grips, @is_over_prop) = (Grips(), false) }
 pub fn choose_next() {
   @chosen = if @chosen == props.lens { 0 } else { @chosen + 1 }
   session.tap_prop(@chosen)
+}
+
+// The lens keeps its size.
+pub fn grow_chosen() {
+  if PadId.of(@chosen) is some(pad) { session.grow_pad(pad) }
 }
 
 // Each press moves the prop three of the world's units.

@@ -9,7 +9,7 @@ import ./draw/scene { Scene }
 import ./layout { Layout }
 import ./notes
 import ./pacing { Pace }
-import ./props { PropId }
+import ./props { PadId, PropId }
 import ./rules/pen { Company }
 import ./setup { Setup, Shape }
 import ./trial { Trial }
@@ -60,6 +60,8 @@ pub fn tap_prop(id: PropId) { @world.props.tap(id) }
 pub fn nudge_prop(id: PropId, by: Vec2) { @world.props.nudge(id, by) }
 
 pub fn send_prop(id: PropId, goal: Vec2) { @world.props.send(id, goal) }
+
+pub fn grow_pad(pad: PadId) { @world.props.grow(pad) }
 
 // What the viewer has arranged, in the shape that the pens have with the dividers down.
 pub fn current_setup() -> Setup {

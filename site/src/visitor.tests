@@ -1,8 +1,10 @@
 // What the page's tests do as a visitor would: open the pond, touch it and look at it.
-import shading { Vec2, floor }
+import shading { Vec2, direction, floor }
 import test_tabs { BrowserTab, TestColor, becomes_true, css, in_row, open_blank_tab, wait }
 import ./layout { Layout, PenCount }
+import ./props { PadId, Props }
 import ./rules/fish { Tally }
+import ./rules/light { pad_count }
 import ./trails { place_of }
 import ./world { World }
 
@@ -133,6 +135,34 @@ pub fn colors_in_pens(tab: BrowserTab, layout: Layout, spot: Vec2) -> List<TestC
   })
 }
 
+// The size that a pad is drawn at in one pen, as a percentage of its first width. That's the largest
+// at which there's leaf most of the way round, just inside the rim.
+pub fn size_shown(tab: BrowserTab, layout: Layout, pen: Size, pad: PadId, place: Vec2) -> Int? {
+  ((left, top), size) = (layout.corner(pen), layout.pen_size())
+  first_radius = Props().disc(pad, size).radius
+  [100, 150, 200, 250].last_where(percent => {
+    reach = first_radius * F32(percent) / 100 * 0.9
+    ring = List.filled_by(12, k => place * size + direction(F32(k) * 0.5236) * reach)
+    pixels = ring
+      .filter(spot => 0 < spot.x < size.x and 0 < spot.y < size.y)
+      .map(spot => spot / layout.pixel_size())
+    leaves = pixels.count(pixel => {
+      is_deep_green(tab.color_at(css("canvas"), F64(left) + F64(pixel.x), F64(top) + F64(pixel.y)))
+    })
+
+    leaves * 2 > pixels.size
+  })
+}
+
+// The same for all four, at the next frame, if none has been moved.
+pub fn sizes_shown(tab: BrowserTab, pen_count: PenCount = 1, pen: Size = 0) -> List<Int> {
+  look(tab)
+  layout = layout_of(tab, pen_count)
+  List.filled_by(pad_count, pad => {
+    size_shown(tab, layout, pen, pad, Props().place(pad)) else panic("pad {pad} isn't there")
+  })
+}
+
 // Whether the water at a spot is in plain view, away from the dividers, the pads and the lens.
 pub fn is_in_view(world: World, spot: Vec2) -> Bool {
   (light, from_walls) = (world.light(), spot.min(world.pond.pen_size - spot))
@@ -158,6 +188,9 @@ pub fn is_shade(color: TestColor) -> Bool { color.g < 90 and color.b > color.g >
 pub fn is_beam(color: TestColor) -> Bool { color.r > 215 and color.r > color.b + 40 }
 
 pub fn is_leaf(color: TestColor) -> Bool { color.g > color.r + 20 and color.g > color.b + 20 }
+
+// Sunlit water can pass for a leaf by `is_leaf`, but not by this.
+pub fn is_deep_green(color: TestColor) -> Bool { color.g > color.r and color.g > color.b + 45 }
 
 pub fn is_orange(color: TestColor) -> Bool { color.r > color.g + 25 and color.r > color.b + 80 }
 
