@@ -23,6 +23,9 @@ pub view About(on.close) {
         <li>
           "Turn the trees off. Does a small group or a great school fit better under a lily pad?"
         </li>
+        <li>
+          "Double-click or double-tap a pad to grow it, or choose it with N and press G. It has four sizes. How large a pad does the school need?"
+        </li>
         <li>"Gather the pads into one raft, and see who settles under it."</li>
         <li>
           "Run a trial with the trees off, and another with the pads in a raft. Every trial has the same five rounds, so you can compare the two in the notebook."

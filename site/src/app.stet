@@ -71,7 +71,7 @@ view Pond() {
       on.pointerdown={hands.press(event)}
       on.pointermove={hands.follow(event)}
       on.pointerup={hands.release(event)}
-      on.pointercancel={hands.release(event)}
+      on.pointercancel={hands.cancel(event)}
     ></canvas>
     if session.is_divided { <Signs layout={session.layout}/> }
     if @has_gpu == false {

@@ -1,10 +1,12 @@
 // Moving the props and growing the pads, by a mouse, by several fingers at once or by the keys.
 import shading { Vec2, vec2 }
+import ./clicks { Clicks, Touch }
 import ./grips { Grips, prop_at }
 import ./props { PadId, PropId }
 import ./session
 
 var grips = Grips()
+var clicks = Clicks()
 
 // This is the one that the arrow keys move, and that G grows.
 var chosen: PropId = props.lens
@@ -15,13 +17,20 @@ pub live is_dragging = not @grips.is_empty()
 
 pub fn press(event: PointerEvent) {
   if event.button != 0 or session.is_locked { return }
-  if prop_under(event) is some(prop) { session.tap_prop(prop) }
+  touched = prop_under(event)
+  if touched is some(prop) { session.tap_prop(prop) }
   @grips.press(event.id, on_canvas(event), session.layout, session.world.props)
+  @clicks.cancel(event.id)
   @has_moved_anything = true
   follow(event)
+
+  // This comes after the grip, or a pad that shrinks from under the pointer would call the lens.
+  pad = PadId.of(touched else return) else return
+  if @clicks.press(pad, touch_of(event)) { session.grow_pad(pad) }
 }
 
 pub fn follow(event: PointerEvent) {
+  @clicks.follow(touch_of(event))
   if @grips.follow(event.id, on_canvas(event), session.layout) is some((prop, goal)) {
     session.send_prop(prop, goal)
   } else {
@@ -29,9 +38,19 @@ pub fn follow(event: PointerEvent) {
   }
 }
 
-pub fn release(event: PointerEvent) { @grips.release(event.id) }
+pub fn release(event: PointerEvent) {
+  @grips.release(event.id)
+  @clicks.release(touch_of(event))
+}
 
-pub fn release_all() { (@grips, @is_over_prop) = (Grips(), false) }
+pub fn cancel(event: PointerEvent) {
+  @grips.release(event.id)
+  @clicks.cancel(event.id)
+}
+
+pub fn release_all() {
+  (@grips, @clicks, @is_over_prop) = (Grips(), Clicks(), false)
+}
 
 pub fn choose_next() {
   @chosen = if @chosen == props.lens { 0 } else { @chosen + 1 }
@@ -51,6 +70,11 @@ pub fn nudge(x: F32, y: F32) {
 
 fn prop_under(event: PointerEvent) -> PropId? {
   prop_at(on_canvas(event), session.layout, session.world.props)
+}
+
+// It has the event's own time, since a busy page can hear two presses late and all at once.
+fn touch_of(event: PointerEvent) -> Touch {
+  Touch { pointer: event.id, x: event.client_x, y: event.client_y, time: event.time_stamp }
 }
 
 // From (0, 0) to (1, 1) across the canvas.

@@ -65,7 +65,13 @@ pub fn World.setup(self, shape: Shape) -> Setup {
   require @pond.pens.size == 3
 
   companies = [@pond.pens[0].company, @pond.pens[1].company, @pond.pens[2].company]
-  Setup { companies, places: @props.goals(), pad_sizes: @props.pad_sizes, has_trees: @has_trees, shape }
+  Setup {
+    companies,
+    places: @props.goals(),
+    pad_sizes: @props.pad_sizes,
+    has_trees: @has_trees,
+    shape,
+  }
 }
 
 // Releases new fish in all the pens at once, so that their scores cover the same steps. The light

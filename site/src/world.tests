@@ -182,6 +182,25 @@ test "left to itself, more company means more shade, in a wide pen or a tall one
   expect floor + 5 < scores[0] and scores[0] + 5 < scores[1] and scores[1] + 5 < scores[2]
 }
 
+test "with the trees off, a pad at 250% is large enough for the school, and one at 100% isn't" {
+  set_time_limit(8m)
+  var world = World([:school])
+  world.resize(Layout(1280, 622, 3).pen_size())
+  world.has_trees = false
+  is_grown = each(true, false)
+  if is_grown {
+    for _ in 0..3 { world.props.grow(0) }
+  }
+
+  for _ in 0..60 { world.advance(1 / 30.0) }
+  world.restart([:school])
+  for _ in 0..120 * steps_per_second { world.step() }
+
+  floor = percent_in_shade(world.ledger.floor) else 0
+  school = percent_in_shade(world.ledger.pens[0].total) else 0
+  expect if is_grown { floor == 12 and school > 55 } else { floor == 4 and school < 35 }
+}
+
 // Each run lasts for two of the boughs' rounds. One run says little, least of all for the school.
 test "the shares of shade are those that README.md gives, on average over eight runs" {
   set_time_limit(15m)
