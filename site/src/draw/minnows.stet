@@ -61,11 +61,12 @@ pub fn Minnow.color_at(self, pixel: Fragment, pixel_size: F32) -> Rgba {
   edge = 0.7 * pixel_size / @half_length()
   (on_body, on_fins) = (smoothstep(-edge, edge, body(at)), smoothstep(-edge, edge, fins(at)))
   back = smoothstep(0.2, 0, at.y)
-  cool = rgb(0.06, 0.34, 0.7).mix(rgb(0.55, 1.3, 1.7), back * (0.35 + @luck * 0.65))
-  warm = rgb(0.7, 0.02, 0.004).mix(rgb(1.9, 0.12 + @luck * 0.08, 0.01), back)
+
+  // Even the dimmest of the shaded fish has to be much paler than its trail.
+  cool = rgb(0.08, 0.42, 0.85).mix(rgb(0.6, 1.4, 1.85), back) * (0.9 + @luck * 0.3)
+  warm = rgb(0.7, 0.02, 0.004).mix(rgb(1.9, 0.12 + @luck * 0.08, 0.01), back) * (0.34 + @luck * 0.76)
   eye = smoothstep(0.06, 0.025, (at - vec2(0.7, 0.115)).length())
-  skin = cool.mix(warm, @warmth) * (0.34 + @luck * 0.76)
-  fish = skin.mix(black, eye * 0.85)
+  fish = cool.mix(warm, @warmth).mix(black, eye * 0.85)
 
   // Orange is nearly as bright as sunlit sand or the lens's beam, so it has a dark outline.
   outline = smoothstep(-edge, edge, max(body(at), fins(at)) + 0.08) * @warmth * 0.92

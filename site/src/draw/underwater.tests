@@ -51,17 +51,20 @@ test "each pen shows its own trails and no others, until the dividers are lifted
   }
 }
 
-// How many pixels near a spot of the school's pen are deep orange. The sunlit floor's green is over
-// 140, so these stand out by their darkness as well as their hue.
-fn bold_pixels(tab: BrowserTab, spot: Vec2, reach: Int) -> Int {
+// The square of pixels around a spot of the third pen.
+fn pixels_near(tab: BrowserTab, spot: Vec2, reach: Int) -> List<TestColor> {
   (layout, side) = (layout_of(tab, 3), reach * 2 + 1)
   ((left, top), middle) = (layout.corner(2), spot / layout.pixel_size())
-  colors = List.filled_by(side * side, k => {
+  List.filled_by(side * side, k => {
     (x, y) = (left + k % side - reach, top + k / side - reach)
     tab.color_at(css("canvas"), F64(x) + F64(middle.x), F64(y) + F64(middle.y))
   })
+}
 
-  colors.count(color => color.g < 120 and color.r > color.g + 25)
+// How many of those are deep orange. The sunlit floor's green is over 140, so these stand out by
+// their darkness as well as their hue.
+fn bold_pixels(tab: BrowserTab, spot: Vec2, reach: Int) -> Int {
+  pixels_near(tab, spot, reach).count(color => color.g < 120 and color.r > color.g + 25)
 }
 
 test "on a phone, a sunlit fish is more than a faint speck, even under the lens" {
@@ -85,4 +88,25 @@ test "on a phone, a sunlit fish is more than a faint speck, even under the lens"
   wait(3s)
   look(tab)
   expect bold_pixels(tab, sunlit[0], 6) >= 12
+}
+
+test "every lone fish in deep shade is far brighter than a trail" {
+  set_time_limit(8m)
+  (width, height) = each((1280, 800), (360, 740))
+  tab = open_pond(width: width, height: height)
+  var twin = twin_of(tab, frames: 1)
+  tab.type("Fish in pen 3", "Lone fish")
+  twin.restart([:lone, :small_groups, :lone])
+  tab.click("Lower the dividers")
+  wait(20s)
+  look(tab)
+  catch_up(edit twin, tab, 201, pen_count: 3)
+
+  shaded = minnows.of_pen(twin, 0, twin.lag())
+    .filter(fish => { fish.warmth == 0 and is_in_view(twin, fish.center) })
+
+  // Those with little luck are the dimmest.
+  expect shaded.size >= 5 and shaded.any(fish => fish.luck < 0.25)
+  greens = shaded.map(fish => pixels_near(tab, fish.center, 3).map(color => color.g).max() else 0)
+  expect (greens.min() else 0) > 205
 }
