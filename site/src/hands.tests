@@ -1,10 +1,12 @@
 import shading { vec2 }
 import test_tabs { BrowserTab, css, open_tab, wait }
+import ./draw/minnows
 import ./setup { Setup, usual_setup }
 import ./trial { totals_for }
 import ./visitor {
-  color_at, counts_of_trial, drag, floor_at, is_beam, is_deep_green, layout_of, look, open_pond,
-  open_wide_pond, point_at, size_shown, sizes_shown, skip_to_result,
+  catch_up, color_at, color_of, counts_of_trial, drag, floor_at, is_beam, is_deep_green,
+  is_ice_blue, is_orange, layout_of, look, open_pond, open_wide_pond, point_at, scores_on,
+  size_shown, sizes_shown, skip_to_result, twin_of,
 }
 
 with test_tabs
@@ -122,6 +124,43 @@ test "a pad that's grown in one pen is as large in all three, and shelters the s
   expect tab.texts(css(".legend .floor")) == ["On average, shade has covered 12% of the floor"]
   school = tab.texts(css(".share strong"))[2].strip_suffix("%")?.to_int() else panic("no share")
   expect school > 55
+}
+
+test "a pad that grows over a paused fish turns it blue, and the counts go on from where they were" {
+  set_time_limit(8m)
+  tab = open_wide_pond()
+  var twin = twin_of(tab, frames: 1)
+  tab.click("Trees")
+  twin.has_trees = false
+  wait(1s)
+  catch_up(edit twin, tab, 10)
+  tab.click("Pause")
+  look(tab)
+
+  // These are about 100 pixels from the pad's middle. A fish is widest just ahead of its own.
+  (middle, counts) = (twin.light().pads[0].center, scores_on(tab))
+  spots = minnows.of_pen(twin, 2, twin.lag())
+    .filter(
+      fish => 8 < (fish.center - middle).length() < 9.5 and twin.light().at(fish.center) > 0.7
+    )
+    .map(fish => fish.center + fish.heading * 0.25)
+  expect spots.size >= 2 and spots.all(spot => is_orange(color_of(tab, twin, spot)))
+
+  for _ in 0..3 {
+    double_click(tab, large_pad)
+    twin.props.grow(0)
+  }
+
+  // By now the rings have died away.
+  wait(3s)
+  expect sizes_shown(tab) == [250, 100, 100, 100] and scores_on(tab) == counts
+  expect spots.all(spot => is_ice_blue(color_of(tab, twin, spot)))
+
+  tab.click("Pause")
+  wait(1s)
+  catch_up(edit twin, tab, 10)
+  expect scores_on(tab) == twin.ledger.pens.map(account => account.total)
+    and scores_on(tab) != counts
 }
 
 test "on a phone, a double-tapped pad is dragged by its new rim, and keeps its size until a reload" {
