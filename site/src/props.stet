@@ -116,7 +116,7 @@ pub fn Props.send(edit self, id: PropId, goal: Vec2) {
 pub fn Props.nudge(edit self, id: PropId, by: Vec2) { @send(id, @all[id].goal + by) }
 
 // Makes a ring around a prop, to show that it has been picked.
-pub fn Props.tap(edit self, id: PropId) { @ripples.stir(@all[id].place, @radius(id)) }
+pub fn Props.tap(edit self, id: PropId) { @ripples.stir(u8(id), @all[id].place, @radius(id)) }
 
 // The lens is in the air, so it's quicker than a pad, and leaves no wake.
 pub fn Props.glide(edit self, seconds: F32) {
@@ -125,7 +125,7 @@ pub fn Props.glide(edit self, seconds: F32) {
     radius = @radius(id)
     edit prop = @all[id]
     if id != lens and (prop.goal - prop.place).length() > 0.004 {
-      @ripples.stir(prop.place, radius)
+      @ripples.stir(u8(id), prop.place, radius)
     }
 
     prop.place = prop.goal.mix(prop.place, exp(-eagerness * seconds))

@@ -60,3 +60,10 @@ test "a grown pad is found out to its new rim" {
   expect props.find(props.place(0) - vec2(0, 13.9) / size, size) == 0
   expect props.find(props.place(0) - vec2(0, 15.1) / size, size) is none
 }
+
+test "the lens makes its own ring, even just after a pad that has grown as large as it" {
+  var props = Props()
+  for _ in 0..3 { props.grow(3) }
+  for id in [3, lens] { props.tap(id) }
+  expect props.ripples.rings.map(ring => ring.radius) == [8, 8]
+}

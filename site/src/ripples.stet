@@ -8,17 +8,18 @@ const lifetime: F32 = 2.4
 // In the world's units for each second.
 const speed: F32 = 5.5
 
-// A ring spreads from the rim of a disc. `place` runs from (0, 0) to (1, 1) across a pen.
-pub data Ring { place: Vec2, radius: F32, age: F32 = 0 }
+// A ring spreads from the rim of a disc. `place` runs from (0, 0) to (1, 1) across a pen. `source`
+// says what made it.
+pub data Ring { source: u8, place: Vec2, radius: F32, age: F32 = 0 }
 
 pub type Ripples { pub readonly rings: List<Ring> }
 
 pub fn Ripples.new() -> Ripples { Ripples { rings: [] } }
 
 // Something that keeps moving makes a ring every so often, and not one at each frame.
-pub fn Ripples.stir(edit self, place: Vec2, radius: F32) {
-  if @rings.any(ring => ring.radius == radius and ring.age < 0.16) { return }
-  @rings.push(Ring { place, radius })
+pub fn Ripples.stir(edit self, source: u8, place: Vec2, radius: F32) {
+  if @rings.any(ring => ring.source == source and ring.age < 0.16) { return }
+  @rings.push(Ring { source, place, radius })
 }
 
 pub fn Ripples.spread(edit self, seconds: F32) {
