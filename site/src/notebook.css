@@ -4,7 +4,7 @@ h2, h3, p { margin: 0; }
 h2 { font-size: 1.4rem; font-weight: 500; }
 h3 { font-size: 1.2rem; font-weight: 500; }
 h2, .entries { outline: none; }
-.alert { margin-bottom: 0.75rem; }
+.alert, .luck { margin-bottom: 0.75rem; }
 
 article {
   display: grid;

@@ -19,6 +19,7 @@ pub view Notebook() {
       <h2 tabindex="-1" autofocus>"Notebook"</h2>
       <button class="primary" on.click={notes.close()}>"Back to the pond"</button>
     </header>
+    <p class="muted luck">"Luck alone can move a share by 10 points."</p>
     if notes.could_not_read {
       <p class="alert warning" role="alert">
         "The notebook couldn't read its saved entries, so it has started afresh."

@@ -42,6 +42,11 @@ test "an entry shows its setup, and each pen's counts, share, rounds and wins" {
   expect lens == [35.0, 28.0, 8.0] and tab.count(css(".map circle")) == 5
 }
 
+test "the notebook says what luck can do" {
+  tab = open_notebook(json.encode(book_of(each(0, 20))))
+  expect tab.is_visible("Luck alone can move a share by 10 points.")
+}
+
 test "an entry's map shows each pad at the size that it had" {
   var book = Book()
   setup = Setup { ..usual_setup(), pad_sizes: [250, 100, 150, 200] }
