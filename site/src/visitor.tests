@@ -135,8 +135,8 @@ pub fn colors_in_pens(tab: BrowserTab, layout: Layout, spot: Vec2) -> List<TestC
   })
 }
 
-// The size that a pad is drawn at in one pen, as a percentage of its first width. That's the largest
-// at which there's leaf most of the way round, just inside the rim.
+// The size that a pad is drawn at in one pen, as a percentage of its first width. That's the
+// largest at which there's leaf most of the way round, just inside the rim.
 pub fn size_shown(tab: BrowserTab, layout: Layout, pen: Size, pad: PadId, place: Vec2) -> Int? {
   ((left, top), size) = (layout.corner(pen), layout.pen_size())
   first_radius = Props().disc(pad, size).radius

@@ -25,7 +25,8 @@ pub fn Lily.color_at(self, pixel: Fragment, below: Rgb, pixel_size: F32) -> Rgba
   edge = pixel_size / @disc.radius
   on_leaf = offset.rotate(direction(-@turn))
   inside = distance_inside(on_leaf)
-  green = leaf_color(on_leaf, inside) * (1 - offset.dot(slant) * 0.09) + rgb(0.1, 0.3, 0.3) * below.b
+  green =
+    leaf_color(on_leaf, inside) * (1 - offset.dot(slant) * 0.09) + rgb(0.1, 0.3, 0.3) * below.b
 
   // Only a shaded fish is this blue, and it should still look blue through the leaf.
   leaf = green.mix(rgb(0.16, 0.62, 1.2), smoothstep(0.5, 1.1, below.b - below.r) * 0.45)
@@ -35,7 +36,8 @@ pub fn Lily.color_at(self, pixel: Fragment, below: Rgb, pixel_size: F32) -> Rgba
   bloom = min(fullest_bloom / @disc.radius, 1)
   flower_offset = (offset / bloom + direction(@turn) * 0.22) / 0.56
   shadow = smoothstep(1, 0.6, (flower_offset - slant * 0.09).length())
-  add_flower(leaf * (1 - shadow * 0.7), flower_offset, edge / bloom / 0.56, @turn).with_alpha(coverage)
+  add_flower(leaf * (1 - shadow * 0.7), flower_offset, edge / bloom / 0.56, @turn)
+    .with_alpha(coverage)
 }
 
 // The color of the light on a pad, where `level` of it reaches the surface.

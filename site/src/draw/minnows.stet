@@ -64,7 +64,8 @@ pub fn Minnow.color_at(self, pixel: Fragment, pixel_size: F32) -> Rgba {
 
   // Even the dimmest of the shaded fish has to be much paler than its trail.
   cool = rgb(0.08, 0.42, 0.85).mix(rgb(0.6, 1.4, 1.85), back) * (0.9 + @luck * 0.3)
-  warm = rgb(0.7, 0.02, 0.004).mix(rgb(1.9, 0.12 + @luck * 0.08, 0.01), back) * (0.34 + @luck * 0.76)
+  warm =
+    rgb(0.7, 0.02, 0.004).mix(rgb(1.9, 0.12 + @luck * 0.08, 0.01), back) * (0.34 + @luck * 0.76)
   eye = smoothstep(0.06, 0.025, (at - vec2(0.7, 0.115)).length())
   fish = cool.mix(warm, @warmth).mix(black, eye * 0.85)
 
