@@ -42,6 +42,8 @@ pub fn Props.new() -> Props {
 }
 
 pub fn Props.resting_at(places: Places, pad_sizes: PadSizes) -> Props {
+  claim result.pad_sizes == pad_sizes
+
   var props = Props { ..Props(), pad_sizes }
   for id, place in places { props.all[id] = resting(place) }
   props
@@ -67,9 +69,9 @@ pub fn Props.disc(self, id: PropId, pen_size: Vec2) -> Disc {
 fn Props.radius(self, id: PropId) -> F32 {
   // The lens keeps its size, and a pad at 100% has its first one to the last bit.
   claim if id == lens or @pad_sizes[id] == 100 { result == first_radii[id] }
-  claim if id != lens {
-    -0.001 < F64(result) * 100 - F64(first_radii[id]) * F64(@pad_sizes[id]) < 0.001
-  }
+  claim if id != lens and @pad_sizes[id] == 150 { result == first_radii[id] * 1.5 }
+  claim if id != lens and @pad_sizes[id] == 200 { result == first_radii[id] * 2 }
+  claim if id != lens and @pad_sizes[id] == 250 { result == first_radii[id] * 2.5 }
 
   if id == lens { first_radii[id] } else { first_radii[id] * (F32(@pad_sizes[id]) / 100) }
 }
@@ -110,6 +112,8 @@ fn Props.covers(self, id: PropId, place: Vec2, pen_size: Vec2) -> Bool {
 
 // A prop can't be sent out of the pen, where nobody could reach it again.
 pub fn Props.send(edit self, id: PropId, goal: Vec2) {
+  claim @pad_sizes == old @pad_sizes
+
   @all[id].goal = keep_inside(goal, vec2(1, 1))
 }
 
@@ -120,6 +124,8 @@ pub fn Props.tap(edit self, id: PropId) { @ripples.stir(u8(id), @all[id].place, 
 
 // The lens is in the air, so it's quicker than a pad, and leaves no wake.
 pub fn Props.glide(edit self, seconds: F32) {
+  claim @pad_sizes == old @pad_sizes
+
   for id in 0..@all.size {
     eagerness: F32 = if id == lens { 16 } else { 8 }
     radius = @radius(id)

@@ -14,6 +14,7 @@ pub type Trial {
   claim @earlier.size < round_count and 1 <= @world.pond.steps <= steps_per_round
   claim @world.pond.pens.size == 3
   claim every number, pen in @world.pond.pens { pen.company == @setup.companies[number] }
+  claim @world.props.pad_sizes == @setup.pad_sizes
   claim every round in @earlier { round.is_whole(@setup) }
   // Whatever frames and skips brought it here, it's just where its setup alone would have put it.
   claim identical(some(@world), world_at(@setup, @earlier.size, @world.pond.steps))

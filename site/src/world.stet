@@ -45,6 +45,7 @@ pub fn World.new(companies: [Company]) -> World {
 pub fn World.from_setup(setup: Setup, age: Int) -> World {
   claim result.pond.steps == 1 and result.pond.pens.size == 3
   claim every number, pen in result.pond.pens { pen.company == setup.companies[number] }
+  claim result.props.pad_sizes == setup.pad_sizes
 
   var world = World {
     pond: Pond([], setup.shape.pen_size(), 0),
@@ -63,6 +64,7 @@ pub fn World.from_setup(setup: Setup, age: Int) -> World {
 // What the viewer has arranged, as it will be once the props and the shade have settled.
 pub fn World.setup(self, shape: Shape) -> Setup {
   require @pond.pens.size == 3
+  claim result.pad_sizes == @props.pad_sizes
 
   companies = [@pond.pens[0].company, @pond.pens[1].company, @pond.pens[2].company]
   Setup {
@@ -79,6 +81,7 @@ pub fn World.setup(self, shape: Shape) -> Setup {
 pub fn World.restart(edit self, companies: [Company]) {
   claim @pond.steps == 1 and @pond.pens.size == companies.size
   claim every number, pen in @pond.pens { pen.company == companies[number] }
+  claim identical(@props, old @props)
 
   @pond = Pond(companies, @pond.pen_size, @age + 1)
   @ledger = Ledger(companies.size)
@@ -98,6 +101,7 @@ pub fn World.resize(edit self, pen_size: PenSize) {
 // Moves everything on by the time that one frame took. The fish take steps of a fixed length.
 pub fn World.advance(edit self, seconds: F32, pace: Pace = :normal) {
   claim identical(@pond.pen_size, old @pond.pen_size)
+  claim @props.pad_sizes == old @props.pad_sizes
 
   // Between steps, nothing happens to a fish.
   claim @pond.steps >= old @pond.steps
@@ -142,7 +146,7 @@ pub fn World.lag(self) -> F32 { @pacer.lag() }
 
 // The one pattern of light that falls on every pen.
 pub fn World.light(self) -> Light {
-  // The lens and every pad are just where the viewer has them now.
+  // The lens and every pad are just where the viewer has them now, and just as large.
   claim identical(result.lens, @props.disc(props.lens, @pond.pen_size))
   claim every id in 0..pad_count { identical(result.pads[id], @props.disc(id, @pond.pen_size)) }
 
