@@ -8,11 +8,11 @@ A shallow pond in the browser, drawn by WebGPU. Its fish can't tell which way th
 - **Run a trial** to settle who finds shade best. It always has the same five rounds, so two arrangements can be compared in the **notebook**, which can also run one again.
 - You can also pause, run fast, restart, or take the trees away. About explains it, and lists the keys.
 
-Left alone, about a quarter of the floor is shaded. Lone fish spend about 45% of their time in shade, groups of 4 about 60%, and shoals of 25 and the school about 75%. Those are averages, and in one run of a few minutes the school can be off by 10 points or more.
+Left alone, about a quarter of the floor is shaded. Lone fish spend about 45% of their time in shade, groups of 4 about 60%, and shoals of 25 and the school about 75%. Those are averages, and in one run of a few minutes the school can be off by 10 points or more. With the trees off and the dividers down, the school spends under 35% of its time in shade, and over 55% once the large pad is at 250%.
 
     stet run      # builds it, and serves it at http://127.0.0.1:8080
     stet prove    # proves the claims
-    stet test     # runs the tests, which takes about five minutes and needs Chromium
+    stet test     # runs the tests, which takes about eight minutes and needs Chromium
 
 ## Its rules
 ### Growing a pad
@@ -30,12 +30,15 @@ Left alone, about a quarter of the floor is shaded. Lone fish spend about 45% of
 - **Luck alone can move a share by 10 points,** and the notebook says so. Pens 9 pixels taller took the groups of 4 from 62% to 52%. An entry shows its pens' shape only in its map.
 
 ### Proved
-These are claims in site/src/rules, world.stet, ledger.stet, trial.stet, outcome.stet, book.stet, grips.stet and commands.stet. Other modules can only change the `Pond` through its own methods, and the page can only step it through `World.step`, in free play and in a trial alike.
+These are claims in site/src/rules, props.stet, world.stet, ledger.stet, trial.stet, outcome.stet, book.stet, grips.stet, clicks.stet and commands.stet. Other modules can only change the `Pond` through its own methods, and the page can only step it through `World.step`, in free play and in a trial alike.
 
 - **Light never sets a heading.** The heading that a step gives a fish is worked out from where the fish in its group were, which way they faced, their numbers, the pen's size and the step's number, and from nothing else. So if two ponds are alike in those, their fish face the same ways after a step, whatever light each has had or gets now. Resizing the pens turns no fish.
 - **Light sets a fish's speed.** A fish moves along its heading by the stride for the brightness that it feels, which is the light's level in whole percents. A wall only holds it back. A greater brightness always gives a longer stride, and no stride is zero.
 - **Every pen gets the same light.** At each step, every fish in every pen feels one and the same pattern, at its own spot. The pens all have one size.
-- **That's the light that the viewer arranges.** It has the lens and each pad where they are at that moment, and a frame is drawn from the same `World.light`.
+- **That's the light that the viewer arranges.** It has the lens and each pad where they are at that moment, and at the size that they have, and a frame is drawn from the same `World.light`.
+- **A pad always has one of its four sizes.** Growing gives it the next, moves no prop, and changes no other's size. The lens, and a pad at 100%, have exactly their first size.
+- **A pad keeps its size** when it's sent somewhere, and through a frame, a restart and a resize of the pens. A setup has the world's sizes, and a trial has its setup's throughout.
+- **A press on a pad completes a pair** just when the pad's noted first press has ended, and began at most 400 milliseconds before. The next press then begins a new pair. Noting that a press has ended, or has strayed, is only tested.
 - **Every fish adds one count at each step:** to shade if it feels less than 38% of full light, which is about half of the open sun, and otherwise to exposure. Resizing the pens changes no count.
 - **The scores can be fairly compared.** Every 15 steps, all the pens' totals are entered at once, each from its own fish. So a pen's two totals add up to its fish times the steps, which are the same for all pens. A share of shade is rounded to the nearest percent.
 - **The same setup always gives the same counts.** Whatever frames, paces and skips a trial has had, each round's counts are those of 900 steps from a start that depends only on the setup and the round's number.
@@ -57,8 +60,10 @@ These are claims in site/src/rules, world.stet, ledger.stet, trial.stet, outcome
 ### Only tested
 - That the page takes the setup that the viewer arranged, that a round's light follows that setup, and that each round has its own release and drift. The last two are compared with a plain model.
 - The lock on the controls, the fitting of a trial's pens, Skip, Stop and Run again, and saving, reading and showing the notebook. Skip runs in a worker, and took 7 seconds for the usual fish and 20 for three schools. If no worker can be loaded it runs between frames, which has only been tried by hand.
+- That a double click or G on the page grows the right pad and nothing else does, that a pad can be grabbed out to its new rim, and that the leaf is drawn as large as the light says.
+- That the fish swim as before until a pad is grown. The usual trial is held to the counts that it had then.
 - That companions stay together, that a school swings toward its shaded flank, and that the school beats the groups of 4, which beat lone fish. Those are tendencies, and one run can go against them. The first and the last are held over ten seeds. The swing, and the ranking in a whole world, each rest on two runs, so a harmless change to the steering could tip them.
-- The shares of shade that are given above. The fish's are held to within 5 points, as averages of eight runs in pens of four shapes, and the floor's to within 3.
+- The shares of shade that are given above. The fish's are held to within 5 points, as averages of eight runs in pens of four shapes, and the floor's to within 3. The school's with the trees off rest on one run each.
 - All that the page shows: the floor, the fish, the trails, the pads, the lens, the ripples, the dividers and the scoreboard. That includes that each pen's floor is dark where the fish feel shade, and that each pen shows only its own fish and trails. The tests read pixels from a software GPU, and it hasn't been run on a real one.
 
 A page test runs a twin of the page's world beside it, which agrees with it to the last count. The twin says where the fish and the trails are, and what the scores should be.
@@ -74,6 +79,10 @@ A page test runs a twin of the page's world beside it, which agrees with it to t
 - Below 30 frames a second, Fast is less than four times as fast, since a frame takes four steps at most.
 - Changing one pen's fish restarts every pen, so that all the scores cover the same steps.
 - Ripples, the water's sparkle, the fish's shadows and the dimming behind long trails are only in the picture. The fish don't feel them.
+- A trial locks the pads' sizes. Its entry's map shows them, and Run again brings them back, even after a reload.
+- A pad grows as the second press begins, and that press can go on to drag it. A press elsewhere between the two doesn't spoil the pair, and a touch that the browser cancels is no click.
+- Where pads overlap, a press goes to the upper one. Where a pad is under the lens, a double click grows the pad.
+- A shaded fish shows blue through a leaf. A flower grows no larger than the large pad's is at first, so that it doesn't hide them.
 - In a small pen the fish are drawn larger than life, and a sunlit one has a dark outline. That's only in the picture too.
 - E runs a trial, and B opens the notebook. A trial locks N along with the arrows, and its controls take the title's place.
 - A trial's pens are side by side or stacked, whichever makes them larger. The dividers stay down afterward.
@@ -89,6 +98,6 @@ It's all in site/src. Start with rules/pen.stet, and then rules/steering.stet.
 | world.stet | Runs the pond under its light, with the props that the viewer moves, the trails and the ledger of scores. |
 | setup.stet, trial.stet, outcome.stet, book.stet | A trial: what goes into it, its rounds, what it found, and the saved list of those. |
 | draw/ | The shaders. scene.stet has the order of the passes. They call the same `Light.at` that the fish do. |
-| app.stet, session.stet | The page and its state. hands.stet and commands.stet take the input, and grips.stet says which pointer holds which prop. masthead.stet has a trial's controls, notes.stet saves the book, and notebook.stet shows it. |
+| app.stet, session.stet | The page and its state. hands.stet and commands.stet take the input, grips.stet says which pointer holds which prop, and clicks.stet finds the double clicks. masthead.stet has a trial's controls, notes.stet saves the book, and notebook.stet shows it. |
 
-The page uses Stet's look, icons, dialog, tooltips, shortcuts and extra/data_table. It leaves out extra/zoomable and extra/gestures, which turn all the fingers into one pan or zoom, since here each finger drags a thing of its own.
+The page uses Stet's look, icons, dialog, tooltips, shortcuts and extra/data_table. It leaves out extra/zoomable and extra/gestures, which turn all the fingers into one pan or zoom, since here each finger drags a thing of its own. The double tap in extra/gestures doesn't fit either, since it knows nothing of pads, and its time and distance can't be set.
