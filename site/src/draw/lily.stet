@@ -28,7 +28,7 @@ pub fn Lily.color_at(self, pixel: Fragment, below: Rgb, pixel_size: F32) -> Rgba
   green =
     leaf_color(on_leaf, inside) * (1 - offset.dot(slant) * 0.09) + rgb(0.1, 0.3, 0.3) * below.b
 
-  // Only a shaded fish is this blue, and it should still look blue through the leaf.
+  // Only shaded fish and their trails are this blue, and they should look so through the leaf too.
   leaf = green.mix(rgb(0.16, 0.62, 1.2), smoothstep(0.5, 1.1, below.b - below.r) * 0.45)
   coverage = smoothstep(-edge, edge, inside)
   if not @has_flower { return leaf.with_alpha(coverage) }
