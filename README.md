@@ -8,7 +8,7 @@ A shallow pond in the browser, drawn by WebGPU. Its fish can't tell which way th
 - **Run a trial** to settle who finds shade best. It always has the same five rounds, so two arrangements can be compared in the **notebook**, which can also run one again.
 - You can also pause, run fast, restart, or take the trees away. About explains it, and lists the keys.
 
-Left alone, about a quarter of the floor is shaded. Lone fish spend about 45% of their time in shade, groups of 4 about 60%, and shoals of 25 and the school about 75%. Those are averages, and in one run of a few minutes the school can be off by 10 points or more. With the trees off and the dividers down, the school spends under 35% of its time in shade, and over 55% once the large pad is at 250%.
+Left alone, about a quarter of the floor is shaded. Lone fish spend about 45% of their time in shade, groups of 4 about 60%, and shoals of 25 and the school about 75%. Those are averages, and in one run of a few minutes the school can be off by 10 points or more. In two minutes of free play with the trees off and the dividers down, the school spends under 35% of its time in shade, and usually over 55% once the large pad is at 250%. A trial's short rounds can give less.
 
     stet run      # builds it, and serves it at http://127.0.0.1:8080
     stet prove    # proves the claims
@@ -27,35 +27,38 @@ Left alone, about a quarter of the floor is shaded. Lone fish spend about 45% of
 - **While it runs,** the setup is locked, and the pens keep their shape in any window. It can be skipped to its result, or stopped, which records nothing. Then free play restarts with its fish, props and trees.
 - **The greatest unrounded share wins a round.** A tie for first has no winner.
 - **The notebook** keeps the latest 20 finished trials in the browser, newest first. They're numbered from 1, and no number is reused unless entries couldn't be read or saved. Then it says so, and all else works. An entry that was saved before pads could grow has them all at 100%.
-- **Luck alone can move a share by 10 points,** and the notebook says so. Pens 9 pixels taller took the groups of 4 from 62% to 52%. An entry shows its pens' shape only in its map.
+- **Luck alone can move a share by 10 points,** and the notebook says so. Pens 9 pixels taller took the groups of 4 from 62% to 52%. It can be more: with the trees off and the large pad at 250%, 2 pixels took the school from 49% to 71%. An entry shows its pens' shape only in its map.
 
 ### Proved
-These are claims in site/src/rules, props.stet, world.stet, ledger.stet, trial.stet, outcome.stet, book.stet, grips.stet, clicks.stet and commands.stet. Other modules can only change the `Pond` through its own methods, and the page can only step it through `World.step`, in free play and in a trial alike.
+The fish move in steps, 30 to the second. A prop is the lens or a pad.
 
-- **Light never sets a heading.** The heading that a step gives a fish is worked out from where the fish in its group were, which way they faced, their numbers, the pen's size and the step's number, and from nothing else. So if two ponds are alike in those, their fish face the same ways after a step, whatever light each has had or gets now. Resizing the pens turns no fish.
-- **Light sets a fish's speed.** A fish moves along its heading by the stride for the brightness that it feels, which is the light's level in whole percents. A wall only holds it back. A greater brightness always gives a longer stride, and no stride is zero.
-- **Every pen gets the same light.** At each step, every fish in every pen feels one and the same pattern, at its own spot. The pens all have one size.
-- **That's the light that the viewer arranges.** It has the lens and each pad where they are at that moment, and at the size that they have, and a frame is drawn from the same `World.light`.
+- **Light never sets a heading.** A fish's next heading depends only on where its group's fish are, which way they face, their numbers, the pen's size and the step's number. Two ponds that are alike in those face the same ways after a step, whatever their light. Resizing the pens turns no fish.
+- **Light sets a fish's speed.** A fish swims along its heading, and a wall only holds it back. Each whole percent more of light makes it faster, and no shade stops it.
+- **Every pen gets the same light.** At each step, every fish feels the same pattern, at its own spot. The pens all have one size.
+- **The fish feel the lens and the pads as they are now,** in place and in size, and the picture is drawn from that same light. That the Trees button changes the light is only tested.
 - **A pad always has one of its four sizes.** Growing gives it the next, moves no prop, and changes no other's size. The lens, and a pad at 100%, have exactly their first size.
-- **A pad keeps its size** when it's sent somewhere, and through a frame, a restart and a resize of the pens. A setup has the world's sizes, and a trial has its setup's throughout.
-- **A press on a pad completes a pair** just when the pad's noted first press has ended, and began at most 400 milliseconds before. The next press then begins a new pair. Noting that a press has ended, or has strayed, is only tested.
+- **A pad keeps its size** as it moves, as time passes, and through a restart or a resize of the pens. A trial keeps the sizes that it began with.
+- **Two presses on a pad make a double click** just when the first has ended, and began at most 400 milliseconds before the second. A third begins a new pair. The limit of 10 pixels, and noticing that a press has ended, are only tested.
 - **Every fish adds one count at each step:** to shade if it feels less than 38% of full light, which is about half of the open sun, and otherwise to exposure. Resizing the pens changes no count.
-- **The scores can be fairly compared.** Every 15 steps, all the pens' totals are entered at once, each from its own fish. So a pen's two totals add up to its fish times the steps, which are the same for all pens. A share of shade is rounded to the nearest percent.
-- **The same setup always gives the same counts.** Whatever frames, paces and skips a trial has had, each round's counts are those of 900 steps from a start that depends only on the setup and the round's number.
+- **The scores can be fairly compared.** They're all brought up to date together, every 15 steps, each from its own pen's fish. So a pen's two totals add up to its fish times the steps, which are the same for all pens. A share of shade is rounded to the nearest percent.
+- **The same setup always gives the same counts,** however a trial is paused, sped up or skipped. The pens' shape is part of a setup, so a new trial in another window can give other counts.
 - **An entry has five whole rounds of one unchanged setup,** so each pen's counts add up to its fish times 4,500. A trial has a result once it has taken 4,500 steps, and never before.
 - **The greatest unrounded share wins a round,** and no round has two winners. Counting a pen's wins is only tested.
-- **The notebook has at most 20 entries, newest first.** A new one gets the next number, whatever has been deleted, and pushes out only the oldest of a full book. Deleting one changes no other.
+- **The notebook has at most 20 entries, newest first.** A new one gets the next number, whatever has been deleted, and pushes out only the oldest of a full book. Deleting one changes no other. Keeping them through a reload, and between tabs, is only tested.
 - **No fish is lost, or leaves its pen.**
-- **Stepping a pen's fish can't panic,** unless a count outgrows 64 bits.
-- **No two fingers hold one prop.** A press takes the prop that's found for it if that's free, and takes nothing from another finger. Finding it is only tested.
-- **A held key's repeats run no command but the four arrows'.**
+- **Moving a pen's fish can't crash the page,** unless a count outgrows 64 bits.
+- **No two fingers hold one prop.** A press takes its prop if that's free, and takes nothing from another finger.
+- **Holding a shortcut key runs its command just once,** apart from the four arrows.
+
+The claims are in site/src/rules, props.stet, world.stet, ledger.stet, trial.stet, outcome.stet, book.stet, grips.stet, clicks.stet and commands.stet. The page can only step the fish through `World.step`, in free play and in a trial alike.
 
 ### Where the proofs stop
-- They're about calls that finish. Outside a pen's step, as in the ledger, the trails and the drawing, some indexes and sums are checked as it runs.
-- They use `Light.at` and the steering as they are. What pattern the light makes, which way the steering turns a fish, and that a heading stays 1.0 long are only tested.
-- They cover one step at a time, and a frame that takes no step. That a frame takes the steps that are due, and none while paused, is only tested. So is that they follow one another with nothing in between, against a plain model under generated drags, resizes and restarts.
-- They end at the light that goes to the shaders and the totals that go to the scoreboard. The graphs and the floor's share of shade are only tested, and so is where a pointer or a key moves a prop.
-- Those about a trial begin at its setup and end at its result. A saved entry is checked for five whole rounds as it's read, but isn't run again, so counts that were edited to add up would pass.
+- **Input.** Which prop a press lands on, and where a pointer or a key moves it, are only tested.
+- **The light's pattern and the steering.** It's only tested that a pad casts shade as large as itself, which way a fish turns, and that a heading's length doesn't alter its speed.
+- **Time.** The proofs cover one step at a time, and a frame that takes no step. It's only tested that a frame takes the steps that are due, none while paused, and that nothing happens to the fish between them.
+- **What's shown.** The proofs end at the light that goes to the GPU and the totals that go to the scoreboard. The graphs and the floor's share of shade are only tested.
+- **Saved entries.** One is checked for five whole rounds as it's read, but isn't run again, so counts that were edited to add up would pass.
+- **Crashes.** Outside a pen's step, as in the scores, the trails and the drawing, some indexes and sums are checked as the page runs. The rules above are about work that finishes.
 
 ### Only tested
 - That the page takes the setup that the viewer arranged, that a round's light follows that setup, and that each round has its own release and drift. The last two are compared with a plain model.
