@@ -35,7 +35,7 @@ A second look at the same code, where the review above didn't go. One small bug,
 
 ### For the owner to decide
 1. **A trial that finishes while the notebook is open can make Delete take the wrong entry.** With trials 1 to 3 saved, start a fourth, press B, and point at trial 2's Delete. As the trial ends, the list moves down by one entry, so the same button of trial 3 is under the pointer. A click 0.2 seconds later deleted trial 3, which can't be undone.
-2. **A trial pulls apart a raft that was built with the dividers up.** About suggests such a trial, and the button's tip says "with the pond as it is". Drag the large pad to (300, 290) and the other flowered one to (310, 405), so that they touch, and press E. They're now about 40 pixels apart, which is over half the large pad's width, and pads that were side by side overlap. README.md says only that the fish's places stretch.
+2. **A trial pulls apart a raft that was built with the dividers up.** About suggests such a trial, and the button's tip says "with the pond as it is". Drag the large pad to (300, 290) and the other flowered one to (310, 405), so that they touch, and press E. They're now nearly 50 pixels apart, which is over half the large pad's width, and pads that were side by side overlap. README.md says only that the fish's places stretch.
 3. **The lens can't be dragged off a grown pad.** Grow the large pad to 250%, and drop the lens on its middle. The lens is drawn on top, but dragging it moves the pad and leaves the lens behind. A press on open water still calls it.
 4. **Run again replaces the visitor's own arrangement for good,** even if it's stopped at once. Moved and grown pads are lost, unless a trial has recorded them. In a full notebook, running the oldest entry again also pushes that entry out, so the two can't be compared. Both follow from README.md's rules.
 5. **If the browser never reports a mouse's release, the pad follows the bare pointer.** I sent a press on the large pad and then moves with no button down, and it crossed the pond. A context menu in the middle of a drag might cause that, but I couldn't open one here.
@@ -47,4 +47,4 @@ All on a software GPU, in Chromium, and all but the last with the browser's own 
 - Going Back to a page that the browser had kept, after another tab had saved a trial. Storage that's blocked altogether. A notebook of 20.
 - A release over the toolbar, both mouse buttons at once, and growing and dragging on a screen of 3840 by 2160 pixels. Twenty windows from 280 to 1920 wide, in and out of a trial, with no control cut off or covered.
 - Four minutes at Fast with long trails, in which the script's memory stayed level and the counts added up.
-- By `stet eval`: ponds aged from an hour to a month, which keep their ranking, though at four months the school only matched the groups of 4. With the trees off and no pad grown, the school stayed under 35% in all of 24 runs, in pens of four shapes (9-22%).
+- By `stet eval`: one run each of ponds aged from an hour to a month, which kept their ranking, though at four months the school only matched the groups of 4. With the trees off and no pad grown, the school stayed under 35% in all of 24 runs, in pens of four shapes (9-22%).
