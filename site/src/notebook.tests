@@ -1,5 +1,5 @@
 import json
-import test_tabs { BrowserTab, css, open_blank_tab, open_tab, wait }
+import test_tabs { BrowserTab, becomes_true, css, open_blank_tab, open_tab, wait }
 import ./book { Book, book_of }
 import ./outcome { Outcome, close_contest }
 import ./rules/fish { Tally }
@@ -179,6 +179,49 @@ test "trials that run in two tabs at once are both kept, under different numbers
   for tab in tabs { tab.click("Skip to the result") }
   wait(1s)
   for tab in tabs { expect trials_on(tab) == [2, 1] }
+}
+
+// Clicks wherever the pointer is, whatever has moved under it.
+fn click_in_place(tab: BrowserTab) {
+  tab.pointer_down()
+  tab.pointer_up()
+}
+
+test "a click that was aimed before a trial moved the list deletes nothing" {
+  set_time_limit(8m)
+  tab = open_wide_pond()
+  tab.store(:local, "notebook", json.encode(book_of(3)))
+  tab.click("Run a trial")
+  tab.click("Skip to the result")
+  tab.press("b")
+  tab.hover("Delete trial 2")
+  expect becomes_true(5s, () => trials_on(tab).has(4))
+  wait(200ms)
+  click_in_place(tab)
+  expect trials_on(tab) == [4, 3, 2, 1]
+
+  tab.reload()
+  tab.click("Notebook")
+  expect trials_on(tab) == [4, 3, 2, 1]
+  for number in [2, 1] { tab.click("Delete trial {number}") }
+  expect trials_on(tab) == [4, 3]
+}
+
+test "Delete is disabled for a second after another tab's trial appears" {
+  set_time_limit(8m)
+  (tab, other) = (open_notebook(json.encode(book_of(2))), open_tab("/"))
+  other.click("Run a trial")
+  other.click("Skip to the result")
+  expect becomes_true(5s, () => trials_on(tab).has(3))
+  wait(900ms)
+  expect [3, 2, 1].all(number => tab.is_disabled("Delete trial {number}"))
+  tab.hover("Delete trial 2")
+  click_in_place(tab)
+  expect trials_on(tab) == [3, 2, 1]
+
+  wait(100ms)
+  tab.click("Delete trial 2")
+  expect trials_on(tab) == [3, 1]
 }
 
 test "the notebook opens over About, and the keys work once both are closed" {
