@@ -224,6 +224,96 @@ test "Delete is disabled for a second after another tab's trial appears" {
   expect trials_on(tab) == [3, 1]
 }
 
+// What another tab saves. To `add_and_delete` an entry leaves the list as it was.
+type OtherSave = add | delete_newest | add_and_delete
+
+// A tab that the browser has frozen doesn't hear a save, and comes upon it when it next saves.
+type Happening =
+  | open_or_close
+  | finish_trial
+  | delete_oldest
+  | hear(OtherSave)
+  | delete_after_missing(OtherSave)
+  | pass_600_ms
+
+type Happenings = List<Happening> where it.size <= 10
+
+fn save_elsewhere(tab: BrowserTab, edit book: Book, save: OtherSave, is_heard: Bool) {
+  if save != :delete_newest { book.add(close_contest()) }
+  if save != :add { book.delete(book.entries[0].number) }
+  tab.store(:local, "notebook", json.encode(book), is_heard: is_heard)
+}
+
+fn numbers_in(book: Book) -> List<Int> { book.entries.map(entry => entry.number) }
+
+// Checks every Delete after each happening, against the time since the open list last changed in a
+// way that the visitor hadn't asked for.
+fn check_deletes_through(happenings: [Happening]) {
+  var book = book_of(12), is_open = true, since_surprise = 1s
+  tab = open_blank_tab()
+  tab.store(:local, "notebook", json.encode(book))
+  tab.visit("/")
+  for pen in 2..=3 { tab.type("Fish in pen {pen}", "Lone fish") }
+  tab.click("Notebook")
+
+  for happening in happenings {
+    var expected = numbers_in(book), was_open = is_open
+    match happening {
+      :open_or_close => {
+        tab.click(if is_open { "Back to the pond" } else { "Notebook" })
+        is_open = not is_open
+      }
+      :finish_trial => {
+        if is_open { tab.click("Back to the pond") }
+        tab.click("Run a trial")
+        tab.click("Skip to the result")
+        if is_open { tab.click("Notebook") }
+        book.add(close_contest())
+        while not tab.is_visible("Trial {book.last_number}") {
+          wait(50ms)
+          since_surprise += 50ms
+        }
+
+        is_open = true
+      }
+      :hear(save) => save_elsewhere(tab, edit book, save, true)
+      :delete_oldest | :delete_after_missing(_) => if is_open and since_surprise >= 1s {
+        oldest = expected.pop() else panic("the book is empty")
+        if happening is :delete_after_missing(save) { save_elsewhere(tab, edit book, save, false) }
+        tab.click("Delete trial {oldest}")
+        book.delete(oldest)
+      }
+      :pass_600_ms => {
+        wait(600ms)
+        since_surprise += 600ms
+      }
+    }
+
+    if was_open and numbers_in(book) != expected { since_surprise = 0s }
+    if not is_open { continue }
+    expect trials_on(tab) == numbers_in(book)
+    for number in numbers_in(book) {
+      expect tab.is_disabled("Delete trial {number}") == (since_surprise < 1s)
+    }
+  }
+}
+
+test "a second change starts Delete's wait again, and the visitor's own changes start none" {
+  set_time_limit(8m)
+  check_deletes_through([
+    :hear(:add), :pass_600_ms, :hear(:delete_newest), :pass_600_ms, :pass_600_ms, :delete_oldest,
+    :hear(:add_and_delete), :delete_after_missing(:add), :pass_600_ms, :pass_600_ms, :open_or_close,
+    :hear(:add), :finish_trial, :delete_oldest, :finish_trial,
+  ])
+}
+
+test "Delete waits for a second just when the open list has changed unasked" (
+  happenings: Happenings,
+) {
+  set_time_limit(16m)
+  check_deletes_through(happenings)
+}
+
 test "the notebook opens over About, and the keys work once both are closed" {
   set_time_limit(8m)
   tab = open_wide_pond()
