@@ -27,6 +27,7 @@ Left alone, about a quarter of the floor is shaded. Lone fish spend about 45% of
 - **While it runs,** the setup is locked, and the pens keep their shape in any window. It can be skipped to its result, or stopped, which records nothing. Then free play restarts with its fish, props and trees.
 - **The greatest unrounded share wins a round.** A tie for first has no winner.
 - **The notebook** keeps the latest 20 finished trials in the browser, newest first. They're numbered from 1, and no number is reused unless entries couldn't be read or saved. Then it says so, and all else works. An entry that was saved before pads could grow has them all at 100%.
+- **Delete works at once, without asking,** except for one second after a finished trial or another tab has changed the list of an open notebook. Then every Delete is disabled, and a further change starts the second again.
 - **Luck alone can move a share by 10 points,** and the notebook says so. Pens 9 pixels taller took the groups of 4 from 62% to 52%. It can be more: with the trees off and the large pad at 250%, 2 pixels took the school from 49% to 71%. An entry shows its pens' shape only in its map.
 
 ### Proved
@@ -63,6 +64,7 @@ The claims are in site/src/rules, props.stet, world.stet, ledger.stet, trial.ste
 ### Only tested
 - That the page takes the setup that the viewer arranged, that a round's light follows that setup, and that each round has its own release and drift. The last two are compared with a plain model.
 - The lock on the controls, the fitting of a trial's pens, Skip, Stop and Run again, and saving, reading and showing the notebook. Skip runs in a worker, and took 7 seconds for the usual fish and 20 for three schools. If no worker can be loaded it runs between frames, which has only been tried by hand.
+- That Delete waits just when the open list has changed unasked. It's compared with a plain model, over drawn runs of trials, deletes and another tab's saves.
 - That a double click or G on the page grows the right pad and nothing else does, that a pad can be grabbed out to its new rim, and that the leaf is drawn as large as the light says.
 - That the fish swim as before until a pad is grown. The usual trial is held to the counts that it had then.
 - That companions stay together, that a school swings toward its shaded flank, and that the school beats the groups of 4, which beat lone fish. Those are tendencies, and one run can go against them. The first and the last are held over ten seeds. The swing, and the ranking in a whole world, each rest on two runs, so a harmless change to the steering could tip them.
@@ -89,7 +91,7 @@ A page test runs a twin of the page's world beside it, which agrees with it to t
 - In a small pen the fish are drawn larger than life, and a sunlit one has a dark outline. That's only in the picture too.
 - E runs a trial, and B opens the notebook. A trial locks N along with the arrows, and its controls take the title's place.
 - A trial's pens are side by side or stacked, whichever makes them larger. The dividers stay down afterward.
-- Delete doesn't ask first. Tabs share one notebook. Entries that can't be saved stay until the page is left, and a trial that finishes is saved in place of any that can't be read.
+- Tabs share one notebook. Entries that can't be saved stay until the page is left, and a trial that finishes is saved in place of any that can't be read.
 - The pond starts paused for someone whose device asks for less motion.
 
 ## The code

@@ -58,9 +58,11 @@ view EntryCard(entry: Entry) {
         <Icon name={icons.repeat}/>
         "Run again"
       </button>
+      // `disabled` would take the focus from someone who had reached it by Tab.
       <button
         class="ghost"
         aria-label="Delete trial {entry.number}"
+        aria-disabled={not notes.can_delete}
         on.click={notes.delete(entry.number)}
       >
         <Icon name={icons.trash_2}/>

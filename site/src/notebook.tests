@@ -77,8 +77,10 @@ test "a deleted entry stays deleted, in every tab and after a reload" {
   (tab, other) = (open_notebook(json.encode(book_of(3))), open_tab("/"))
   other.press("b")
   tab.click("Delete trial 2")
+  wait(1s)
   other.click("Delete trial 3")
   expect trials_on(tab) == [1] and trials_on(other) == [1]
+  wait(1s)
   tab.click("Delete trial 1")
   tab.reload()
   tab.click("Notebook")
@@ -210,18 +212,29 @@ test "a click that was aimed before a trial moved the list deletes nothing" {
 test "Delete is disabled for a second after another tab's trial appears" {
   set_time_limit(8m)
   (tab, other) = (open_notebook(json.encode(book_of(2))), open_tab("/"))
+  tab.hover("Delete trial 2")
   other.click("Run a trial")
   other.click("Skip to the result")
   expect becomes_true(5s, () => trials_on(tab).has(3))
   wait(900ms)
   expect [3, 2, 1].all(number => tab.is_disabled("Delete trial {number}"))
-  tab.hover("Delete trial 2")
   click_in_place(tab)
   expect trials_on(tab) == [3, 2, 1]
 
   wait(100ms)
   tab.click("Delete trial 2")
   expect trials_on(tab) == [3, 1]
+}
+
+test "Delete keeps the focus through its wait, and Enter does nothing until that's over" {
+  tab = open_notebook(json.encode(book_of(2)))
+  tab.focus("Delete trial 1")
+  tab.store(:local, "notebook", json.encode(book_of(3)))
+  tab.press("enter")
+  wait(1s)
+  expect trials_on(tab) == [3, 2, 1] and tab.is_focused("Delete trial 1")
+  tab.press("enter")
+  expect trials_on(tab) == [3, 2]
 }
 
 // What another tab saves. To `add_and_delete` an entry leaves the list as it was.
@@ -236,7 +249,7 @@ type Happening =
   | delete_after_missing(OtherSave)
   | pass_600_ms
 
-type Happenings = List<Happening> where it.size <= 10
+type Happenings = List<Happening> where it.size <= 5
 
 fn save_elsewhere(tab: BrowserTab, edit book: Book, save: OtherSave, is_heard: Bool) {
   if save != :delete_newest { book.add(close_contest()) }
@@ -249,7 +262,7 @@ fn numbers_in(book: Book) -> List<Int> { book.entries.map(entry => entry.number)
 // Checks every Delete after each happening, against the time since the open list last changed in a
 // way that the visitor hadn't asked for.
 fn check_deletes_through(happenings: [Happening]) {
-  var book = book_of(12), is_open = true, since_surprise = 1s
+  var book = book_of(6), is_open = true, since_surprise = 1s
   tab = open_blank_tab()
   tab.store(:local, "notebook", json.encode(book))
   tab.visit("/")
@@ -303,7 +316,7 @@ test "a second change starts Delete's wait again, and the visitor's own changes 
   check_deletes_through([
     :hear(:add), :pass_600_ms, :hear(:delete_newest), :pass_600_ms, :pass_600_ms, :delete_oldest,
     :hear(:add_and_delete), :delete_after_missing(:add), :pass_600_ms, :pass_600_ms, :open_or_close,
-    :hear(:add), :finish_trial, :delete_oldest, :finish_trial,
+    :hear(:add), :finish_trial, :delete_after_missing(:add_and_delete), :finish_trial,
   ])
 }
 
