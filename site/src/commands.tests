@@ -1,7 +1,7 @@
 import shading { vec2 }
-import test_tabs { BrowserTab, css, wait }
+import test_tabs { BrowserTab, css, open_tab, wait }
 import ./props { Props }
-import ./visitor { layout_of, look, open_wide_pond, scores_on, size_shown }
+import ./visitor { layout_of, look, open_pond, open_wide_pond, point_at, scores_on, size_shown }
 
 with test_tabs
 
@@ -34,4 +34,49 @@ test "the keys work from a pen's menu, and the arrows stay with it until N" {
   look(tab)
   layout = layout_of(tab, 1)
   expect size_shown(tab, layout, 0, 0, Props().place(0) - vec2(3, 0) / layout.pen_size()) == 150
+}
+
+// All that the page shows, and each pen's fish.
+fn state_of(tab: BrowserTab) -> (Text, List<Text>) {
+  (tab.screen(), [1, 2, 3].map(pen => tab.value(css(".score:nth-child({pen}) select"))))
+}
+
+test "apart from the arrows, a key does the same whichever control has the focus" {
+  set_time_limit(8m)
+  command = Command.all[each(0..Command.all.size)]
+  if command is :left | :right | :up | :down { return }
+  key = each("", "shift+") + command.keys
+  (tab, unfocused) = (open_tab("/"), open_tab("/"))
+  tab.press_in(each("Fish in pen 1", "Fish in pen 2", menu, "Run a trial", "Restart"), key)
+  unfocused.press(key)
+  expect state_of(tab) == state_of(unfocused)
+}
+
+type Interlude = key(Str) | click_on_pond | finger_on_pond
+
+test "the arrows work a menu until N or a press on the pond, and only then move a prop" {
+  set_time_limit(8m)
+  (interlude, gives_them_back) = each(
+    (Interlude.key("p"), false),
+    (Interlude.key("g"), false),
+    (Interlude.key("n"), true),
+    (Interlude.click_on_pond, true),
+    (Interlude.finger_on_pond, true),
+  )
+
+  tab = open_pond()
+  tab.focus(menu)
+  match interlude {
+    :key(key) => tab.press(key)
+    :click_on_pond => {
+      point_at(tab, 0.55, 0.3)
+      tab.pointer_down()
+    }
+    :finger_on_pond => tab.finger_down(css("canvas"), 100, 300)
+  }
+
+  // The hint goes once the visitor has touched the pond or moved a prop.
+  tab.press("up")
+  expect tab.value(menu) == if gives_them_back { "school" } else { "shoals" }
+  expect tab.is_visible("Drag the lens or a lily pad.") != gives_them_back
 }
