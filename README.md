@@ -21,6 +21,9 @@ Left alone, about a quarter of the floor is shaded. Lone fish spend about 45% of
 - **The fish feel each pad at the size that it's shown.** The pad and its shade change at once, even while paused, and the scores carry on. Until a pad is grown, the fish swim exactly as they did before pads could grow.
 - **A pad keeps its size** through Restart, the dividers, and any change of fish or window. A reload brings back the first sizes.
 
+### The keys
+- **The page's letter keys and ? work from a pen's closed menu,** and never change its choice, even with Shift. The arrows work the menu, until N or a press on the pond gives them back to the props.
+
 ### Trials
 - **A setup** is each pen's fish, the places of the lens and pads, the pads' sizes, whether the trees are on, and the pens' shape with the dividers down. Starting a trial lowers the dividers, ends any drag, and brings a gliding prop or fading shade to where it was going. A paused pond stays paused.
 - **A trial** is five rounds of 900 steps. Each round has its own release and its own stretch of the trees' drift, and every trial uses the same five. So the same setup always gives the same counts.
@@ -65,6 +68,7 @@ The claims are in site/src/rules, props.stet, world.stet, ledger.stet, trial.ste
 - That the page takes the setup that the viewer arranged, that a round's light follows that setup, and that each round has its own release and drift. The last two are compared with a plain model.
 - The lock on the controls, the fitting of a trial's pens, Skip, Stop and Run again, and saving, reading and showing the notebook. Skip runs in a worker, and took 7 seconds for the usual fish and 20 for three schools. If no worker can be loaded it runs between frames, which has only been tried by hand.
 - That Delete waits just when the open list has changed unasked. It's compared with a plain model, over drawn runs of trials, deletes and another tab's saves.
+- That the keys work from a pen's menu, and when the arrows go back to the props.
 - That a double click or G on the page grows the right pad and nothing else does, that a pad can be grabbed out to its new rim, and that the leaf is drawn as large as the light says.
 - That the fish swim as before until a pad is grown. The usual trial is held to the counts that it had then.
 - That companions stay together, that a school swings toward its shaded flank, and that the school beats the groups of 4, which beat lone fish. Those are tendencies, and one run can go against them. The first and the last are held over ten seeds. The swing, and the ranking in a whole world, each rest on two runs, so a harmless change to the steering could tip them.

@@ -29,7 +29,7 @@ main > header {
 .toolbar { display: flex; align-items: center; gap: 0.25rem; }
 
 /* The pond, and what's written over it. */
-.pond { position: relative; }
+.pond { position: relative; outline: none; }
 .pond > * { position: absolute; }
 canvas { inset: 0; width: 100%; height: 100%; touch-action: none; }
 canvas.over-prop { cursor: grab; }

@@ -60,7 +60,7 @@ view Page() {
 }
 
 view Pond() {
-  <div class="pond">
+  <div class="pond" id="pond" tabindex="-1">
     <canvas
       role="img"
       aria-label="A shallow pond with fish, lily pads, a lens and the drifting shade of trees"

@@ -73,6 +73,16 @@ pub fn press(key: KeyEvent) {
   // Holding a key down keeps a prop moving, and does anything else just once.
   claim before run(command) { not key.repeat or command is :left | :right | :up | :down }
 
-  pressed = @listener.press(key, with_keys()) else return
+  // The page's only fields are the pens' menus, and no key gets here from one that's open.
+  is_in_menu = key.in_text_field
+  if is_in_menu and key.key.starts_with("Arrow") { return }
+
+  // With Shift a key runs no command, but a menu would still take it for a name's first letter.
+  if is_in_menu and Command.all.any(command => shortcuts.keys_of(key) == "shift+{command.keys}") {
+    key.prevent_default()
+  }
+
+  pressed = @listener.press(KeyEvent { ..key, in_text_field: false }, with_keys()) else return
+  if is_in_menu and pressed == :next { hands.focus_pond() }
   if not key.repeat or pressed is :left | :right | :up | :down { run(pressed) }
 }

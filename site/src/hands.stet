@@ -15,7 +15,12 @@ pub var has_moved_anything = false
 pub var is_over_prop = false
 pub live is_dragging = not @grips.is_empty()
 
+// A pen's menu keeps the arrows for as long as it has the focus.
+pub fn focus_pond() { Window.focus("pond") }
+
 pub fn press(event: PointerEvent) {
+  // The browser would do this for a mouse, but not for a finger that drags.
+  focus_pond()
   if event.button != 0 or session.is_locked { return }
   touched = prop_under(event)
   if touched is some(prop) { session.tap_prop(prop) }
