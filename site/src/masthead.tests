@@ -5,8 +5,8 @@ import ./rules/fish { Tally }
 import ./setup { usual_setup }
 import ./trial { Trial, totals_for }
 import ./visitor {
-  canvas_pixels, color_at, colors_in_pens, counts_of_trial, drag, floor_at, is_beam, is_leaf, look,
-  open_wide_pond, point_at, scores_on, skip_to_result, trials_on,
+  canvas_pixels, color_at, colors_in_pens, counts_of_trial, drag, floor_at, in_window, is_beam,
+  is_leaf, look, open_wide_pond, point_at, scores_on, skip_to_result, trials_on,
 }
 
 with test_tabs
@@ -193,4 +193,36 @@ test "a trial that's stopped in its last second, or during a skip, or by a reloa
   tab.click("Run a trial")
   skip_to_result(tab)
   expect trials_on(tab) == [1]
+}
+
+const parted = "Lowering the dividers parted your pads. Arrange them, and run the trial."
+
+// Drags the large pad to (300, 290), and the other flowered one to this pixel.
+fn build_raft(tab: BrowserTab, x: F64, y: F64) {
+  drag(tab, (0.82, 0.7), in_window(300, 290))
+  drag(tab, (0.14, 0.2), in_window(x, y))
+}
+
+test "if the dividers would part a raft, Run a trial only lowers them, and says so" {
+  set_time_limit(8m)
+  tab = open_wide_pond()
+  build_raft(tab, 310, 395)
+  wait(2s)
+  scores = scores_on(tab)
+  tab.press("e")
+  expect tab.is_visible(parted) and tab.is_visible("Lift the dividers")
+  expect tab.count(css(".round")) == 0 and scores_on(tab) == scores
+
+  wait(1s)
+  expect tab.is_visible(parted) and scores_on(tab)[0].shade + scores_on(tab)[0].exposure == 24 * 90
+  tab.press("e")
+  expect tab.is_visible("Round 1 of 5") and not tab.is_visible(parted)
+}
+
+test "a raft that holds with the dividers down goes straight to its trial" {
+  set_time_limit(8m)
+  tab = open_wide_pond()
+  build_raft(tab, 405, 290)
+  tab.press("e")
+  expect tab.is_visible("Round 1 of 5") and not tab.is_visible(parted)
 }

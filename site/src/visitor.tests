@@ -37,6 +37,9 @@ pub fn point_at(tab: BrowserTab, x: F64, y: F64) {
   tab.point_at(css("canvas"), x * box.width, y * box.height)
 }
 
+// A pixel of the wide pond's window, as a point from (0, 0) to (1, 1) across its canvas.
+pub fn in_window(x: F64, y: F64) -> (F64, F64) { (x / 1280, (y - 48) / 621.875) }
+
 pub fn drag(tab: BrowserTab, from: (F64, F64), to: (F64, F64)) {
   point_at(tab, from.0, from.1)
   tab.pointer_down()
