@@ -1,12 +1,13 @@
+import random
 import shading { direction }
-import test_tabs { BrowserTab, css, wait }
+import test_tabs { BrowserTab, css, open_tab, wait }
 import ./layout { Layout }
 import ./rules/fish { Tally }
 import ./setup { usual_setup }
 import ./trial { Trial, totals_for }
 import ./visitor {
   canvas_pixels, color_at, colors_in_pens, counts_of_trial, drag, floor_at, in_window, is_beam,
-  is_leaf, look, open_wide_pond, point_at, scores_on, skip_to_result, trials_on,
+  is_leaf, layout_of, look, open_wide_pond, point_at, scores_on, skip_to_result, trials_on,
 }
 
 with test_tabs
@@ -225,4 +226,50 @@ test "a raft that holds with the dividers down goes straight to its trial" {
   build_raft(tab, 405, 290)
   tab.press("e")
   expect tab.is_visible("Round 1 of 5") and not tab.is_visible(parted)
+}
+
+// A pad as the test has arranged it. `x` and `y` run from 0.0 to 1.0 across a pen.
+data Leaf { x: F64, y: F64, radius: F64 }
+
+// The water between two pads, in the pixels of a pen that has 6,000 square units.
+fn gap_between(a: Leaf, b: Leaf, layout: Layout) -> F64 {
+  (width, height) = (F64(layout.pen_width), F64(layout.pen_height))
+  (across, down) = ((a.x - b.x) * width, (a.y - b.y) * height)
+  (across * across + down * down).sqrt() - (a.radius + b.radius) * (width * height / 6000).sqrt()
+}
+
+// This pond has no GPU and so no frames. The pads never leave their first places on the screen.
+test "a trial starts from lifted dividers just when lowering them parts no two pads" {
+  set_time_limit(16m)
+  tab = open_tab("/")
+  (width, height) = each((1280, 800), (360, 740))
+  tab.resize(width, height)
+  var rng = random.new(width), refusals = 0
+  for _ in 0..30 {
+    tab.reload()
+    var leaves = List<Leaf>()
+    for (x, y, radius) in [(0.82, 0.7, 5.6), (0.66, 0.8, 3.8), (0.14, 0.2, 4.6), (0.87, 0.2, 3.2)] {
+      to = (0.02 + rng.float() * 0.6, 0.02 + rng.float() * 0.6)
+      drag(tab, (x, y), to)
+      leaves.push(Leaf { x: to.0, y: to.1, radius })
+    }
+
+    for edit leaf in leaves {
+      growths = rng.below(4)
+      tab.press("n")
+      for _ in 0..growths { tab.press("g") }
+      leaf.radius *= 1 + F64(growths) / 2
+    }
+
+    tab.click("Run a trial")
+    (lifted, lowered) = (layout_of(tab, 1), layout_of(tab, 3))
+    is_parted = leaves.any(a => {
+      leaves.any(b => gap_between(a, b, lifted) < 0 and gap_between(a, b, lowered) >= 0)
+    })
+
+    expect tab.is_visible(parted) == is_parted and tab.is_visible("Round 1 of 5") != is_parted
+    if is_parted { refusals += 1 }
+  }
+
+  expect 5 <= refusals <= 25
 }
