@@ -26,6 +26,7 @@ Left alone, about a quarter of the floor is shaded. Lone fish spend about 45% of
 
 ### Trials
 - **A setup** is each pen's fish, the places of the lens and pads, the pads' sizes, whether the trees are on, and the pens' shape with the dividers down. Starting a trial lowers the dividers, ends any drag, and brings a gliding prop or fading shade to where it was going. A paused pond stays paused.
+- **Run a trial only lowers the dividers if that parts two pads,** which overlap with the dividers up and wouldn't with them down. Pads overlap when their whole circles do, at the places where they'll come to rest. Free play and its scores carry on, and a message says to arrange the pads. It goes when a prop is moved, the dividers are lifted or a trial starts. With the dividers down a trial always starts, and so does Run again.
 - **A trial** is five rounds of 900 steps. Each round has its own release and its own stretch of the trees' drift, and every trial uses the same five. So the same setup always gives the same counts.
 - **While it runs,** the setup is locked, and the pens keep their shape in any window. It can be skipped to its result, or stopped, which records nothing. Then free play restarts with its fish, props and trees.
 - **The greatest unrounded share wins a round.** A tie for first has no winner.
@@ -66,6 +67,7 @@ The claims are in site/src/rules, props.stet, world.stet, ledger.stet, trial.ste
 
 ### Only tested
 - That the page takes the setup that the viewer arranged, that a round's light follows that setup, and that each round has its own release and drift. The last two are compared with a plain model.
+- That Run a trial stops at pads that the dividers would part, and when its message goes. The first is compared with a plain model, over 60 drawn rafts.
 - The lock on the controls, the fitting of a trial's pens, Skip, Stop and Run again, and saving, reading and showing the notebook. Skip runs in a worker, and took 7 seconds for the usual fish and 20 for three schools. If no worker can be loaded it runs between frames, which has only been tried by hand.
 - That Delete waits just when the open list has changed unasked. It's compared with a plain model, over drawn runs of trials, deletes and another tab's saves.
 - That the keys work from a pen's menu, and when the arrows go back to the props.
@@ -80,7 +82,7 @@ A page test runs a twin of the page's world beside it, which agrees with it to t
 ### Where the brief was silent
 - A fish heeds only its own group, and swims through any other. That lets a pen hold 24 lone fish or 9 small groups, so that its score isn't one fish's luck.
 - There are always three pens. Lifting the dividers shows all three in the same water, and their scores carry on.
-- A pen has the same area in any window. When its shape changes in free play, the fish's places stretch with it, and the scores carry on.
+- A pen has the same area in any window. When its shape changes in free play, the fish's places stretch with it, and the scores carry on. The props' places stretch too, while their sizes don't. No arrangement can fit every shape of pen, so the dividers or another window can part pads, or push them together.
 - The school needn't beat the shoals.
 - The first finger on a prop keeps it. While the lens is held, a press on open water doesn't call it.
 - A fish's color shows the light where it is now, even while it's paused. A trail's shows what it felt at the time.
@@ -109,4 +111,4 @@ It's all in site/src. Start with rules/pen.stet, and then rules/steering.stet.
 | draw/ | The shaders. scene.stet has the order of the passes. They call the same `Light.at` that the fish do. |
 | app.stet, session.stet | The page and its state. hands.stet and commands.stet take the input, grips.stet says which pointer holds which prop, and clicks.stet finds the double clicks. masthead.stet has a trial's controls, notes.stet saves the book, and notebook.stet shows it. |
 
-The page uses Stet's look, icons, dialog, tooltips, shortcuts and extra/data_table. It leaves out extra/zoomable and extra/gestures, which turn all the fingers into one pan or zoom, since here each finger drags a thing of its own. The double tap in extra/gestures doesn't fit either, since it knows nothing of pads, and its time and distance can't be set.
+The page uses Stet's look, icons, dialog, tooltips, shortcuts and extra/data_table. It leaves out extra/zoomable and extra/gestures, which turn all the fingers into one pan or zoom, since here each finger drags a thing of its own. The double tap in extra/gestures doesn't fit either, since it knows nothing of pads, and its time and distance can't be set. The message about parted pads isn't one of widgets/toasts, since the page can't take a toast back when a prop is moved.

@@ -74,7 +74,12 @@ view Pond() {
       on.pointercancel={hands.cancel(event)}
     ></canvas>
     if session.is_divided { <Signs layout={session.layout}/> }
-    if @has_gpu == false {
+    if session.has_parted_pads {
+      <p class="notice" role="alert">
+        "Lowering the dividers parted your pads. "
+        <strong>"Arrange them, and run the trial."</strong>
+      </p>
+    } else if @has_gpu == false {
       <p class="notice">"This page needs WebGPU."</p>
     } else if not hands.has_moved_anything and not session.is_divided {
       <p class="notice">

@@ -42,6 +42,7 @@ pub fn run(command: Command) {
     :trees => session.toggle_trees()
     :trails => session.toggle_long_exposure()
     :dividers => session.toggle_dividers()
+    :trial if session.dividers_would_part_pads() => session.lower_dividers_and_warn()
     :trial => run_trial(session.current_setup())
     :notebook => notes.open()
     :about => @shows_about = true

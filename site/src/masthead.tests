@@ -1,6 +1,8 @@
+import json
 import random
 import shading { direction }
 import test_tabs { BrowserTab, css, open_tab, wait }
+import ./book { book_of }
 import ./layout { Layout }
 import ./rules/fish { Tally }
 import ./setup { usual_setup }
@@ -225,6 +227,46 @@ test "a raft that holds with the dividers down goes straight to its trial" {
   tab = open_wide_pond()
   build_raft(tab, 405, 290)
   tab.press("e")
+  expect tab.is_visible("Round 1 of 5") and not tab.is_visible(parted)
+}
+
+test "the message stays until a prop is moved, the dividers are lifted or a trial starts" {
+  set_time_limit(8m)
+  tab = open_wide_pond()
+  tab.store(:local, "notebook", json.encode(book_of(1)))
+  build_raft(tab, 310, 395)
+
+  // The lens is against the top wall, so Up can't move it.
+  drag(tab, (0.55, 0.3), (0.55, -0.05))
+  for key in ["e", "up", "s", "r", "p", "n", "g"] {
+    tab.press(key)
+    expect tab.is_visible(parted)
+  }
+
+  match each("arrow", "drag", "call the lens", "lift", "run again") {
+    "arrow" => tab.press("left")
+    "drag" => {
+      wait(2s)
+      drag(tab, in_window(98, 290), in_window(98, 330))
+    }
+    "call the lens" => drag(tab, (0.1, 0.9), (0.1, 0.9))
+    "lift" => tab.press("d")
+    else => {
+      tab.press("b")
+      tab.click("Run again")
+    }
+  }
+
+  expect not tab.is_visible(parted)
+}
+
+test "Run again starts from lifted dividers, whatever raft is on the pond" {
+  set_time_limit(8m)
+  tab = open_wide_pond()
+  tab.store(:local, "notebook", json.encode(book_of(1)))
+  build_raft(tab, 310, 395)
+  tab.press("b")
+  tab.click("Run again")
   expect tab.is_visible("Round 1 of 5") and not tab.is_visible(parted)
 }
 

@@ -95,6 +95,8 @@ pub fn Props.grow(edit self, pad: PadId) {
 
 pub fn Props.place(self, id: PropId) -> Vec2 { @all[id].place }
 
+pub fn Props.goal(self, id: PropId) -> Vec2 { @all[id].goal }
+
 // The prop that's at a place. A pad wins over the lens, so that it can be pulled from under the
 // glass.
 pub fn Props.find(self, place: Vec2, pen_size: Vec2) -> PropId? {
@@ -110,14 +112,24 @@ fn Props.covers(self, id: PropId, place: Vec2, pen_size: Vec2) -> Bool {
   ((place - @all[id].place) * pen_size).length() < @radius(id) + 1
 }
 
+// Whether two pads that overlap in a pen of one size wouldn't in a pen of the other.
+pub fn Props.would_part(self, before: Vec2, after: Vec2) -> Bool {
+  any a in 0..pad_count {
+    any b in 0..a { @overlap(a, b, before) and not @overlap(a, b, after) }
+  }
+}
+
+// This goes by their whole circles, at the places where they'll come to rest.
+fn Props.overlap(self, a: PadId, b: PadId, pen_size: Vec2) -> Bool {
+  ((@all[a].goal - @all[b].goal) * pen_size).length() < @radius(a) + @radius(b)
+}
+
 // A prop can't be sent out of the pen, where nobody could reach it again.
 pub fn Props.send(edit self, id: PropId, goal: Vec2) {
   claim @pad_sizes == old @pad_sizes
 
   @all[id].goal = keep_inside(goal, vec2(1, 1))
 }
-
-pub fn Props.nudge(edit self, id: PropId, by: Vec2) { @send(id, @all[id].goal + by) }
 
 // Makes a ring around a prop, to show that it has been picked.
 pub fn Props.tap(edit self, id: PropId) { @ripples.stir(u8(id), @all[id].place, @radius(id)) }

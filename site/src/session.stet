@@ -24,6 +24,10 @@ pub var pace: Pace = if Window.matches_media("(prefers-reduced-motion: reduce)")
 }
 
 pub var is_divided = false
+
+// Whether to say that the dividers came down in place of a trial, and parted the viewer's pads.
+pub var has_parted_pads = false
+
 pub var is_long_exposure = false
 pub var world = World(@companies)
 pub var layout = Layout(1600, 900, 1)
@@ -51,28 +55,44 @@ pub fn toggle_pace(wanted: Pace) {
 
 pub fn toggle_trees() { @world.has_trees = not @world.has_trees }
 
-pub fn toggle_dividers() { @is_divided = not @is_divided }
+pub fn toggle_dividers() { (@is_divided, @has_parted_pads) = (not @is_divided, false) }
 
 pub fn toggle_long_exposure() { @is_long_exposure = not @is_long_exposure }
 
 pub fn tap_prop(id: PropId) { @world.props.tap(id) }
 
-pub fn nudge_prop(id: PropId, by: Vec2) { @world.props.nudge(id, by) }
+pub fn nudge_prop(id: PropId, by: Vec2) { send_prop(id, @world.props.goal(id) + by) }
 
-pub fn send_prop(id: PropId, goal: Vec2) { @world.props.send(id, goal) }
+pub fn send_prop(id: PropId, goal: Vec2) {
+  before = @world.props.goal(id)
+  @world.props.send(id, goal)
+  if @world.props.goal(id) != before { @has_parted_pads = false }
+}
 
 pub fn grow_pad(pad: PadId) { @world.props.grow(pad) }
 
+// Free play's layout with the dividers up or down. `layout` only catches up at the next frame.
+fn free_layout(has_dividers: Bool) -> Layout {
+  (width, height) = measure(@screen else panic("the pond has no canvas"))
+  Layout(width, height, if has_dividers { 3 } else { 1 })
+}
+
 // What the viewer has arranged, in the shape that the pens have with the dividers down.
 pub fn current_setup() -> Setup {
-  (width, height) = measure(@screen else panic("the pond has no canvas"))
-  divided = Layout(width, height, 3)
+  divided = free_layout(true)
   @world.setup(Shape { width: divided.pen_width, height: divided.pen_height })
 }
 
+pub fn dividers_would_part_pads() -> Bool {
+  not @is_divided
+    and @world.props.would_part(free_layout(false).pen_size(), free_layout(true).pen_size())
+}
+
+pub fn lower_dividers_and_warn() { (@is_divided, @has_parted_pads) = (true, true) }
+
 pub fn start_trial(setup: Setup) {
   started = Trial(setup)
-  (@companies, @is_divided) = (setup.companies.list(), true)
+  (@companies, @is_divided, @has_parted_pads) = (setup.companies.list(), true, false)
   @world = started.world
   @trial = started
 }

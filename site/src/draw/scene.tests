@@ -29,7 +29,7 @@ test "every pen shows the light that the fish feel, the same to the pixel" {
   for (prop, key, stride) in [(props.lens, "down", vec2(0, 3)), (0, "left", vec2(-3, 0))] {
     for _ in 0..6 {
       tab.press(key)
-      twin.props.nudge(prop, stride / twin.pond.pen_size)
+      twin.props.send(prop, twin.props.goal(prop) + stride / twin.pond.pen_size)
     }
 
     tab.press("n")
