@@ -6,7 +6,7 @@ import ./trial { totals_for }
 import ./visitor {
   catch_up, color_at, color_of, counts_of_trial, drag, floor_at, is_beam, is_deep_green,
   is_ice_blue, is_orange, layout_of, look, open_pond, open_wide_pond, point_at, scores_on,
-  size_shown, sizes_shown, skip_to_result, twin_of,
+  size_shown, sizes_shown, skip_to_result, trials_on, twin_of,
 }
 
 with test_tabs
@@ -236,6 +236,35 @@ test "a trial locks the pads' sizes, and running it again after a reload brings 
   expect counts_of_trial(tab, 2) == counts
   tab.click("Back to the pond")
   expect sizes_shown(tab, pen_count: 3) == [200, 100, 100, 100]
+}
+
+// Presses some keys, runs a trial and closes the notebook. Returns each pen's shaded count.
+fn trial_after(tab: BrowserTab, keys: Str) -> List<Int> {
+  for key in keys.words() { tab.press(key) }
+  tab.press("e")
+  skip_to_result(tab)
+  counts = counts_of_trial(tab, trials_on(tab)[0])
+  tab.click("Back to the pond")
+  counts.map(total => total.shade)
+}
+
+test "a step and a step back change no count" {
+  set_time_limit(16m)
+  tab = open_wide_pond()
+  expect trial_after(tab, "s n g g up down") == [22_583, 47_010, 1_081_564]
+  tab.press("b")
+  expect tab.texts(css("td.wins")) == ["0 of 5", "1 of 5", "4 of 5"]
+
+  tab.reload()
+  expect trial_after(tab, "n down up") == [46_364, 88_861, 1_702_453]
+}
+
+test "ten steps and ten steps back change no count, with a trial between them" {
+  set_time_limit(16m)
+  tab = open_wide_pond()
+  moved = trial_after(tab, "s d n n n " + "right ".repeat(10))
+  back = trial_after(tab, "left ".repeat(10))
+  expect back == [17_742, 37_420, 401_394] and moved != back
 }
 
 test "About says how to grow a pad, and lists the key" {
