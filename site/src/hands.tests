@@ -1,6 +1,9 @@
+import random
 import shading { vec2 }
 import test_tabs { BrowserTab, css, open_tab, wait }
+import ./book { Book }
 import ./draw/minnows
+import ./props { Props }
 import ./setup { Setup, usual_setup }
 import ./trial { totals_for }
 import ./visitor {
@@ -265,6 +268,73 @@ test "ten steps and ten steps back change no count, with a trial between them" {
   moved = trial_after(tab, "s d n n n " + "right ".repeat(10))
   back = trial_after(tab, "left ".repeat(10))
   expect back == [17_742, 37_420, 401_394] and moved != back
+}
+
+// The setup that a trial saves after these keys, to the last bit.
+fn setup_after(tab: BrowserTab, keys: Str) -> Setup {
+  _ = trial_after(tab, keys)
+  book = Book.read(tab.stored(:local, "notebook") else "") else panic("nothing was saved")
+  book.entries[0].outcome.setup
+}
+
+// With these, a trial is soon over.
+fn choose_lone_fish(tab: BrowserTab) {
+  for pen in 2..=3 { tab.type("Fish in pen {pen}", "Lone fish") }
+}
+
+test "arrows that cancel out leave the setup as it was, in any order and whatever comes between" {
+  set_time_limit(32m)
+  var rng = random.new(each(0..4))
+  tab = open_wide_pond()
+  choose_lone_fish(tab)
+
+  // A pad at 250% is as large as the lens, and none is two steps from where it's clicked.
+  var spots = List<(F64, F64)>(), presses = List<(PropId, Str)>()
+  for id in 0..=props.lens {
+    place = Props().place(id)
+    to = (0.2 + rng.float() * 0.6, 0.2 + rng.float() * 0.6)
+    drag(tab, (F64(place.x), F64(place.y)), to)
+    spots.push((to.0 * 420 / 1280, to.1))
+    for _ in 0..2 {
+      pair = if rng.below(2) == 0 { ["left", "right"] } else { ["up", "down"] }
+      for arrow in pair { presses.push((id, arrow)) }
+    }
+  }
+
+  before = setup_after(tab, "d " + "n g g g ".repeat(4) + "n")
+  rng.shuffle(edit presses)
+  var choice = props.lens
+  for (id, arrow) in presses {
+    while choice != id {
+      tab.press("n")
+      choice = (choice + 1) % (props.lens + 1)
+    }
+
+    tab.press(arrow)
+    wait(100ms)
+    match rng.below(6) {
+      0 | 1 => click(tab, spots[id])
+      2 => tab.press("r")
+      3 => {
+        tab.press("e")
+        tab.click("Stop")
+      }
+      else => {}
+    }
+
+    wait(400ms)
+  }
+
+  expect setup_after(tab, "") == before
+}
+
+// This pond has no GPU, and so no frames.
+test "arrows cancel out around a trial, even if no frame has shown the lowered dividers" {
+  set_time_limit(8m)
+  tab = open_tab("/")
+  choose_lone_fish(tab)
+  expect setup_after(tab, "d n up up left").places != Props().goals()
+  expect setup_after(tab, "down right down").places == Props().goals()
 }
 
 test "About says how to grow a pad, and lists the key" {
