@@ -23,6 +23,7 @@ Left alone, about a quarter of the floor is shaded. Lone fish spend about 45% of
 
 ### The keys
 - **The page's letter keys and ? work from a pen's closed menu,** and never change its choice, even with Shift. The arrows work the menu, until N or a press on the pond gives them back to the props.
+- **Arrow presses that cancel out leave the setup exactly as it was,** in any order, for any prop anywhere, even with a trial between them. That needn't hold if the prop meets a wall or is dragged, the pens change shape, or Run again is used meanwhile.
 
 ### Trials
 - **A setup** is each pen's fish, the places of the lens and pads, the pads' sizes, whether the trees are on, and the pens' shape with the dividers down. Starting a trial lowers the dividers, ends any drag, and brings a gliding prop or fading shade to where it was going. A paused pond stays paused.
@@ -84,6 +85,7 @@ A page test runs a twin of the page's world beside it, which agrees with it to t
 - There are always three pens. Lifting the dividers shows all three in the same water, and their scores carry on.
 - A pen has the same area in any window. When its shape changes in free play, the fish's places stretch with it, and the scores carry on. The props' places stretch too, while their sizes don't. No arrangement can fit every shape of pen, so the dividers or another window can part pads, or push them together.
 - The school needn't beat the shoals.
+- A click or a tap isn't a drag. It leaves a prop exactly as it was, except that it stops one that's still gliding from a drag or a call.
 - The first finger on a prop keeps it. While the lens is held, a press on open water doesn't call it.
 - A fish's color shows the light where it is now, even while it's paused. A trail's shows what it felt at the time.
 - The floor's share of shade is an average since the restart, as the scores are.
@@ -109,6 +111,6 @@ It's all in site/src. Start with rules/pen.stet, and then rules/steering.stet.
 | world.stet | Runs the pond under its light, with the props that the viewer moves, the trails and the ledger of scores. |
 | setup.stet, trial.stet, outcome.stet, book.stet | A trial: what goes into it, its rounds, what it found, and the saved list of those. |
 | draw/ | The shaders. scene.stet has the order of the passes. They call the same `Light.at` that the fish do. |
-| app.stet, session.stet | The page and its state. hands.stet and commands.stet take the input, grips.stet says which pointer holds which prop, and clicks.stet finds the double clicks. masthead.stet has a trial's controls, notes.stet saves the book, and notebook.stet shows it. |
+| app.stet, session.stet | The page and its state. hands.stet and commands.stet take the input, grips.stet says which pointer holds which prop, clicks.stet finds the double clicks, and walks.stet counts the arrows' steps. masthead.stet has a trial's controls, notes.stet saves the book, and notebook.stet shows it. |
 
 The page uses Stet's look, icons, dialog, tooltips, shortcuts and extra/data_table. It leaves out extra/zoomable and extra/gestures, which turn all the fingers into one pan or zoom, since here each finger drags a thing of its own. The double tap in extra/gestures doesn't fit either, since it knows nothing of pads, and its time and distance can't be set. The message about parted pads isn't one of widgets/toasts, since the page can't take a toast back when a prop is moved.

@@ -48,10 +48,10 @@ pub fn run(command: Command) {
     :about => @shows_about = true
     :next => hands.choose_next()
     :grow => hands.grow_chosen()
-    :left => hands.nudge(-1, 0)
-    :right => hands.nudge(1, 0)
-    :up => hands.nudge(0, -1)
-    :down => hands.nudge(0, 1)
+    :left => hands.nudge(:left)
+    :right => hands.nudge(:right)
+    :up => hands.nudge(:up)
+    :down => hands.nudge(:down)
   }
 }
 

@@ -5,7 +5,8 @@ import ./props { PropId, Props, lens }
 
 // `offset` goes from the pointer to the prop's center, in the world's units. A drag belongs to the
 // pen of `layout` that it began in, so a prop doesn't jump when the pointer crosses a divider.
-data Grip { prop: PropId, pen: Size, layout: Layout, offset: Vec2 }
+// `still_at` is the point where the prop was touched, until the pointer moves from there.
+data Grip { prop: PropId, pen: Size, layout: Layout, offset: Vec2, still_at: Vec2? }
 
 // The key is the pointer's id.
 pub type Grips { held: Map<Int, Grip> = Map() }
@@ -17,6 +18,9 @@ pub type Grips { held: Map<Int, Grip> = Map() }
 pub fn Grips.new() -> Grips { Grips {} }
 
 pub fn Grips.is_empty(self) -> Bool { @held.size == 0 }
+
+// Whether a pointer has only touched its prop, and hasn't dragged or called it.
+pub fn Grips.is_still(self, pointer: Int) -> Bool { @held.get(pointer)?.still_at is not none }
 
 pub fn prop_at(point: Vec2, layout: Layout, props: Props) -> PropId? {
   props.find(layout.place_in(layout.pen_at(point), point), layout.pen_size())
@@ -39,12 +43,14 @@ pub fn Grips.press(edit self, pointer: Int, point: Vec2, layout: Layout, props: 
   if @held.any((_, grip) => grip.prop == prop) { return }
 
   offset = touched.map(id => props.place(id) - layout.place_in(pen, point)) else Vec2.zero()
-  @held[pointer] = Grip { prop, pen, layout, offset: offset * layout.pen_size() }
+  still_at = touched.map(_ => point)
+  @held[pointer] = Grip { prop, pen, layout, offset: offset * layout.pen_size(), still_at }
 }
 
 // The prop that a pointer holds, and the place where it should go now.
 pub fn Grips.follow(edit self, pointer: Int, point: Vec2, layout: Layout) -> (PropId, Vec2)? {
   edit grip = try @held.get(pointer)
+  if grip.still_at != point { grip.still_at = none }
 
   // If the pens have moved since, the drag carries on in the one that's under the pointer.
   if grip.layout != layout { (grip.pen, grip.layout) = (layout.pen_at(point), layout) }

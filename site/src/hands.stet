@@ -4,6 +4,7 @@ import ./clicks { Clicks, Touch }
 import ./grips { Grips, prop_at }
 import ./props { PadId, PropId }
 import ./session
+import ./walks { Arrow }
 
 var grips = Grips()
 var clicks = Clicks()
@@ -37,7 +38,7 @@ pub fn press(event: PointerEvent) {
 pub fn follow(event: PointerEvent) {
   @clicks.follow(touch_of(event))
   if @grips.follow(event.id, on_canvas(event), session.layout) is some((prop, goal)) {
-    session.send_prop(prop, goal)
+    if @grips.is_still(event.id) { session.catch_prop(prop) } else { session.send_prop(prop, goal) }
   } else {
     @is_over_prop = not session.is_locked and prop_under(event) is not none
   }
@@ -67,10 +68,9 @@ pub fn grow_chosen() {
   if PadId.of(@chosen) is some(pad) { session.grow_pad(pad) }
 }
 
-// Each press moves the prop three of the world's units.
-pub fn nudge(x: F32, y: F32) {
+pub fn nudge(arrow: Arrow) {
   @has_moved_anything = true
-  session.nudge_prop(@chosen, vec2(x, y) * 3 / session.world.pond.pen_size)
+  session.nudge_prop(@chosen, arrow)
 }
 
 fn prop_under(event: PointerEvent) -> PropId? {

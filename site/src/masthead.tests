@@ -243,12 +243,13 @@ test "the message stays until a prop is moved, the dividers are lifted or a tria
     expect tab.is_visible(parted)
   }
 
+  wait(2s)
+  drag(tab, in_window(98, 290), in_window(98, 290))
+  expect tab.is_visible(parted)
+
   match each("arrow", "drag", "call the lens", "lift", "run again") {
     "arrow" => tab.press("left")
-    "drag" => {
-      wait(2s)
-      drag(tab, in_window(98, 290), in_window(98, 330))
-    }
+    "drag" => drag(tab, in_window(98, 290), in_window(98, 330))
     "call the lens" => drag(tab, (0.1, 0.9), (0.1, 0.9))
     "lift" => tab.press("d")
     else => {

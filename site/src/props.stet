@@ -97,6 +97,9 @@ pub fn Props.place(self, id: PropId) -> Vec2 { @all[id].place }
 
 pub fn Props.goal(self, id: PropId) -> Vec2 { @all[id].goal }
 
+// A glide never quite ends, so this leaves out its last few pixels.
+pub fn Props.is_gliding(self, id: PropId) -> Bool { (@goal(id) - @place(id)).length() > 0.004 }
+
 // The prop that's at a place. A pad wins over the lens, so that it can be pulled from under the
 // glass.
 pub fn Props.find(self, place: Vec2, pen_size: Vec2) -> PropId? {
@@ -140,12 +143,8 @@ pub fn Props.glide(edit self, seconds: F32) {
 
   for id in 0..@all.size {
     eagerness: F32 = if id == lens { 16 } else { 8 }
-    radius = @radius(id)
+    if id != lens and @is_gliding(id) { @ripples.stir(u8(id), @place(id), @radius(id)) }
     edit prop = @all[id]
-    if id != lens and (prop.goal - prop.place).length() > 0.004 {
-      @ripples.stir(u8(id), prop.place, radius)
-    }
-
     prop.place = prop.goal.mix(prop.place, exp(-eagerness * seconds))
   }
 

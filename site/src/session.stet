@@ -13,6 +13,7 @@ import ./props { PadId, PropId }
 import ./rules/pen { Company }
 import ./setup { Setup, Shape }
 import ./trial { Trial }
+import ./walks { Arrow, Walk }
 import ./world { World }
 
 pub var companies: List<Company> = [:lone, :small_groups, :school]
@@ -32,6 +33,9 @@ pub var is_long_exposure = false
 pub var world = World(@companies)
 pub var layout = Layout(1600, 900, 1)
 pub var screen: HTMLCanvasElement? = none
+
+// Each prop has one. They aren't in `world`, since a trial replaces that.
+var last_walks: [Walk?; props.lens + 1] = [none; props.lens + 1]
 
 // While there's a trial, its own world is run and shown in place of `world`.
 pub var trial: Trial? = none
@@ -61,7 +65,19 @@ pub fn toggle_long_exposure() { @is_long_exposure = not @is_long_exposure }
 
 pub fn tap_prop(id: PropId) { @world.props.tap(id) }
 
-pub fn nudge_prop(id: PropId, by: Vec2) { send_prop(id, @world.props.goal(id) + by) }
+pub fn nudge_prop(id: PropId, arrow: Arrow) {
+  pen_size = free_layout(@is_divided).pen_size()
+  walk = walks.step(@last_walks[id], @world.props.goal(id), pen_size, arrow)
+  @last_walks[id] = walk
+  send_prop(id, walk.end())
+}
+
+// Stops a gliding prop where it is. One that the arrows sent goes on, so that they can undo that.
+pub fn catch_prop(id: PropId) {
+  if @world.props.is_gliding(id) and @last_walks[id]?.end() != @world.props.goal(id) {
+    send_prop(id, @world.props.place(id))
+  }
+}
 
 pub fn send_prop(id: PropId, goal: Vec2) {
   before = @world.props.goal(id)
