@@ -54,9 +54,10 @@ The fish move in steps, 30 to the second. A prop is the lens or a pad.
 - **No fish is lost, or leaves its pen.**
 - **Moving a pen's fish can't crash the page,** unless a count outgrows 64 bits.
 - **No two fingers hold one prop.** A press takes its prop if that's free, and takes nothing from another finger.
+- **A run of arrow presses that cancel out leads a prop back to exactly where it began,** in any order and from any place, in pens of one shape, unless it meets a wall. That the page keeps to this, and that a click or a trial between the presses doesn't spoil it, is only tested.
 - **Holding a shortcut key runs its command just once,** apart from the four arrows.
 
-The claims are in site/src/rules, props.stet, world.stet, ledger.stet, trial.stet, outcome.stet, book.stet, grips.stet, clicks.stet and commands.stet. The page can only step the fish through `World.step`, in free play and in a trial alike.
+The claims are in site/src/rules, props.stet, world.stet, ledger.stet, trial.stet, outcome.stet, book.stet, grips.stet, clicks.stet, walks.stet and commands.stet. The page can only step the fish through `World.step`, in free play and in a trial alike.
 
 ### Where the proofs stop
 - **Input.** Which prop a press lands on, and where a pointer or a key moves it, are only tested.

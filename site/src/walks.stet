@@ -1,6 +1,8 @@
 // Where the arrow keys have taken a prop. The steps are counted, because a float that has a step
 // added and then taken away needn't be what it was, and a trial's counts can turn on its last bit.
 import shading { Vec2, vec2 }
+import ./props { Place }
+import ./rules/pond { PenSize }
 
 // In the world's units.
 const stride: F32 = 3
@@ -16,16 +18,17 @@ pub table Arrow | across: Int | along: Int {
 // those left, and `along` the steps down, less those up.
 pub type Walk { start: Vec2, pen_size: Vec2, across: Int = 0, along: Int = 0 }
 
-// Takes a step from the place that a prop is going to. That continues its last walk, unless a wall
-// or anything else has since moved it, or the pens have changed shape.
+// Takes a step from the place that a prop is going to.
 pub fn step(last: Walk?, from: Vec2, pen_size: Vec2, arrow: Arrow) -> Walk {
-  walk = if last is some(known) and known.end() == from and known.pen_size == pen_size {
-    known
-  } else {
-    Walk { start: from, pen_size }
-  }
-
+  walk = resumed(last, from, pen_size)
   Walk { ..walk, across: walk.across + arrow.across, along: walk.along + arrow.along }
+}
+
+// A prop's last walk goes on, unless a wall or anything else has since moved the prop, or the pens
+// have changed shape.
+fn resumed(last: Walk?, from: Vec2, pen_size: Vec2) -> Walk {
+  if last is some(walk) and walk.end() == from and walk.pen_size == pen_size { return walk }
+  Walk { start: from, pen_size }
 }
 
 // It may be beyond a wall.
@@ -36,10 +39,38 @@ pub fn Walk.end(self) -> Vec2 {
 // Multiplying would round differently, and the keys that made a saved entry would no longer give
 // its counts.
 fn stepped(start: F32, steps: Int, side: F32) -> F32 {
+  claim if steps == 0 { identical(result, start) }
+
   var place = start
   for _ in 0..steps.abs() {
     place += (if steps < 0 { -stride } else { stride }) / side
   }
 
   place
+}
+
+// Presses that cancel out lead back to where they began, whatever their order and whatever walk
+// came before, unless the prop meets a wall. This is only a proof, and never runs.
+pub fn opposites_cancel(
+  last: Walk?,
+  from: Place,
+  pen_size: PenSize,
+  arrows: [Arrow],
+) -> ProofOnly<Bool> {
+  proved require arrows.sum(arrow => arrow.across) == 0 and arrows.sum(arrow => arrow.along) == 0
+  claim result
+
+  first = resumed(last, from, pen_size)
+  var walk = first, place: Vec2 = from
+  for done, arrow in arrows {
+    invariant identical(walk.start, first.start) and identical(walk.pen_size, first.pen_size)
+    invariant walk.across == first.across + arrows[..done].sum(taken => taken.across)
+    invariant walk.along == first.along + arrows[..done].sum(taken => taken.along)
+    invariant place == walk.end() and (done > 0 or identical(place, from))
+
+    walk = step(if done == 0 { last } else { walk }, place, pen_size, arrow)
+    place = Place.of(walk.end()) else return proof_only(true)
+  }
+
+  proof_only(place == from)
 }
