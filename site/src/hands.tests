@@ -7,7 +7,7 @@ import ./props { Props }
 import ./setup { Setup, usual_setup }
 import ./trial { totals_for }
 import ./visitor {
-  catch_up, color_at, color_of, counts_of_trial, drag, floor_at, is_beam, is_deep_green,
+  catch_up, color_at, color_of, counts_of_trial, drag, floor_at, in_window, is_beam, is_deep_green,
   is_ice_blue, is_orange, layout_of, look, open_pond, open_wide_pond, point_at, scores_on,
   size_shown, sizes_shown, skip_to_result, trials_on, twin_of,
 }
@@ -335,6 +335,39 @@ test "arrows cancel out around a trial, even if no frame has shown the lowered d
   choose_lone_fish(tab)
   expect setup_after(tab, "d n up up left").places != Props().goals()
   expect setup_after(tab, "down right down").places == Props().goals()
+}
+
+// The large pad is at 250%, and runs under the small one beside it.
+fn open_overlapping_pads() -> BrowserTab {
+  tab = open_wide_pond()
+  choose_lone_fish(tab)
+  for key in "n g g g left left".words() { tab.press(key) }
+  wait(2s)
+  tab
+}
+
+test "a double click grows the pad that it's inside, or the upper one if it's inside both" {
+  set_time_limit(16m)
+  (x, sizes) = each((895.0, [100, 100, 100, 100]), (880.0, [250, 150, 100, 100]))
+  tab = open_overlapping_pads()
+  double_click(tab, in_window(x, 535))
+  expect setup_after(tab, "d").pad_sizes.list() == sizes.list()
+}
+
+test "a drag from just beside the upper pad moves the lower one alone" {
+  set_time_limit(8m)
+  tab = open_overlapping_pads()
+  drag(tab, in_window(895, 535), in_window(895, 335))
+  places = setup_after(tab, "d").places
+  expect (places[0].y - (0.7 - 200 / 621.875)).abs() < 0.001
+  expect places[1..] == Props().goals()[1..]
+}
+
+test "a double click on open water, just outside a pad, grows it" {
+  set_time_limit(8m)
+  tab = open_wide_pond()
+  double_click(tab, in_window(794, 546))
+  expect sizes_shown(tab) == [100, 150, 100, 100]
 }
 
 test "About says how to grow a pad, and lists the key" {
