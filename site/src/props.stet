@@ -103,6 +103,18 @@ pub fn Props.is_gliding(self, id: PropId) -> Bool { (@goal(id) - @place(id)).len
 // The prop that's at a place. A pad wins over the lens, so that it can be pulled from under the
 // glass.
 pub fn Props.find(self, place: Vec2, pen_size: Vec2) -> PropId? {
+  // A press inside a pad's circle takes that pad, or the upper one where circles overlap.
+  claim every pad: PadId {
+    if @encloses(pad, place, pen_size)
+        and every upper: PadId { upper <= pad or not @encloses(upper, place, pen_size) } {
+      result == pad
+    }
+  }
+
+  // It only takes a prop that it's on or near, and a near miss of a pad still takes a pad.
+  claim if result is some(id) { @covers(id, place, pen_size) }
+  claim if any pad: PadId { @covers(pad, place, pen_size) } { result is some(id) and id != lens }
+
   for id in reverse 0..pad_count {
     if @covers(id, place, pen_size) { return id }
   }
@@ -110,9 +122,18 @@ pub fn Props.find(self, place: Vec2, pen_size: Vec2) -> PropId? {
   if @covers(lens, place, pen_size) { lens } else { none }
 }
 
+fn Props.encloses(self, id: PropId, place: Vec2, pen_size: Vec2) -> Bool {
+  @distance(id, place, pen_size) < @radius(id)
+}
+
 // There's a little slack, for a finger.
 fn Props.covers(self, id: PropId, place: Vec2, pen_size: Vec2) -> Bool {
-  ((place - @all[id].place) * pen_size).length() < @radius(id) + 1
+  @distance(id, place, pen_size) < @radius(id) + 1
+}
+
+// From a prop's middle, in the world's units.
+fn Props.distance(self, id: PropId, place: Vec2, pen_size: Vec2) -> F32 {
+  ((place - @all[id].place) * pen_size).length()
 }
 
 // Whether two pads that overlap in a pen of one size wouldn't in a pen of the other.
