@@ -18,6 +18,7 @@ Left alone, about a quarter of the floor is shaded. Lone fish spend about 45% of
 ### Growing a pad
 - **A pad has one of four sizes:** 100%, 150%, 200% or 250% of its first width. Growing gives it the next, and after 250% comes 100% again. It changes no other prop, and the lens keeps its size.
 - **A double click or tap grows a pad.** That's two presses on the same pad that begin at most 400 milliseconds apart, where the first has ended without straying more than 10 pixels. A third press begins a new pair. G grows the pad that N has chosen.
+- **A press inside a pad's circle takes that pad,** or the upper one where circles overlap, for a drag as for a double click. A near miss takes a pad only where the press is inside none.
 - **The fish feel each pad at the size that it's shown.** The pad and its shade change at once, even while paused, and the scores carry on. Until a pad is grown, the fish swim exactly as they did before pads could grow.
 - **A pad keeps its size** through Restart, the dividers, and any change of fish or window. A reload brings back the first sizes.
 
@@ -53,6 +54,7 @@ The fish move in steps, 30 to the second. A prop is the lens or a pad.
 - **The notebook has at most 20 entries, newest first.** A new one gets the next number, whatever has been deleted, and pushes out only the oldest of a full book. Deleting one changes no other. Keeping them through a reload, and between tabs, is only tested.
 - **No fish is lost, or leaves its pen.**
 - **Moving a pen's fish can't crash the page,** unless a count outgrows 64 bits.
+- **A press inside a pad's circle takes that pad,** or the upper one where circles overlap, unless another finger has it. A near miss of a pad still takes a pad, and one that it's near.
 - **No two fingers hold one prop.** A press takes its prop if that's free, and takes nothing from another finger.
 - **A run of arrow presses that cancel out leads a prop back to exactly where it began,** in any order and from any place, in pens of one shape, unless it meets a wall. That the page keeps to this, and that a click or a trial between the presses doesn't spoil it, is only tested.
 - **Holding a shortcut key runs its command just once,** apart from the four arrows.
@@ -60,7 +62,7 @@ The fish move in steps, 30 to the second. A prop is the lens or a pad.
 The claims are in site/src/rules, props.stet, world.stet, ledger.stet, trial.stet, outcome.stet, book.stet, grips.stet, clicks.stet, walks.stet and commands.stet. The page can only step the fish through `World.step`, in free play and in a trial alike.
 
 ### Where the proofs stop
-- **Input.** Which prop a press lands on, and where a pointer or a key moves it, are only tested.
+- **Input.** Finding a press's place in its pen, measuring its distance from a prop, and where a pointer or a single key moves the prop, are only tested.
 - **The light's pattern and the steering.** It's only tested that a pad casts shade as large as itself, which way a fish turns, and that a heading's length doesn't alter its speed.
 - **Time.** The proofs cover one step at a time, and a frame that takes no step. It's only tested that a frame takes the steps that are due, none while paused, and that nothing happens to the fish between them.
 - **What's shown.** The proofs end at the light that goes to the GPU and the totals that go to the scoreboard. The graphs and the floor's share of shade are only tested.
@@ -95,7 +97,7 @@ A page test runs a twin of the page's world beside it, which agrees with it to t
 - Ripples, the water's sparkle, the fish's shadows and the dimming behind long trails are only in the picture. The fish don't feel them.
 - A trial locks the pads' sizes. Its entry's map shows them, and Run again brings them back, even after a reload.
 - A pad grows as the second press begins, and that press can go on to drag it. A press elsewhere between the two doesn't spoil the pair, and a touch that the browser cancels is no click.
-- Where pads overlap, a press goes to the upper one. Where a pad is under the lens, a double click grows the pad.
+- Where a pad is under the lens, a double click grows the pad.
 - A shaded fish shows blue through a leaf. A flower grows no larger than the large pad's is at first, so that it doesn't hide them.
 - In a small pen the fish are drawn larger than life, and a sunlit one has a dark outline. That's only in the picture too.
 - E runs a trial, and B opens the notebook. A trial locks N along with the arrows, and its controls take the title's place.

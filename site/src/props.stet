@@ -116,6 +116,10 @@ pub fn Props.find(self, place: Vec2, pen_size: Vec2) -> PropId? {
   claim if any pad: PadId { @covers(pad, place, pen_size) } { result is some(id) and id != lens }
 
   for id in reverse 0..pad_count {
+    if @encloses(id, place, pen_size) { return id }
+  }
+
+  for id in reverse 0..pad_count {
     if @covers(id, place, pen_size) { return id }
   }
 
