@@ -49,6 +49,7 @@ canvas.locked { cursor: not-allowed; }
 .signs > * { place-self: start center; margin-top: 0.7rem; }
 .signs.stacked > * { place-self: end start; margin: 0.6rem 0.4rem; padding: 0.1rem 0.6rem; font-size: 0.8rem; }
 .notice { inset: auto 1rem 1rem; width: fit-content; margin: 0 auto; text-align: center; pointer-events: none; }
+.signs.stacked + .notice { bottom: 2.5rem; }
 
 .toolbar [aria-pressed="true"] { color: var(--primary); background: #ffffff18; }
 .toolbar .primary { margin-left: 0.5rem; }

@@ -261,6 +261,18 @@ test "the message stays until a prop is moved, the dividers are lifted or a tria
   expect not tab.is_visible(parted)
 }
 
+test "on a phone, the message is in the pond and covers no pen's name" {
+  set_time_limit(8m)
+  tab = open_wide_pond()
+  build_raft(tab, 310, 395)
+  tab.press("e")
+  tab.resize(360, 740)
+  wait(200ms)
+  message = tab.bounding_box(css(".notice", text: parted))
+  expect message.x >= 0 and message.x + message.width <= 360
+  expect not tab.bounding_boxes(css(".signs span, .scoreboard")).any(box => box.overlaps(message))
+}
+
 test "Run again starts from lifted dividers, whatever raft is on the pond" {
   set_time_limit(8m)
   tab = open_wide_pond()
