@@ -28,7 +28,7 @@ Left alone, about a quarter of the floor is shaded. Lone fish spend about 45% of
 
 ### Trials
 - **A setup** is each pen's fish, the places of the lens and pads, the pads' sizes, whether the trees are on, and the pens' shape with the dividers down. Starting a trial lowers the dividers, ends any drag, and brings a gliding prop or fading shade to where it was going. A paused pond stays paused.
-- **Run a trial only lowers the dividers if that parts two pads,** which overlap with the dividers up and wouldn't with them down. Pads overlap when their whole circles do, at the places where they'll come to rest. Free play and its scores carry on, and a message says to arrange the pads. It goes when a prop is moved, the dividers are lifted or a trial starts. With the dividers down a trial always starts, and so does Run again.
+- **If two pads overlap with the dividers up, and wouldn't with them down, Run a trial only lowers the dividers.** Pads overlap when their whole circles do, at the places where they'll come to rest. Free play and its scores carry on, and a message says to arrange the pads. It goes when a prop is moved, the dividers are lifted or a trial starts. With the dividers down a trial always starts, and so does Run again.
 - **A trial** is five rounds of 900 steps. Each round has its own release and its own stretch of the trees' drift, and every trial uses the same five. So the same setup always gives the same counts.
 - **While it runs,** the setup is locked, and the pens keep their shape in any window. It can be skipped to its result, or stopped, which records nothing. Then free play restarts with its fish, props and trees.
 - **The greatest unrounded share wins a round.** A tie for first has no winner.
@@ -62,7 +62,7 @@ The fish move in steps, 30 to the second. A prop is the lens or a pad.
 The claims are in site/src/rules, props.stet, world.stet, ledger.stet, trial.stet, outcome.stet, book.stet, grips.stet, clicks.stet, walks.stet and commands.stet. The page can only step the fish through `World.step`, in free play and in a trial alike.
 
 ### Where the proofs stop
-- **Input.** Finding a press's place in its pen, measuring its distance from a prop, and where a pointer or a single key moves the prop, are only tested.
+- **Input.** Finding a press's place in its pen, telling whether that's inside a prop or near it, and where a pointer or a single key moves the prop, are only tested.
 - **The light's pattern and the steering.** It's only tested that a pad casts shade as large as itself, which way a fish turns, and that a heading's length doesn't alter its speed.
 - **Time.** The proofs cover one step at a time, and a frame that takes no step. It's only tested that a frame takes the steps that are due, none while paused, and that nothing happens to the fish between them.
 - **What's shown.** The proofs end at the light that goes to the GPU and the totals that go to the scoreboard. The graphs and the floor's share of shade are only tested.

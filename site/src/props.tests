@@ -1,3 +1,5 @@
+import shading { direction }
+
 const size = vec2(100, 60)
 
 test "a prop is found where it is, and open water has none" {
@@ -5,6 +7,21 @@ test "a prop is found where it is, and open water has none" {
   id = each(0..=lens)
   expect props.find(props.place(id) + vec2(0.03, 0), size) == id
   expect props.find(vec2(0.4, 0.8), size) is none
+}
+
+test "a press just inside an upper pad's rim takes it, and one just outside takes the pad below" (
+  turn: u8,
+) {
+  (lower, upper) = each((0, 1), (0, 2), (2, 3))
+  var props = Props()
+  for _ in 0..3 { props.grow(lower) }
+  for _ in 0..each(0, 1) { props.grow(upper) }
+  props.send(upper, props.place(lower))
+  props.glide(20)
+
+  (disc, way) = (props.disc(upper, size), direction(F32(turn)))
+  expect props.find((disc.center + way * (disc.radius - 0.01)) / size, size) == upper
+  expect props.find((disc.center + way * (disc.radius + 0.01)) / size, size) == lower
 }
 
 test "a prop glides to where it's sent, and the others stay" {
