@@ -12,7 +12,7 @@ Left alone, about a quarter of the floor is shaded. Lone fish spend about 45% of
 
     stet run      # builds it, and serves it at http://127.0.0.1:8080
     stet prove    # proves the claims
-    stet test     # runs the tests, which takes about eight minutes and needs Chromium
+    stet test     # runs the tests, which takes about ten minutes and needs Chromium
 
 ## Its rules
 ### Growing a pad
