@@ -80,3 +80,14 @@ test "the arrows work a menu until N or a press on the pond, and only then move 
   expect tab.value(menu) == if gives_them_back { "school" } else { "shoals" }
   expect tab.is_visible("Drag the lens or a lily pad.") != gives_them_back
 }
+
+test "a key that's held down throws its switch just once" {
+  tab = open_tab("/")
+  (key, button) = each(("p", "Pause"), ("f", "Fast"), ("s", "Trees"), ("t", "Long trails"))
+  before = tab.attribute(button, "aria-pressed")
+  tab.key_down(key)
+  for _ in 0..3 {
+    tab.key_repeat(key)
+    expect tab.attribute(button, "aria-pressed") != before
+  }
+}

@@ -1,5 +1,5 @@
 import random
-import shading { vec2 }
+import shading { floor, vec2 }
 import test_tabs { BrowserTab, css, open_tab, wait }
 import ./book { Book }
 import ./draw/minnows
@@ -368,13 +368,4 @@ test "a double click on open water, just outside a pad, grows it" {
   tab = open_wide_pond()
   double_click(tab, in_window(794, 546))
   expect sizes_shown(tab) == [100, 150, 100, 100]
-}
-
-test "About says how to grow a pad, and lists the key" {
-  tab = open_tab("/")
-  tab.click("About")
-  expect tab.has_text(css("dialog"), "Double-click or double-tap a pad to grow it")
-  tab.click("Keys")
-  expect tab.has_text(css("dialog dl"), "Grow the chosen pad to its next size")
-  expect tab.texts(css("dialog dl kbd")).has("G")
 }

@@ -1,6 +1,6 @@
 import json
 import random
-import shading { direction }
+import shading { direction, floor }
 import test_tabs { BrowserTab, css, open_tab, wait }
 import ./book { book_of }
 import ./layout { Layout }

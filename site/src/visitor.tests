@@ -78,6 +78,12 @@ pub fn scores_on(tab: BrowserTab) -> List<Tally> {
   })
 }
 
+// The steps that a pen of lone fish has been scored for.
+pub fn steps_scored(tab: BrowserTab) -> Int {
+  score = scores_on(tab)[0]
+  (score.shade + score.exposure) / 24
+}
+
 pub fn skip_to_result(tab: BrowserTab) {
   tab.click("Skip to the result")
   expect becomes_true(5s, () => tab.is_visible(css("dialog.notebook")))

@@ -1,9 +1,10 @@
-import shading { vec2 }
+import shading { Vec2, direction, vec2 }
 import test_tabs { wait }
 import ../props
 import ../rules/fish { brightness_of }
 import ../visitor {
-  catch_up, colors_in_pens, is_clear_of, is_in_view, layout_of, look, open_pond, scores_on, twin_of,
+  catch_up, color_of, colors_in_pens, floor_at, floor_of, is_beam, is_clear_of, is_in_view, is_leaf,
+  is_shade, is_sunlit_water, layout_of, look, open_pond, scores_on, twin_of,
 }
 import ./ribbons
 
@@ -58,4 +59,44 @@ test "every pen shows the light that the fish feel, the same to the pixel" {
 
   expect shaded.size > 50 and sunlit.size > 50 and clear_in_all > 100
   expect shaded.all(green => green < 100) and sunlit.all(green => green > 100)
+}
+
+test "the floor shows open sun, a bough's shadow and the lens's beam" {
+  set_time_limit(8m)
+  tab = open_pond()
+  look(tab)
+  expect is_sunlit_water(floor_at(tab, 0.7, 0.55))
+  expect is_shade(floor_at(tab, 0.24, 0.5))
+  expect is_beam(floor_at(tab, 0.55, 0.3))
+}
+
+test "each lily pad is drawn where its shadow falls, and the largest has a flower" {
+  set_time_limit(8m)
+  tab = open_pond()
+  look(tab)
+  world = twin_of(tab)
+  for pad in world.light().pads {
+    around = List.filled_by(
+      6,
+      k => color_of(tab, world, pad.center + direction(F32(k)) * pad.radius * 0.85),
+    )
+    expect around.count(is_leaf) >= 5
+  }
+
+  largest = world.light().pads[0]
+  expect is_shade(floor_of(tab, world, largest.center + vec2(0.6, 0.8) * (largest.radius + 1)))
+  petal = color_of(tab, world, largest.center)
+  expect petal.r > 200 and petal.r > petal.g and petal.b > 150
+}
+
+test "the lens has a brass rim" {
+  set_time_limit(8m)
+  tab = open_pond()
+  look(tab)
+  world = twin_of(tab)
+  lens = world.light().lens
+  for k in 0..6 {
+    rim = color_of(tab, world, lens.center + direction(F32(k)) * lens.radius)
+    expect rim.r > rim.g > rim.b and rim.b < 130
+  }
 }

@@ -1,9 +1,10 @@
 import shading { Vec2 }
 import test_tabs { BrowserTab, TestColor, css, wait }
+import ../rules/fish { stride_in }
 import ../trails { most_marks, place_of }
 import ../visitor {
-  catch_up, color_of, colors_in_pens, drag, is_clear_of, is_in_view, layout_of, look, open_pond,
-  twin_of,
+  catch_up, color_at, color_of, colors_in_pens, drag, floor_at, is_clear_of, is_ice_blue,
+  is_in_view, is_orange, layout_of, look, open_pond, twin_of,
 }
 
 with test_tabs
@@ -109,4 +110,89 @@ test "every lone fish in deep shade is far brighter than a trail" {
   expect shaded.size >= 5 and shaded.any(fish => fish.luck < 0.25)
   greens = shaded.map(fish => pixels_near(tab, fish.center, 3).map(color => color.g).max() else 0)
   expect (greens.min() else 0) > 205
+}
+
+// The colors of a dozen fish that are out in the open, and that feel this much light.
+fn fish_colors(tab: BrowserTab, world: World, darkest: Int, brightest: Int) -> List<TestColor> {
+  discs = List.filled_by(4, k => world.light().pads[k])
+  found = world.pond.pens[2].fish.filter(fish => {
+    darkest <= fish.brightness <= brightest
+      and discs.all(pad => (pad.center - fish.pose.spot).length() > pad.radius + 1)
+  })
+
+  // A fish is widest just ahead of its middle.
+  found[..12].map(fish => {
+    color_of(
+      tab,
+      world,
+      fish.pose.spot + fish.pose.heading * (0.25 - stride_in(fish.brightness) * world.lag()),
+    )
+  })
+}
+
+test "a fish is orange in the sun, and ice blue in the shade" {
+  set_time_limit(8m)
+  tab = open_pond()
+  look(tab)
+  world = twin_of(tab)
+  (exposed, shaded) = (fish_colors(tab, world, 70, 75), fish_colors(tab, world, 0, 10))
+
+  // A few are so small that a pixel's center misses them.
+  expect exposed.count(is_orange) >= 9 and not exposed.any(is_ice_blue)
+  expect shaded.count(is_ice_blue) >= 9 and not shaded.any(is_orange)
+}
+
+test "a paused fish turns orange when its shade is taken away" {
+  set_time_limit(8m)
+  tab = open_pond()
+  tab.click("Pause")
+  tab.click("Trees")
+  wait(1s)
+  look(tab)
+  uncovered = fish_colors(tab, twin_of(tab, frames: 1), 0, 10)
+  expect uncovered.count(is_orange) >= 9 and not uncovered.any(is_ice_blue)
+}
+
+test "only the school's own pen shows the school" {
+  set_time_limit(8m)
+  tab = open_pond()
+  wait(8s)
+  tab.click("Pause")
+  tab.click("Lower the dividers")
+  look(tab)
+
+  var world = twin_of(tab, frames: 81)
+  layout = layout_of(tab, 3)
+  world.resize(layout.pen_size())
+  shaded = world.pond.pens[2].fish
+    .filter(fish => fish.brightness < 20)[..20]
+    .map(fish => { colors_in_pens(tab, layout, fish.pose.spot) })
+
+  // In a narrow pen a fish is under two pixels wide, so some samples fall between fish.
+  found = List.filled_by(3, pen => shaded.count(colors => is_ice_blue(colors[pen])))
+  expect found[0] <= 3 and found[1] <= 3 and found[2] > 10
+}
+
+test "long trails glow orange and blue on a dimmed pond, and short ones have faded" {
+  set_time_limit(8m)
+  tab = open_pond()
+  wait(4s)
+  world = twin_of(tab, frames: 42)
+
+  // These are where the lone fish and the small groups were three seconds before.
+  old_marks = [0, 1].flat_map(k => {
+    world.trails[k].latest(30, world.pond.pens[k], world.pond.pen_size)[..trails.trail_count].list()
+  })
+
+  exposed = old_marks.filter(mark => trails.brightness_of(mark) == 75).map(trails.place_of)
+  shaded = old_marks.filter(mark => trails.brightness_of(mark) < 10).map(trails.place_of)
+  look(tab)
+  expect exposed.count(place => is_orange(color_at(tab, place.x, place.y))) <= 1
+
+  tab.click("Long trails")
+  wait(500ms)
+  look(tab)
+  expect floor_at(tab, 0.97, 0.5).g < 90
+  expect exposed.count(place => is_orange(color_at(tab, place.x, place.y))) > exposed.size / 2
+  expect shaded.count(place => color_at(tab, place.x, place.y).b > 110) > shaded.size / 2
 }
