@@ -1,9 +1,6 @@
 import shading { vec2 }
 import test_tabs { css, open_tab, wait }
-import ./visitor {
-  color_at, color_of, drag, floor_at, floor_of, is_beam, is_leaf, is_sunlit_water, look, open_pond,
-  point_at, steps_scored, twin_of,
-}
+import ./visitor { color_at, color_of, drag, floor_at, floor_of, is_beam, is_leaf, is_sunlit_water, look, open_pond, point_at, steps_scored, twin_of }
 
 with test_tabs
 

@@ -6,11 +6,7 @@ import ./draw/minnows
 import ./props { Props }
 import ./setup { Setup, usual_setup }
 import ./trial { totals_for }
-import ./visitor {
-  catch_up, color_at, color_of, counts_of_trial, drag, floor_at, in_window, is_beam, is_deep_green,
-  is_ice_blue, is_orange, layout_of, look, open_pond, open_wide_pond, point_at, scores_on,
-  size_shown, sizes_shown, skip_to_result, trials_on, twin_of,
-}
+import ./visitor { catch_up, color_at, color_of, counts_of_trial, drag, floor_at, in_window, is_beam, is_deep_green, is_ice_blue, is_orange, layout_of, look, open_pond, open_wide_pond, point_at, scores_on, size_shown, sizes_shown, skip_to_result, trials_on, twin_of }
 
 with test_tabs
 

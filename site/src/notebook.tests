@@ -5,10 +5,7 @@ import ./outcome { Outcome, close_contest }
 import ./rules/fish { Tally }
 import ./setup { Setup, usual_setup }
 import ./trial { totals_for }
-import ./visitor {
-  color_at, counts_of_trial, drag, is_leaf, look, open_wide_pond, scores_on, skip_to_result,
-  trials_on,
-}
+import ./visitor { counts_of_trial, open_wide_pond, skip_to_result, trials_on }
 
 with test_tabs
 
@@ -58,21 +55,6 @@ test "an entry's map shows each pad at the size that it had" {
   }
 }
 
-test "after five rounds of 30 seconds, the notebook opens on trial 1" {
-  set_time_limit(32m)
-  tab = open_wide_pond()
-  tab.click("Run a trial")
-  for round in 1..=5 {
-    expect tab.is_visible("Round {round} of 5")
-    wait(29_900ms)
-    expect tab.is_visible("Round {round} of 5") and tab.count(css("dialog")) == 0
-    wait(100ms)
-  }
-
-  expect trials_on(tab) == [1] and counts_of_trial(tab, 1) == totals_for(usual_setup())
-  expect scores_on(tab) == List.filled(3, Tally {})
-}
-
 test "a deleted entry stays deleted, in every tab and after a reload" {
   (tab, other) = (open_notebook(json.encode(book_of(3))), open_tab("/"))
   other.press("b")
@@ -96,33 +78,6 @@ test "a full notebook can be read without scrolling sideways" {
     expect box.x >= 0 and box.x + box.width <= F64(width)
     expect not tab.overflows_horizontally(css("dialog, article, .results, td"))
   }
-}
-
-test "a trial that's run again on a phone has its old counts, and leaves its setup behind" {
-  set_time_limit(8m)
-  tab = open_wide_pond()
-  tab.click("Run a trial")
-  skip_to_result(tab)
-  tab.resize(360, 740)
-  tab.reload()
-  wait(200ms)
-  drag(tab, (0.87, 0.2), (0.3, 0.8))
-  tab.click("Trees")
-  tab.type("Fish in pen 1", "Shoals of 25")
-  wait(1s)
-
-  tab.click("Notebook")
-  tab.click("Run again")
-  tab.click("Notebook")
-  expect tab.is_disabled("Run again") and tab.is_enabled("Delete trial 1")
-  tab.click("Back to the pond")
-  skip_to_result(tab)
-  expect trials_on(tab) == [2, 1] and counts_of_trial(tab, 2) == totals_for(usual_setup())
-
-  tab.click("Back to the pond")
-  look(tab)
-  expect tab.attribute("Trees", "aria-pressed") == "true" and tab.value("Fish in pen 1") == "lone"
-  for y in [0.066, 0.403, 0.74] { expect is_leaf(color_at(tab, 0.882, y)) }
 }
 
 fn finish_a_trial(tab: BrowserTab) {

@@ -5,7 +5,9 @@ import ./layout { Layout, PenCount }
 import ./props { PadId, Props }
 import ./rules/fish { Tally }
 import ./rules/light { pad_count }
+import ./setup { usual_setup }
 import ./trails { place_of }
+import ./trial { Trial }
 import ./world { World }
 
 const frame_rate = 10
@@ -82,6 +84,17 @@ pub fn scores_on(tab: BrowserTab) -> List<Tally> {
 pub fn steps_scored(tab: BrowserTab) -> Int {
   score = scores_on(tab)[0]
   (score.shade + score.exposure) / 24
+}
+
+// The scores that the usual trial has after this many more steps than its first.
+pub fn scores_after(steps: Size) -> List<Tally> {
+  var twin = Trial(usual_setup())
+  twin.run(steps)
+  twin.world.ledger.pens.map(account => account.total)
+}
+
+pub fn progress_on(tab: BrowserTab) -> (Text, Text?) {
+  (tab.texts(css(".round [role=status]"))[0], tab.value(css("progress")))
 }
 
 pub fn skip_to_result(tab: BrowserTab) {
