@@ -1,11 +1,4 @@
-import json
-import random
 import test_tabs { css, wait }
-import ./book { book_of }
-import ./layout { Layout }
-import ./rules/fish { Tally }
-import ./setup { usual_setup }
-import ./trial { Trial, totals_for }
 import ./visitor { open_wide_pond, progress_on, scores_after, scores_on }
 
 with test_tabs

@@ -2,7 +2,6 @@ import json
 import test_tabs { BrowserTab, becomes_true, css, open_blank_tab, open_tab, wait }
 import ./book { Book, book_of }
 import ./outcome { Outcome, close_contest }
-import ./rules/fish { Tally }
 import ./setup { Setup, usual_setup }
 import ./trial { totals_for }
 import ./visitor { counts_of_trial, open_wide_pond, skip_to_result, trials_on }

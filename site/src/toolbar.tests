@@ -1,5 +1,7 @@
 import test_tabs { css, open_blank_tab, wait }
-import ./visitor { color_at, drag, floor_at, is_beam, is_sunlit_water, look, open_pond, steps_scored }
+import ./visitor {
+  color_at, drag, floor_at, is_beam, is_sunlit_water, look, open_pond, steps_scored,
+}
 
 with test_tabs
 

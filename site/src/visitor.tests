@@ -1,11 +1,12 @@
 // What the page's tests do as a visitor would: open the pond, touch it and look at it.
 import shading { Vec2, direction, floor }
 import test_tabs { BrowserTab, TestColor, becomes_true, css, in_row, open_blank_tab, wait }
+import ./book { Book }
 import ./layout { Layout, PenCount }
 import ./props { PadId, Props }
 import ./rules/fish { Tally }
 import ./rules/light { pad_count }
-import ./setup { usual_setup }
+import ./setup { Setup, usual_setup }
 import ./trails { place_of }
 import ./trial { Trial }
 import ./world { World }
@@ -47,6 +48,14 @@ pub fn drag(tab: BrowserTab, from: (F64, F64), to: (F64, F64)) {
   tab.pointer_down()
   point_at(tab, to.0, to.1)
   tab.pointer_up()
+}
+
+pub fn click(tab: BrowserTab, at: (F64, F64)) { drag(tab, at, at) }
+
+pub fn double_click(tab: BrowserTab, at: (F64, F64)) {
+  click(tab, at)
+  wait(100ms)
+  click(tab, at)
 }
 
 // This goes by the canvas's own pixels, as the page does, since its box can end in a fraction of
@@ -97,9 +106,31 @@ pub fn progress_on(tab: BrowserTab) -> (Text, Text?) {
   (tab.texts(css(".round [role=status]"))[0], tab.value(css("progress")))
 }
 
+// With these, a trial is soon over.
+pub fn choose_lone_fish(tab: BrowserTab) {
+  for pen in 2..=3 { tab.type("Fish in pen {pen}", "Lone fish") }
+}
+
 pub fn skip_to_result(tab: BrowserTab) {
   tab.click("Skip to the result")
   expect becomes_true(5s, () => tab.is_visible(css("dialog.notebook")))
+}
+
+// Presses some keys, runs a trial and closes the notebook. Returns each pen's shaded count.
+pub fn trial_after(tab: BrowserTab, keys: Str) -> List<Int> {
+  for key in keys.words() { tab.press(key) }
+  tab.press("e")
+  skip_to_result(tab)
+  counts = counts_of_trial(tab, trials_on(tab)[0])
+  tab.click("Back to the pond")
+  counts.map(total => total.shade)
+}
+
+// The setup that a trial saves after these keys, to the last bit.
+pub fn setup_after(tab: BrowserTab, keys: Str) -> Setup {
+  _ = trial_after(tab, keys)
+  book = Book.read(tab.stored(:local, "notebook") else "") else panic("nothing was saved")
+  book.entries[0].outcome.setup
 }
 
 // The same, for an entry of the open notebook.

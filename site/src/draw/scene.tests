@@ -2,7 +2,10 @@ import shading { Vec2, direction, vec2 }
 import test_tabs { wait }
 import ../props
 import ../rules/fish { brightness_of }
-import ../visitor { catch_up, color_of, colors_in_pens, floor_at, floor_of, is_beam, is_clear_of, is_in_view, is_leaf, is_shade, is_sunlit_water, layout_of, look, open_pond, scores_on, twin_of }
+import ../visitor {
+  catch_up, color_of, colors_in_pens, floor_at, floor_of, is_beam, is_clear_of, is_in_view, is_leaf,
+  is_shade, is_sunlit_water, layout_of, look, open_pond, scores_on, twin_of,
+}
 import ./ribbons
 
 with test_tabs

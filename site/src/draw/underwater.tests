@@ -2,7 +2,10 @@ import shading { Vec2 }
 import test_tabs { BrowserTab, TestColor, css, wait }
 import ../rules/fish { stride_in }
 import ../trails { most_marks, place_of }
-import ../visitor { catch_up, color_at, color_of, colors_in_pens, drag, floor_at, is_clear_of, is_ice_blue, is_in_view, is_orange, layout_of, look, open_pond, twin_of }
+import ../visitor {
+  catch_up, color_at, color_of, colors_in_pens, drag, floor_at, is_clear_of, is_ice_blue,
+  is_in_view, is_orange, layout_of, look, open_pond, twin_of,
+}
 
 with test_tabs
 

@@ -1,0 +1,102 @@
+// Moving the props by the arrow keys.
+import random
+import shading { vec2 }
+import test_tabs { css, open_tab, wait }
+import ./props { PropId, Props }
+import ./visitor {
+  choose_lone_fish, click, color_of, drag, floor_of, is_beam, is_leaf, look, open_pond,
+  open_wide_pond, setup_after, trial_after, twin_of,
+}
+
+with test_tabs
+
+test "the keys move the lens and then a pad, and the hint goes away" {
+  set_time_limit(8m)
+  tab = open_pond()
+  expect tab.is_visible("Drag the lens or a lily pad.")
+  world = twin_of(tab)
+  (lens, pad) = (world.light().lens.center, world.light().pads[0].center)
+  for _ in 0..6 { tab.press("down") }
+  tab.press("n")
+  tab.key_down("up")
+  for _ in 0..4 { tab.key_repeat("up") }
+  wait(1s)
+  look(tab)
+  expect is_beam(floor_of(tab, world, lens + vec2(0, 18)))
+  expect is_leaf(color_of(tab, world, pad + vec2(4.6, -15)))
+  expect not tab.is_visible("Drag the lens or a lily pad.")
+}
+
+test "a step and a step back change no count" {
+  set_time_limit(16m)
+  tab = open_wide_pond()
+  expect trial_after(tab, "s n g g up down") == [22_583, 47_010, 1_081_564]
+  tab.press("b")
+  expect tab.texts(css("td.wins")) == ["0 of 5", "1 of 5", "4 of 5"]
+
+  tab.reload()
+  expect trial_after(tab, "n down up") == [46_364, 88_861, 1_702_453]
+}
+
+test "ten steps and ten steps back change no count, with a trial between them" {
+  set_time_limit(16m)
+  tab = open_wide_pond()
+  moved = trial_after(tab, "s d n n n " + "right ".repeat(10))
+  back = trial_after(tab, "left ".repeat(10))
+  expect back == [17_742, 37_420, 401_394] and moved != back
+}
+
+test "arrows that cancel out leave the setup as it was, in any order and whatever comes between" {
+  set_time_limit(32m)
+  var rng = random.new(each(0..4))
+  tab = open_wide_pond()
+  choose_lone_fish(tab)
+
+  // A pad at 250% is as large as the lens, and none is two steps from where it's clicked.
+  var spots = List<(F64, F64)>(), presses = List<(PropId, Str)>()
+  for id in 0..=props.lens {
+    place = Props().place(id)
+    to = (0.2 + rng.float() * 0.6, 0.2 + rng.float() * 0.6)
+    drag(tab, (F64(place.x), F64(place.y)), to)
+    spots.push((to.0 * 420 / 1280, to.1))
+    for _ in 0..2 {
+      pair = if rng.below(2) == 0 { ["left", "right"] } else { ["up", "down"] }
+      for arrow in pair { presses.push((id, arrow)) }
+    }
+  }
+
+  before = setup_after(tab, "d " + "n g g g ".repeat(4) + "n")
+  rng.shuffle(edit presses)
+  var choice = props.lens
+  for (id, arrow) in presses {
+    while choice != id {
+      tab.press("n")
+      choice = (choice + 1) % (props.lens + 1)
+    }
+
+    tab.press(arrow)
+    wait(100ms)
+    match rng.below(6) {
+      0 | 1 => click(tab, spots[id])
+      2 => tab.press("r")
+      3 => {
+        tab.press("e")
+        tab.click("Stop")
+      }
+      else => {}
+    }
+
+    wait(400ms)
+  }
+
+  expect setup_after(tab, "") == before
+}
+
+// This pond has no GPU, and so no frames.
+test "arrows cancel out around a trial, even if no frame has shown the lowered dividers" {
+  set_time_limit(8m)
+  tab = open_tab("/")
+  choose_lone_fish(tab)
+  expect setup_after(tab, "d n up up left").places != Props().goals()
+  expect setup_after(tab, "down right down").places == Props().goals()
+}
