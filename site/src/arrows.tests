@@ -4,8 +4,8 @@ import shading { vec2 }
 import test_tabs { css, open_tab, wait }
 import ./props { PropId, Props }
 import ./visitor {
-  choose_lone_fish, click, color_of, drag, floor_of, is_beam, is_leaf, look, open_pond,
-  open_wide_pond, setup_after, trial_after, twin_of,
+  choose_lone_fish, click, color_of, drag, floor_of, is_beam, is_leaf, look, newest_setup,
+  newest_shaded_counts, open_pond, open_wide_pond, run_trial, twin_of,
 }
 
 with test_tabs
@@ -30,19 +30,22 @@ test "the keys move the lens and then a pad, and the hint goes away" {
 test "a step and a step back change no count" {
   set_time_limit(16m)
   tab = open_wide_pond()
-  expect trial_after(tab, "s n g g up down") == [22_583, 47_010, 1_081_564]
-  tab.press("b")
+  run_trial(tab, after: "s n g g up down")
+  expect newest_shaded_counts(tab) == [22_583, 47_010, 1_081_564]
   expect tab.texts(css("td.wins")) == ["0 of 5", "1 of 5", "4 of 5"]
 
   tab.reload()
-  expect trial_after(tab, "n down up") == [46_364, 88_861, 1_702_453]
+  run_trial(tab, after: "n down up")
+  expect newest_shaded_counts(tab) == [46_364, 88_861, 1_702_453]
 }
 
 test "ten steps and ten steps back change no count, with a trial between them" {
   set_time_limit(16m)
   tab = open_wide_pond()
-  moved = trial_after(tab, "s d n n n " + "right ".repeat(10))
-  back = trial_after(tab, "left ".repeat(10))
+  run_trial(tab, after: "s d n n n " + "right ".repeat(10))
+  moved = newest_shaded_counts(tab)
+  run_trial(tab, after: "left ".repeat(10))
+  back = newest_shaded_counts(tab)
   expect back == [17_742, 37_420, 401_394] and moved != back
 }
 
@@ -65,7 +68,9 @@ test "arrows that cancel out leave the setup as it was, in any order and whateve
     }
   }
 
-  before = setup_after(tab, "d " + "n g g g ".repeat(4) + "n")
+  run_trial(tab, after: "d " + "n g g g ".repeat(4) + "n")
+  before = newest_setup(tab)
+  tab.click("Back to the pond")
   rng.shuffle(edit presses)
   var choice = props.lens
   for (id, arrow) in presses {
@@ -89,7 +94,8 @@ test "arrows that cancel out leave the setup as it was, in any order and whateve
     wait(400ms)
   }
 
-  expect setup_after(tab, "") == before
+  run_trial(tab)
+  expect newest_setup(tab) == before
 }
 
 // This pond has no GPU, and so no frames.
@@ -97,6 +103,8 @@ test "arrows cancel out around a trial, even if no frame has shown the lowered d
   set_time_limit(8m)
   tab = open_tab("/")
   choose_lone_fish(tab)
-  expect setup_after(tab, "d n up up left").places != Props().goals()
-  expect setup_after(tab, "down right down").places == Props().goals()
+  run_trial(tab, after: "d n up up left")
+  expect newest_setup(tab).places != Props().goals()
+  run_trial(tab, after: "down right down")
+  expect newest_setup(tab).places == Props().goals()
 }

@@ -5,7 +5,8 @@ import test_tabs { BrowserTab, css, wait }
 import ./props { Props }
 import ./visitor {
   choose_lone_fish, color_at, color_of, double_click, drag, floor_at, in_window, is_beam, is_leaf,
-  is_sunlit_water, look, open_pond, open_wide_pond, point_at, setup_after, sizes_shown, twin_of,
+  is_sunlit_water, look, newest_setup, open_pond, open_wide_pond, point_at, press_keys, run_trial,
+  sizes_shown, twin_of,
 }
 
 with test_tabs
@@ -102,7 +103,7 @@ test "a prop stays under the pointer if the window is turned upright during its 
 fn open_overlapping_pads() -> BrowserTab {
   tab = open_wide_pond()
   choose_lone_fish(tab)
-  for key in "n g g g left left".words() { tab.press(key) }
+  press_keys(tab, "n g g g left left")
   wait(2s)
   tab
 }
@@ -112,14 +113,16 @@ test "a double click grows the pad that it's inside, or the upper one if it's in
   (x, sizes) = each((895.0, [100, 100, 100, 100]), (880.0, [250, 150, 100, 100]))
   tab = open_overlapping_pads()
   double_click(tab, in_window(x, 535))
-  expect setup_after(tab, "d").pad_sizes.list() == sizes.list()
+  run_trial(tab, after: "d")
+  expect newest_setup(tab).pad_sizes.list() == sizes.list()
 }
 
 test "a drag from just beside the upper pad moves the lower one alone" {
   set_time_limit(8m)
   tab = open_overlapping_pads()
   drag(tab, in_window(895, 535), in_window(895, 335))
-  places = setup_after(tab, "d").places
+  run_trial(tab, after: "d")
+  places = newest_setup(tab).places
   expect (places[0].y - (0.7 - 200 / 621.875)).abs() < 0.001
   expect places[1..] == Props().goals()[1..]
 }

@@ -4,7 +4,9 @@ import ./book { Book, book_of }
 import ./outcome { Outcome, close_contest }
 import ./setup { Setup, usual_setup }
 import ./trial { totals_for }
-import ./visitor { counts_of_trial, open_wide_pond, skip_to_result, trials_on }
+import ./visitor {
+  choose_lone_fish, counts_of_trial, open_wide_pond, press_keys, run_trial, trials_on,
+}
 
 with test_tabs
 
@@ -79,20 +81,14 @@ test "a full notebook can be read without scrolling sideways" {
   }
 }
 
-fn finish_a_trial(tab: BrowserTab) {
-  tab.press("escape")
-  tab.click("Run a trial")
-  skip_to_result(tab)
-}
-
 test "the notebook keeps the latest 20, and doesn't reuse the number of one that's deleted" {
   set_time_limit(8m)
   tab = open_notebook(json.encode(book_of(20)))
-  finish_a_trial(tab)
+  run_trial(tab)
   expect trials_on(tab) == List.filled_by(20, k => 21 - k)
   tab.click("Delete trial 21")
   tab.reload()
-  finish_a_trial(tab)
+  run_trial(tab)
   expect trials_on(tab) == [22] + List.filled_by(19, k => 20 - k)
 }
 
@@ -104,7 +100,7 @@ test "a notebook that can't be read says so, and a trial still gives its counts"
   tab.click("Notebook")
   warning = "The notebook couldn't read its saved entries, so it has started afresh."
   expect trials_on(tab) == [] and tab.texts(css("dialog .alert")) == [warning]
-  finish_a_trial(tab)
+  run_trial(tab)
   expect counts_of_trial(tab, 1) == totals_for(usual_setup())
   expect tab.texts(css("dialog .alert")) == [warning]
 
@@ -117,7 +113,7 @@ test "a notebook that can't be saved says so, and holds its entries until it can
   set_time_limit(8m)
   tab = open_notebook(json.encode(book_of(1)))
   tab.set_storage_full(true)
-  for _ in 0..2 { finish_a_trial(tab) }
+  for _ in 0..2 { run_trial(tab) }
   expect trials_on(tab) == [3, 2, 1] and tab.has_text(css("dialog .alert"), "couldn't save")
 
   tab.set_storage_full(false)
@@ -217,12 +213,7 @@ fn numbers_in(book: Book) -> List<Int> { book.entries.map(entry => entry.number)
 // way that the visitor hadn't asked for.
 fn check_deletes_through(happenings: [Happening]) {
   var book = book_of(6), is_open = true, since_surprise = 1s
-  tab = open_blank_tab()
-  tab.store(:local, "notebook", json.encode(book))
-  tab.visit("/")
-  for pen in 2..=3 { tab.type("Fish in pen {pen}", "Lone fish") }
-  tab.click("Notebook")
-
+  tab = open_notebook(json.encode(book))
   for happening in happenings {
     var expected = numbers_in(book), was_open = is_open
     match happening {
@@ -232,6 +223,7 @@ fn check_deletes_through(happenings: [Happening]) {
       }
       :finish_trial => {
         if is_open { tab.click("Back to the pond") }
+        choose_lone_fish(tab)
         tab.click("Run a trial")
         tab.click("Skip to the result")
         if is_open { tab.click("Notebook") }
@@ -291,7 +283,7 @@ test "the notebook opens over About, and the keys work once both are closed" {
   expect tab.has_text(css("dialog"), "Run a trial with the trees off")
   wait(1s)
   tab.click("Delete trial 1")
-  for key in ["escape", "escape", "e"] { tab.press(key) }
+  press_keys(tab, "escape escape e")
   expect tab.is_visible("Round 1 of 5") and tab.count(css("dialog")) == 0
 
   // Running an entry again goes straight to the pond.

@@ -58,6 +58,10 @@ pub fn double_click(tab: BrowserTab, at: (F64, F64)) {
   click(tab, at)
 }
 
+pub fn press_keys(tab: BrowserTab, keys: Str) {
+  for key in keys.words() { tab.press(key) }
+}
+
 // This goes by the canvas's own pixels, as the page does, since its box can end in a fraction of
 // one. In a pen that's a pixel smaller, the fish soon take other paths.
 pub fn layout_of(tab: BrowserTab, pen_count: PenCount) -> Layout {
@@ -116,24 +120,14 @@ pub fn skip_to_result(tab: BrowserTab) {
   expect becomes_true(5s, () => tab.is_visible(css("dialog.notebook")))
 }
 
-// Presses some keys, runs a trial and closes the notebook. Returns each pen's shaded count.
-pub fn trial_after(tab: BrowserTab, keys: Str) -> List<Int> {
-  for key in keys.words() { tab.press(key) }
-  tab.press("e")
+// Closes the notebook if it's open, presses some keys, and runs a trial to its result, which opens
+// the notebook.
+pub fn run_trial(tab: BrowserTab, after: Str = "") {
+  press_keys(tab, "escape {after} e")
   skip_to_result(tab)
-  counts = counts_of_trial(tab, trials_on(tab)[0])
-  tab.click("Back to the pond")
-  counts.map(total => total.shade)
 }
 
-// The setup that a trial saves after these keys, to the last bit.
-pub fn setup_after(tab: BrowserTab, keys: Str) -> Setup {
-  _ = trial_after(tab, keys)
-  book = Book.read(tab.stored(:local, "notebook") else "") else panic("nothing was saved")
-  book.entries[0].outcome.setup
-}
-
-// The same, for an entry of the open notebook.
+// The counts that an entry of the open notebook shows for each pen.
 pub fn counts_of_trial(tab: BrowserTab, number: Int) -> List<Tally> {
   cells = tab.texts(in_row("Trial {number}", css("td.shaded, td.exposed")))
   numbers = cells.filter_map(cell => cell.replace(",", "").to_int())
@@ -144,6 +138,17 @@ pub fn counts_of_trial(tab: BrowserTab, number: Int) -> List<Tally> {
 pub fn trials_on(tab: BrowserTab) -> List<Int> {
   expect tab.is_visible(css("dialog.notebook"))
   tab.texts(css("article h3")).filter_map(title => title.strip_prefix("Trial ")?.to_int())
+}
+
+// Each pen's shaded count, in the open notebook's newest entry.
+pub fn newest_shaded_counts(tab: BrowserTab) -> List<Int> {
+  counts_of_trial(tab, trials_on(tab)[0]).map(total => total.shade)
+}
+
+// The setup that the newest entry was saved with, to the last bit.
+pub fn newest_setup(tab: BrowserTab) -> Setup {
+  book = Book.read(tab.stored(:local, "notebook") else "") else panic("nothing was saved")
+  book.entries[0].outcome.setup
 }
 
 // x and y run from 0.0 to 1.0 across the canvas.
