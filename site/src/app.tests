@@ -1,5 +1,5 @@
 import test_tabs { css, open_tab, wait }
-import ./visitor { floor_at, is_beam, look, open_pond, steps_scored }
+import ./visitor { floor_at, in_stacked_pen, is_beam, lens_home, look, open_pond, steps_scored }
 
 with test_tabs
 
@@ -9,7 +9,10 @@ test "on a phone the pens are stacked, and everything fits" {
   tab.resize(360, 740)
   tab.click("Lower the dividers")
   look(tab)
-  for y in [0.1, 0.435, 0.77] { expect is_beam(floor_at(tab, 0.55, y)) }
+  for pen in 0..3 {
+    expect is_beam(floor_at(tab, in_stacked_pen(pen, lens_home)))
+  }
+
   signs = tab.bounding_boxes(css(".signs span"))
   expect signs[0].y < signs[1].y < signs[2].y
   for box in tab.bounding_boxes(css("button, select, .share, .legend")) {
@@ -66,7 +69,7 @@ test "the pond and its scores outlast a lost GPU" {
   look(tab)
 
   // The school is passing under the middle of the lens, so this looks nearer its top.
-  expect steps_scored(tab) > 45 and is_beam(floor_at(tab, 0.56, 0.205))
+  expect steps_scored(tab) > 45 and is_beam(floor_at(tab, (0.56, 0.205)))
 }
 
 test "a browser with no GPU is told what's missing" {

@@ -4,8 +4,8 @@ import shading { vec2 }
 import test_tabs { css, open_tab, wait }
 import ./props { PropId, Props }
 import ./visitor {
-  choose_lone_fish, click, color_of, drag, floor_of, is_beam, is_leaf, look, newest_setup,
-  newest_shaded_counts, open_pond, open_wide_pond, run_trial, twin_of,
+  Point, choose_lone_fish, click, color_of, drag, floor_of, is_beam, is_leaf, look, newest_setup,
+  newest_shaded_counts, open_pond, open_wide_pond, point_of, run_trial, twin_of,
 }
 
 with test_tabs
@@ -56,11 +56,10 @@ test "arrows that cancel out leave the setup as it was, in any order and whateve
   choose_lone_fish(tab)
 
   // A pad at 250% is as large as the lens, and none is two steps from where it's clicked.
-  var spots = List<(F64, F64)>(), presses = List<(PropId, Str)>()
+  var spots = List<Point>(), presses = List<(PropId, Str)>()
   for id in 0..=props.lens {
-    place = Props().place(id)
     to = (0.2 + rng.float() * 0.6, 0.2 + rng.float() * 0.6)
-    drag(tab, (F64(place.x), F64(place.y)), to)
+    drag(tab, point_of(Props().place(id)), to)
     spots.push((to.0 * 420 / 1280, to.1))
     for _ in 0..2 {
       pair = if rng.below(2) == 0 { ["left", "right"] } else { ["up", "down"] }

@@ -1,7 +1,9 @@
 import shading { vec2 }
 import test_tabs { BrowserTab, css, open_tab, wait }
 import ./props { Props }
-import ./visitor { layout_of, look, open_pond, open_wide_pond, point_at, scores_on, size_shown }
+import ./visitor {
+  layout_of, lens_home, look, open_pond, open_wide_pond, point_at, scores_on, size_shown,
+}
 
 with test_tabs
 
@@ -69,7 +71,7 @@ test "the arrows work a menu until N or a press on the pond, and only then move 
   match interlude {
     :key(key) => tab.press(key)
     :click_on_pond => {
-      point_at(tab, 0.55, 0.3)
+      point_at(tab, lens_home)
       tab.pointer_down()
     }
     :finger_on_pond => tab.finger_down(css("canvas"), 100, 300)

@@ -5,21 +5,18 @@ import ./draw/minnows
 import ./setup { Setup, usual_setup }
 import ./trial { totals_for }
 import ./visitor {
-  catch_up, click, color_at, color_of, counts_of_trial, double_click, drag, floor_at, is_beam,
-  is_deep_green, is_ice_blue, is_orange, layout_of, look, open_pond, open_wide_pond, point_at,
-  scores_on, size_shown, sizes_shown, skip_to_result, twin_of,
+  catch_up, click, color_at, color_of, counts_of_trial, double_click, drag, finger_down, floor_at,
+  flowered_pad, in_pen, is_beam, is_brass, is_ice_blue, is_leaf, is_orange, large_pad, layout_of,
+  lens_home, look, open_pond, open_water, open_wide_pond, point_at, press_keys, scores_on,
+  size_shown, sizes_shown, skip_to_result, small_pad, twin_of,
 }
 
 with test_tabs
 
-// These run from 0.0 to 1.0 across the canvas, with the dividers lifted.
-const large_pad = (0.82, 0.7)
-const small_pad = (0.87, 0.2)
-
 // The first and the last column of the large pad's leaf, along the row through its middle.
 fn rims_of_large_pad(tab: BrowserTab) -> (Int, Int) {
   columns = List.filled_by(180, k => 870 + k * 2)
-  leaf = columns.filter(x => is_deep_green(tab.color_at(css("canvas"), F64(x) + 0.5, 435.5)))
+  leaf = columns.filter(x => is_leaf(tab.color_at(css("canvas"), F64(x) + 0.5, 435.5)))
   (leaf[0], leaf[leaf.size - 1])
 }
 
@@ -36,9 +33,8 @@ test "each double click grows a pad around its middle, and the fourth makes it s
     (left, right) = rims_of_large_pad(tab)
     expect (right - left - width).abs() <= width * 3 / 100
     expect ((left + right) / 2 - 1050).abs() <= width * 2 / 100
-    for x in [0.55 - 0.0722, 0.55 + 0.0722] {
-      rim = color_at(tab, x, 0.3)
-      expect rim.r > rim.g > rim.b and rim.b < 130
+    for reach in [-0.0722, 0.0722] {
+      expect is_brass(color_at(tab, (lens_home.0 + reach, lens_home.1)))
     }
   }
 }
@@ -57,10 +53,10 @@ test "slow clicks, a drag, two pads, the lens and open water grow nothing" {
   expect sizes_shown(tab) == [100, 100, 100, 100]
 
   wait(1s)
-  double_click(tab, (0.55, 0.3))
-  double_click(tab, (0.1, 0.75))
+  double_click(tab, lens_home)
+  double_click(tab, open_water)
   wait(1s)
-  expect sizes_shown(tab) == [100, 100, 100, 100] and is_beam(floor_at(tab, 0.1, 0.75))
+  expect sizes_shown(tab) == [100, 100, 100, 100] and is_beam(floor_at(tab, open_water))
 
   // This is 50 pixels to the right. The second press catches the pad before it has glided there.
   dragged = (large_pad.0 + 50.0 / 1280, large_pad.1)
@@ -78,15 +74,15 @@ test "three quick clicks grow a pad once, and a drag that comes back or is cance
     wait(100ms)
   }
 
-  point_at(tab, small_pad.0, small_pad.1)
+  point_at(tab, small_pad)
   tab.pointer_down()
-  for x in [0.88, small_pad.0] { point_at(tab, x, small_pad.1) }
+  for x in [small_pad.0 + 0.01, small_pad.0] { point_at(tab, (x, small_pad.1)) }
   tab.pointer_up()
   click(tab, small_pad)
 
-  tab.finger_down(css("canvas"), 179, 124)
+  finger_down(tab, flowered_pad)
   tab.cancel_touch()
-  tab.finger_down(css("canvas"), 179, 124)
+  finger_down(tab, flowered_pad)
   tab.finger_up()
   expect sizes_shown(tab) == [150, 100, 100, 100]
 }
@@ -94,10 +90,10 @@ test "three quick clicks grow a pad once, and a drag that comes back or is cance
 test "a pad that shrinks from under the pointer doesn't move, or call the lens" {
   set_time_limit(8m)
   tab = open_wide_pond()
-  for key in ["n", "g", "g", "g"] { tab.press(key) }
-  double_click(tab, (0.82, 0.48))
+  press_keys(tab, "n g g g")
+  double_click(tab, (large_pad.0, large_pad.1 - 0.22))
   wait(1s)
-  expect sizes_shown(tab) == [100, 100, 100, 100] and is_beam(floor_at(tab, 0.55, 0.3))
+  expect sizes_shown(tab) == [100, 100, 100, 100] and is_beam(floor_at(tab, lens_home))
 }
 
 test "a pad that's grown in one pen is as large in all three, and shelters the school" {
@@ -106,7 +102,7 @@ test "a pad that's grown in one pen is as large in all three, and shelters the s
   tab.click("Trees")
   tab.click("Lower the dividers")
   wait(100ms)
-  for _ in 0..3 { double_click(tab, (0.605, 0.7)) }
+  for _ in 0..3 { double_click(tab, in_pen(1, large_pad)) }
   for pen in 0..3 {
     expect sizes_shown(tab, pen_count: 3, pen: pen) == [250, 100, 100, 100]
   }
@@ -204,7 +200,7 @@ test "G leaves the lens alone, and grows the chosen pad once however long it's h
 
   tab.key_up("g")
   expect sizes_shown(tab) == [150, 100, 100, 100]
-  for key in ["n", "n", "n", "g", "g"] { tab.press(key) }
+  press_keys(tab, "n n n g g")
   expect sizes_shown(tab) == [150, 100, 100, 200]
 }
 
@@ -215,7 +211,7 @@ test "a trial locks the pads' sizes, and running it again after a reload brings 
   for key in ["n", "g", "g"] { tab.press_in("Restart", key) }
   tab.click("Run a trial")
   tab.press("g")
-  double_click(tab, (0.27, 0.7))
+  double_click(tab, in_pen(0, large_pad))
   expect sizes_shown(tab, pen_count: 3) == [200, 100, 100, 100]
   skip_to_result(tab)
   plain = usual_setup(companies: [:lone, :small_groups, :lone])
@@ -223,7 +219,7 @@ test "a trial locks the pads' sizes, and running it again after a reload brings 
   expect counts_of_trial(tab, 1) == counts and counts != totals_for(plain)
 
   tab.reload()
-  for key in ["n", "n", "g", "b"] { tab.press(key) }
+  press_keys(tab, "n n g b")
   tab.click("Run again")
   skip_to_result(tab)
   expect counts_of_trial(tab, 2) == counts

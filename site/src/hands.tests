@@ -1,12 +1,13 @@
 // What a press takes hold of, and where a drag leaves it. growing.tests and arrows.tests have the
 // rest of what hands.stet does.
 import shading { vec2 }
-import test_tabs { BrowserTab, css, wait }
+import test_tabs { BrowserTab, wait }
 import ./props { Props }
 import ./visitor {
-  choose_lone_fish, color_at, color_of, double_click, drag, floor_at, in_window, is_beam, is_leaf,
-  is_sunlit_water, look, newest_setup, open_pond, open_wide_pond, point_at, press_keys, run_trial,
-  sizes_shown, twin_of,
+  choose_lone_fish, click, color_at, color_of, double_click, drag, finger_down, finger_move,
+  floor_at, in_pen, in_window, is_beam, is_leaf, is_sunlit_water, large_pad, lens_home, look,
+  newest_setup, open_pond, open_water, open_wide_pond, point_at, press_keys, run_trial, sizes_shown,
+  small_pad, twin_of,
 }
 
 with test_tabs
@@ -14,15 +15,15 @@ with test_tabs
 test "a pad can be dragged, and a press on open water calls the lens" {
   set_time_limit(8m)
   tab = open_pond()
-  drag(tab, (0.87, 0.2), (0.85, 0.42))
-  drag(tab, (0.1, 0.75), (0.1, 0.75))
+  drag(tab, small_pad, (0.85, 0.42))
+  click(tab, open_water)
 
   // The pointer has let go, so this moves nothing.
-  point_at(tab, 0.5, 0.9)
+  point_at(tab, (0.5, 0.9))
   wait(1s)
   look(tab)
-  expect is_leaf(color_at(tab, 0.84, 0.42)) and is_sunlit_water(floor_at(tab, 0.87, 0.2))
-  expect is_beam(floor_at(tab, 0.1, 0.75)) and not is_beam(floor_at(tab, 0.55, 0.3))
+  expect is_leaf(color_at(tab, (0.84, 0.42))) and is_sunlit_water(floor_at(tab, small_pad))
+  expect is_beam(floor_at(tab, open_water)) and not is_beam(floor_at(tab, lens_home))
 }
 
 test "a touched pad sends out a ring, in a picture that's otherwise still" {
@@ -32,55 +33,53 @@ test "a touched pad sends out a ring, in a picture that's otherwise still" {
   look(tab)
   (world, pad) = (twin_of(tab), twin_of(tab).light().pads[3])
   near = List.filled_by(6, k => pad.center - vec2(5 + F32(k) * 0.3, 0))
-  before = (near.map(spot => color_of(tab, world, spot)), color_at(tab, 0.5, 0.8))
+  before = (near.map(spot => color_of(tab, world, spot)), color_at(tab, (0.5, 0.8)))
 
-  drag(tab, (0.87, 0.2), (0.87, 0.2))
+  click(tab, small_pad)
   wait(400ms)
   look(tab)
   changes = List.filled_by(6, k => (color_of(tab, world, near[k]).g - before.0[k].g).abs())
   expect changes.count(change => change > 5) >= 3
-  expect color_at(tab, 0.5, 0.8) == before.1
+  expect color_at(tab, (0.5, 0.8)) == before.1
 }
 
 test "two fingers drag two props at once" {
   set_time_limit(8m)
   tab = open_pond()
-  (canvas, box) = (css("canvas"), tab.bounding_box(css("canvas")))
-  tab.finger_down(canvas, 0.87 * box.width, 0.2 * box.height, finger: 1)
-  tab.finger_down(canvas, 0.55 * box.width, 0.3 * box.height, finger: 2)
-  tab.finger_move(canvas, 0.85 * box.width, 0.42 * box.height, finger: 1)
+  finger_down(tab, small_pad, finger: 1)
+  finger_down(tab, lens_home, finger: 2)
+  finger_move(tab, (0.85, 0.42), finger: 1)
   tab.finger_up(finger: 1)
-  tab.finger_move(canvas, 0.1 * box.width, 0.75 * box.height, finger: 2)
+  finger_move(tab, open_water, finger: 2)
   wait(1s)
   look(tab)
-  expect is_leaf(color_at(tab, 0.84, 0.42)) and is_beam(floor_at(tab, 0.1, 0.75))
+  expect is_leaf(color_at(tab, (0.84, 0.42))) and is_beam(floor_at(tab, open_water))
 }
 
 test "a second finger on open water doesn't snatch the lens from the first" {
   set_time_limit(8m)
   tab = open_pond()
-  (canvas, box) = (css("canvas"), tab.bounding_box(css("canvas")))
-  tab.finger_down(canvas, 0.55 * box.width, 0.3 * box.height, finger: 1)
-  tab.finger_down(canvas, 0.1 * box.width, 0.75 * box.height, finger: 2)
-  tab.finger_move(canvas, 0.7 * box.width, 0.5 * box.height, finger: 1)
-  tab.finger_move(canvas, 0.12 * box.width, 0.75 * box.height, finger: 2)
+  finger_down(tab, lens_home, finger: 1)
+  finger_down(tab, open_water, finger: 2)
+  finger_move(tab, (0.7, 0.5), finger: 1)
+  finger_move(tab, (0.12, 0.75), finger: 2)
   wait(1s)
   look(tab)
-  expect is_beam(floor_at(tab, 0.7, 0.5))
+  expect is_beam(floor_at(tab, (0.7, 0.5)))
 }
 
 test "a prop stays under the pointer if the dividers are lowered or lifted during its drag" {
   set_time_limit(8m)
   tab = open_pond()
-  point_at(tab, 0.55, 0.3)
+  point_at(tab, lens_home)
   tab.pointer_down()
-  for (x, y) in [(0.8, 0.45), (0.7, 0.55)] {
+  for to in [(0.8, 0.45), (0.7, 0.55)] {
     tab.press("d")
     wait(100ms)
-    point_at(tab, x, y)
+    point_at(tab, to)
     wait(1s)
     look(tab)
-    expect is_beam(floor_at(tab, x, y))
+    expect is_beam(floor_at(tab, to))
   }
 }
 
@@ -89,14 +88,14 @@ test "a prop stays under the pointer if the window is turned upright during its 
   tab = open_pond()
   tab.click("Lower the dividers")
   wait(100ms)
-  point_at(tab, 0.85, 0.3)
+  point_at(tab, in_pen(2, lens_home))
   tab.pointer_down()
   tab.resize(500, 900)
   wait(100ms)
-  point_at(tab, 0.6, 0.15)
+  point_at(tab, (0.6, 0.15))
   wait(1s)
   look(tab)
-  expect is_beam(floor_at(tab, 0.6, 0.15))
+  expect is_beam(floor_at(tab, (0.6, 0.15)))
 }
 
 // The large pad is at 250%, and runs under the small one beside it.
@@ -123,7 +122,7 @@ test "a drag from just beside the upper pad moves the lower one alone" {
   drag(tab, in_window(895, 535), in_window(895, 335))
   run_trial(tab, after: "d")
   places = newest_setup(tab).places
-  expect (places[0].y - (0.7 - 200 / 621.875)).abs() < 0.001
+  expect (places[0].y - (large_pad.1 - 200 / 621.875)).abs() < 0.001
   expect places[1..] == Props().goals()[1..]
 }
 

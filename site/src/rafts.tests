@@ -4,7 +4,10 @@ import random
 import test_tabs { BrowserTab, css, open_tab, wait }
 import ./book { book_of }
 import ./layout { Layout }
-import ./visitor { drag, in_window, layout_of, open_wide_pond, scores_on }
+import ./visitor {
+  click, drag, flowered_pad, in_window, large_pad, layout_of, lens_home, open_wide_pond,
+  pad_beside_large, scores_on, small_pad,
+}
 
 with test_tabs
 
@@ -12,8 +15,8 @@ const parted = "Lowering the dividers parted your pads. Arrange them, and run th
 
 // Drags the large pad to (300, 290), and the other flowered one to this pixel.
 fn build_raft(tab: BrowserTab, x: F64, y: F64) {
-  drag(tab, (0.82, 0.7), in_window(300, 290))
-  drag(tab, (0.14, 0.2), in_window(x, y))
+  drag(tab, large_pad, in_window(300, 290))
+  drag(tab, flowered_pad, in_window(x, y))
 }
 
 test "if the dividers would part a raft, Run a trial only lowers them, and says so" {
@@ -47,20 +50,20 @@ test "the message stays until a prop is moved, the dividers are lifted or a tria
   build_raft(tab, 310, 395)
 
   // The lens is against the top wall, so Up can't move it.
-  drag(tab, (0.55, 0.3), (0.55, -0.05))
+  drag(tab, lens_home, (lens_home.0, -0.05))
   for key in ["e", "up", "s", "r", "p", "n", "g"] {
     tab.press(key)
     expect tab.is_visible(parted)
   }
 
   wait(2s)
-  drag(tab, in_window(98, 290), in_window(98, 290))
+  click(tab, in_window(98, 290))
   expect tab.is_visible(parted)
 
   match each("arrow", "drag", "call the lens", "lift", "run again") {
     "arrow" => tab.press("left")
     "drag" => drag(tab, in_window(98, 290), in_window(98, 330))
-    "call the lens" => drag(tab, (0.1, 0.9), (0.1, 0.9))
+    "call the lens" => click(tab, (0.1, 0.9))
     "lift" => tab.press("d")
     else => {
       tab.press("b")
@@ -103,6 +106,13 @@ fn gap_between(a: Leaf, b: Leaf, layout: Layout) -> F64 {
   (across * across + down * down).sqrt() - (a.radius + b.radius) * (width * height / 6000).sqrt()
 }
 
+const pads_and_radii = [
+  (large_pad, 5.6),
+  (pad_beside_large, 3.8),
+  (flowered_pad, 4.6),
+  (small_pad, 3.2),
+]
+
 // This pond has no GPU and so no frames. The pads never leave their first places on the screen.
 test "a trial starts from lifted dividers just when lowering them parts no two pads" {
   set_time_limit(16m)
@@ -113,9 +123,9 @@ test "a trial starts from lifted dividers just when lowering them parts no two p
   for _ in 0..30 {
     tab.reload()
     var leaves = List<Leaf>()
-    for (x, y, radius) in [(0.82, 0.7, 5.6), (0.66, 0.8, 3.8), (0.14, 0.2, 4.6), (0.87, 0.2, 3.2)] {
+    for (pad, radius) in pads_and_radii {
       to = (0.02 + rng.float() * 0.6, 0.02 + rng.float() * 0.6)
-      drag(tab, (x, y), to)
+      drag(tab, pad, to)
       leaves.push(Leaf { x: to.0, y: to.1, radius })
     }
 

@@ -1,6 +1,7 @@
 import test_tabs { css, open_blank_tab, wait }
 import ./visitor {
-  color_at, drag, floor_at, is_beam, is_sunlit_water, look, open_pond, steps_scored,
+  color_at, drag, floor_at, in_pen, is_beam, is_sunlit_water, lens_home, look, open_pond,
+  steps_scored,
 }
 
 with test_tabs
@@ -37,7 +38,7 @@ test "without the trees, a bough's shadow is gone" {
   tab.click("Trees")
   wait(1s)
   look(tab)
-  expect [0.2, 0.24, 0.28].count(x => is_sunlit_water(floor_at(tab, x, 0.5))) >= 2
+  expect [0.2, 0.24, 0.28].count(x => is_sunlit_water(floor_at(tab, (x, 0.5)))) >= 2
 }
 
 test "the dividers make three named pens, which share one lens" {
@@ -48,17 +49,17 @@ test "the dividers make three named pens, which share one lens" {
   look(tab)
   expect tab.texts(css(".signs span")) == ["Lone fish", "Groups of 4", "School of 500"]
   for x in [0.331, 0.669] {
-    pole = color_at(tab, x, 0.5)
+    pole = color_at(tab, (x, 0.5))
     expect pole.r > pole.g > pole.b + 20
   }
 
   // The lens is dragged in the last pen, and moves in all of them.
-  drag(tab, (0.85, 0.3), (0.77, 0.62))
+  drag(tab, in_pen(2, lens_home), (0.77, 0.62))
   wait(1s)
   look(tab)
-  expect [0.1, 0.437, 0.773].all(x => is_beam(floor_at(tab, x, 0.62)))
+  expect [0.1, 0.437, 0.773].all(x => is_beam(floor_at(tab, (x, 0.62))))
 
   tab.click("Lift the dividers")
   look(tab)
-  expect tab.count(css(".signs span")) == 0 and is_beam(floor_at(tab, 0.31, 0.62))
+  expect tab.count(css(".signs span")) == 0 and is_beam(floor_at(tab, (0.31, 0.62)))
 }

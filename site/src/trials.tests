@@ -6,8 +6,9 @@ import ./rules/fish { Tally }
 import ./setup { usual_setup }
 import ./trial { Trial, totals_for }
 import ./visitor {
-  canvas_pixels, color_at, colors_in_pens, counts_of_trial, drag, floor_at, is_beam, is_leaf, look,
-  open_wide_pond, point_at, progress_on, scores_after, scores_on, skip_to_result, trials_on,
+  canvas_pixels, click, color_at, colors_in_pens, counts_of_trial, drag, floor_at, in_pen,
+  in_stacked_pen, is_beam, is_brass, is_leaf, lens_home, look, open_wide_pond, point_at, press_keys,
+  progress_on, scores_after, scores_on, skip_to_result, small_pad, trials_on,
 }
 
 with test_tabs
@@ -17,9 +18,9 @@ test "nothing moves a trial's props, and its pens keep their shape in another wi
   tab = open_wide_pond()
   tab.click("Run a trial")
   wait(1s)
-  drag(tab, (0.285, 0.2), (0.28, 0.42))
-  drag(tab, (0.05, 0.9), (0.05, 0.9))
-  for key in ["down", "s", "r", "d", "e"] { tab.press(key) }
+  drag(tab, in_pen(0, small_pad), (0.28, 0.42))
+  click(tab, (0.05, 0.9))
+  press_keys(tab, "down s r d e")
   wait(30s)
   tab.resize(700, 1100)
   wait(1s)
@@ -37,7 +38,7 @@ test "nothing moves a trial's props, and its pens keep their shape in another wi
   lens = Trial(usual_setup()).world.light().lens
   for k in 0..6 {
     rims = colors_in_pens(tab, layout, lens.center + direction(F32(k)) * lens.radius)
-    expect rims.all(rim => rim.r > rim.g > rim.b and rim.b < 130)
+    expect rims.all(is_brass)
   }
 
   skip_to_result(tab)
@@ -46,11 +47,14 @@ test "nothing moves a trial's props, and its pens keep their shape in another wi
   // Afterward they're stacked to fill the pond, and a pad can be dragged.
   tab.click("Back to the pond")
   expect tab.texts(css(".share")) == List.filled(3, "– in shade")
-  drag(tab, (0.87, 0.066), (0.4, 0.28))
+  drag(tab, in_stacked_pen(0, small_pad), (0.4, 0.28))
   wait(1s)
   look(tab)
-  for y in [0.1, 0.435, 0.77] { expect is_beam(floor_at(tab, 0.55, y)) }
-  expect is_leaf(color_at(tab, 0.41, 0.28))
+  for pen in 0..3 {
+    expect is_beam(floor_at(tab, in_stacked_pen(pen, lens_home)))
+  }
+
+  expect is_leaf(color_at(tab, (0.41, 0.28)))
 }
 
 test "earlier play, the pace, the frame rate, a pause and a skip change no count" {
@@ -74,18 +78,18 @@ test "a trial ends a drag, and takes the lens and the shade as they're about to 
   set_time_limit(8m)
   tab = open_wide_pond()
   tab.click("Trees")
-  point_at(tab, 0.3, 0.75)
+  point_at(tab, (0.3, 0.75))
   tab.pointer_down()
   tab.press("e")
-  point_at(tab, 0.6, 0.5)
+  point_at(tab, (0.6, 0.5))
   look(tab)
-  expect is_beam(floor_at(tab, 0.1, 0.75))
+  expect is_beam(floor_at(tab, in_pen(0, (0.3, 0.75))))
 
   // The pointer is still down when the trial ends, and it has no hold on the lens.
   tab.press_in("Skip to the result", "enter")
   wait(1s)
   tab.press("escape")
-  point_at(tab, 0.5, 0.1)
+  point_at(tab, (0.5, 0.1))
   tab.pointer_up()
   wait(10s)
   tab.click("Run a trial")
@@ -104,10 +108,10 @@ test "a trial that's stopped in its last second, or during a skip, or by a reloa
   expect progress_on(tab) == ("Round 5 of 5", "886")
   tab.click("Stop")
   expect scores_on(tab) == List.filled(3, Tally {}) and tab.value("Fish in pen 3") == "lone"
-  drag(tab, (0.285, 0.2), (0.1, 0.6))
+  drag(tab, in_pen(0, small_pad), (0.1, 0.6))
   wait(1s)
   look(tab)
-  expect is_leaf(color_at(tab, 0.095, 0.6))
+  expect is_leaf(color_at(tab, (0.095, 0.6)))
 
   // A skip that was stopped doesn't come back to take over the next trial.
   tab.click("Run a trial")
@@ -151,7 +155,7 @@ test "a trial that's run again on a phone has its old counts, and leaves its set
   tab.resize(360, 740)
   tab.reload()
   wait(200ms)
-  drag(tab, (0.87, 0.2), (0.3, 0.8))
+  drag(tab, small_pad, (0.3, 0.8))
   tab.click("Trees")
   tab.type("Fish in pen 1", "Shoals of 25")
   wait(1s)
@@ -167,5 +171,7 @@ test "a trial that's run again on a phone has its old counts, and leaves its set
   tab.click("Back to the pond")
   look(tab)
   expect tab.attribute("Trees", "aria-pressed") == "true" and tab.value("Fish in pen 1") == "lone"
-  for y in [0.066, 0.403, 0.74] { expect is_leaf(color_at(tab, 0.882, y)) }
+  for pen in 0..3 {
+    expect is_leaf(color_at(tab, in_stacked_pen(pen, (small_pad.0 + 0.012, small_pad.1))))
+  }
 }

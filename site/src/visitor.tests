@@ -13,6 +13,28 @@ import ./world { World }
 
 const frame_rate = 10
 
+// It runs from (0, 0) to (1, 1) across the canvas.
+pub type Point = (F64, F64)
+
+// Where the props begin, with the dividers lifted. They're written out, and not taken from
+// props.stet, so that a change there is noticed. The pads are in the order that N chooses them.
+pub const large_pad = (0.82, 0.7)
+pub const pad_beside_large = (0.66, 0.8)
+pub const flowered_pad = (0.14, 0.2)
+pub const small_pad = (0.87, 0.2)
+pub const lens_home = (0.55, 0.3)
+
+// No prop begins near here.
+pub const open_water = (0.1, 0.75)
+
+// Where one pen shows a point of the undivided pond, once the dividers are down.
+pub fn in_pen(pen: Size, at: Point) -> Point { (across_pens(pen, at.0), at.1) }
+
+pub fn in_stacked_pen(pen: Size, at: Point) -> Point { (at.0, across_pens(pen, at.1)) }
+
+// Each of the two dividers takes a 120th of the canvas.
+fn across_pens(pen: Size, part: F64) -> F64 { (F64(pen) + part) * 118 / 360 + F64(pen) / 120 }
+
 // A test's GPU is slow, so nothing is drawn until the test asks to `look`.
 pub fn open_pond(width: Int = 900, height: Int = 680) -> BrowserTab {
   tab = open_blank_tab()
@@ -35,24 +57,43 @@ pub fn look(tab: BrowserTab) {
   tab.set_gpu_drawing(false)
 }
 
-pub fn point_at(tab: BrowserTab, x: F64, y: F64) {
+// From the canvas's top left corner.
+fn pixel_of(tab: BrowserTab, at: Point) -> (F64, F64) {
   box = tab.bounding_box(css("canvas"))
-  tab.point_at(css("canvas"), x * box.width, y * box.height)
+  (at.0 * box.width, at.1 * box.height)
 }
 
-// A pixel of the wide pond's window, as a point from (0, 0) to (1, 1) across its canvas.
-pub fn in_window(x: F64, y: F64) -> (F64, F64) { (x / 1280, (y - 48) / 621.875) }
+pub fn point_at(tab: BrowserTab, at: Point) {
+  (x, y) = pixel_of(tab, at)
+  tab.point_at(css("canvas"), x, y)
+}
 
-pub fn drag(tab: BrowserTab, from: (F64, F64), to: (F64, F64)) {
-  point_at(tab, from.0, from.1)
+pub fn finger_down(tab: BrowserTab, at: Point, finger: Int = 1) {
+  (x, y) = pixel_of(tab, at)
+  tab.finger_down(css("canvas"), x, y, finger: finger)
+}
+
+pub fn finger_move(tab: BrowserTab, to: Point, finger: Int = 1) {
+  (x, y) = pixel_of(tab, to)
+  tab.finger_move(css("canvas"), x, y, finger: finger)
+}
+
+// A pixel of the wide pond's window, from that window's top left corner.
+pub fn in_window(x: F64, y: F64) -> Point { (x / 1280, (y - 48) / 621.875) }
+
+// The point where the undivided pond shows a place.
+pub fn point_of(place: Vec2) -> Point { (F64(place.x), F64(place.y)) }
+
+pub fn drag(tab: BrowserTab, from: Point, to: Point) {
+  point_at(tab, from)
   tab.pointer_down()
-  point_at(tab, to.0, to.1)
+  point_at(tab, to)
   tab.pointer_up()
 }
 
-pub fn click(tab: BrowserTab, at: (F64, F64)) { drag(tab, at, at) }
+pub fn click(tab: BrowserTab, at: Point) { drag(tab, at, at) }
 
-pub fn double_click(tab: BrowserTab, at: (F64, F64)) {
+pub fn double_click(tab: BrowserTab, at: Point) {
   click(tab, at)
   wait(100ms)
   click(tab, at)
@@ -151,19 +192,18 @@ pub fn newest_setup(tab: BrowserTab) -> Setup {
   book.entries[0].outcome.setup
 }
 
-// x and y run from 0.0 to 1.0 across the canvas.
-pub fn color_at(tab: BrowserTab, x: F64, y: F64) -> TestColor {
-  box = tab.bounding_box(css("canvas"))
-  tab.color_at(css("canvas"), x * box.width, y * box.height)
+pub fn color_at(tab: BrowserTab, at: Point) -> TestColor {
+  (x, y) = pixel_of(tab, at)
+  tab.color_at(css("canvas"), x, y)
 }
 
 // The color of the floor around a point, whether or not a fish is passing over it. It's the median
 // of 25 pixels, which are spread too widely for a few fish to cover most of them.
-pub fn floor_at(tab: BrowserTab, x: F64, y: F64) -> TestColor {
-  box = tab.bounding_box(css("canvas"))
+pub fn floor_at(tab: BrowserTab, at: Point) -> TestColor {
+  (x, y) = pixel_of(tab, at)
   colors = List.filled_by(25, k => {
     (right, down) = (F64(k % 5 - 2) * 5, F64(k / 5 - 2) * 5)
-    tab.color_at(css("canvas"), x * box.width + right, y * box.height + down)
+    tab.color_at(css("canvas"), x + right, y + down)
   })
 
   TestColor {
@@ -175,12 +215,12 @@ pub fn floor_at(tab: BrowserTab, x: F64, y: F64) -> TestColor {
 
 // The same, around a spot that's given in the world's units.
 pub fn floor_of(tab: BrowserTab, world: World, spot: Vec2) -> TestColor {
-  floor_at(tab, spot.x / world.pond.pen_size.x, spot.y / world.pond.pen_size.y)
+  floor_at(tab, point_of(spot / world.pond.pen_size))
 }
 
 // The color at a spot that's given in the world's units.
 pub fn color_of(tab: BrowserTab, world: World, spot: Vec2) -> TestColor {
-  color_at(tab, spot.x / world.pond.pen_size.x, spot.y / world.pond.pen_size.y)
+  color_at(tab, point_of(spot / world.pond.pen_size))
 }
 
 // The color at the same spot in each of the three pens, while the dividers are down.
@@ -205,7 +245,7 @@ pub fn size_shown(tab: BrowserTab, layout: Layout, pen: Size, pad: PadId, place:
       .filter(spot => 0 < spot.x < size.x and 0 < spot.y < size.y)
       .map(spot => spot / layout.pixel_size())
     leaves = pixels.count(pixel => {
-      is_deep_green(tab.color_at(css("canvas"), F64(left) + F64(pixel.x), F64(top) + F64(pixel.y)))
+      is_leaf(tab.color_at(css("canvas"), F64(left) + F64(pixel.x), F64(top) + F64(pixel.y)))
     })
 
     leaves * 2 > pixels.size
@@ -245,10 +285,10 @@ pub fn is_shade(color: TestColor) -> Bool { color.g < 90 and color.b > color.g >
 
 pub fn is_beam(color: TestColor) -> Bool { color.r > 215 and color.r > color.b + 40 }
 
-pub fn is_leaf(color: TestColor) -> Bool { color.g > color.r + 20 and color.g > color.b + 20 }
+// Sunlit water is greenish too, but has more blue. A leaf's yellowish rim passes.
+pub fn is_leaf(color: TestColor) -> Bool { color.g > color.r + 15 and color.g > color.b + 45 }
 
-// Sunlit water can pass for a leaf by `is_leaf`, but not by this.
-pub fn is_deep_green(color: TestColor) -> Bool { color.g > color.r and color.g > color.b + 45 }
+pub fn is_brass(color: TestColor) -> Bool { color.r > color.g > color.b and color.b < 130 }
 
 pub fn is_orange(color: TestColor) -> Bool { color.r > color.g + 25 and color.r > color.b + 80 }
 

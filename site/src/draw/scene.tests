@@ -3,8 +3,9 @@ import test_tabs { wait }
 import ../props
 import ../rules/fish { brightness_of }
 import ../visitor {
-  catch_up, color_of, colors_in_pens, floor_at, floor_of, is_beam, is_clear_of, is_in_view, is_leaf,
-  is_shade, is_sunlit_water, layout_of, look, open_pond, scores_on, twin_of,
+  catch_up, color_of, colors_in_pens, floor_at, floor_of, is_beam, is_brass, is_clear_of,
+  is_in_view, is_leaf, is_shade, is_sunlit_water, layout_of, lens_home, look, open_pond, scores_on,
+  twin_of,
 }
 import ./ribbons
 
@@ -65,9 +66,9 @@ test "the floor shows open sun, a bough's shadow and the lens's beam" {
   set_time_limit(8m)
   tab = open_pond()
   look(tab)
-  expect is_sunlit_water(floor_at(tab, 0.7, 0.55))
-  expect is_shade(floor_at(tab, 0.24, 0.5))
-  expect is_beam(floor_at(tab, 0.55, 0.3))
+  expect is_sunlit_water(floor_at(tab, (0.7, 0.55)))
+  expect is_shade(floor_at(tab, (0.24, 0.5)))
+  expect is_beam(floor_at(tab, lens_home))
 }
 
 test "each lily pad is drawn where its shadow falls, and the largest has a flower" {
@@ -96,7 +97,6 @@ test "the lens has a brass rim" {
   world = twin_of(tab)
   lens = world.light().lens
   for k in 0..6 {
-    rim = color_of(tab, world, lens.center + direction(F32(k)) * lens.radius)
-    expect rim.r > rim.g > rim.b and rim.b < 130
+    expect is_brass(color_of(tab, world, lens.center + direction(F32(k)) * lens.radius))
   }
 }

@@ -3,8 +3,8 @@ import test_tabs { BrowserTab, TestColor, css, wait }
 import ../rules/fish { stride_in }
 import ../trails { most_marks, place_of }
 import ../visitor {
-  catch_up, color_at, color_of, colors_in_pens, drag, floor_at, is_clear_of, is_ice_blue,
-  is_in_view, is_orange, layout_of, look, open_pond, twin_of,
+  catch_up, color_at, color_of, colors_in_pens, drag, floor_at, in_stacked_pen, is_clear_of,
+  is_ice_blue, is_in_view, is_orange, layout_of, lens_home, look, open_pond, point_of, twin_of,
 }
 
 with test_tabs
@@ -85,7 +85,7 @@ test "on a phone, a sunlit fish is more than a faint speck, even under the lens"
   for spot in sunlit { expect bold_pixels(tab, spot, 4) >= 6 }
 
   place = sunlit[0] / twin.pond.pen_size
-  drag(tab, (0.55, 0.1), (F64(place.x), F64(place.y) * 0.326))
+  drag(tab, in_stacked_pen(0, lens_home), (F64(place.x), F64(place.y) * 0.326))
   wait(3s)
   look(tab)
   expect bold_pixels(tab, sunlit[0], 6) >= 12
@@ -187,12 +187,12 @@ test "long trails glow orange and blue on a dimmed pond, and short ones have fad
   exposed = old_marks.filter(mark => trails.brightness_of(mark) == 75).map(trails.place_of)
   shaded = old_marks.filter(mark => trails.brightness_of(mark) < 10).map(trails.place_of)
   look(tab)
-  expect exposed.count(place => is_orange(color_at(tab, place.x, place.y))) <= 1
+  expect exposed.count(place => is_orange(color_at(tab, point_of(place)))) <= 1
 
   tab.click("Long trails")
   wait(500ms)
   look(tab)
-  expect floor_at(tab, 0.97, 0.5).g < 90
-  expect exposed.count(place => is_orange(color_at(tab, place.x, place.y))) > exposed.size / 2
-  expect shaded.count(place => color_at(tab, place.x, place.y).b > 110) > shaded.size / 2
+  expect floor_at(tab, (0.97, 0.5)).g < 90
+  expect exposed.count(place => is_orange(color_at(tab, point_of(place)))) > exposed.size / 2
+  expect shaded.count(place => color_at(tab, point_of(place)).b > 110) > shaded.size / 2
 }
