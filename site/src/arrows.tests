@@ -4,8 +4,8 @@ import shading { vec2 }
 import test_tabs { css, open_tab, wait }
 import ./props { PropId, Props }
 import ./visitor {
-  Point, choose_lone_fish, click, color_of, drag, floor_of, is_beam, is_leaf, look, newest_setup,
-  newest_shaded_counts, open_pond, open_wide_pond, point_of, run_trial, twin_of,
+  Point, choose_lone_fish, click, color_of, drag, floor_of, in_window, is_at, is_beam, is_leaf,
+  look, newest_setup, newest_shaded_counts, open_pond, open_wide_pond, point_of, run_trial, twin_of,
 }
 
 with test_tabs
@@ -25,6 +25,24 @@ test "the keys move the lens and then a pad, and the hint goes away" {
   expect is_beam(floor_of(tab, world, lens + vec2(0, 18)))
   expect is_leaf(color_of(tab, world, pad + vec2(4.6, -15)))
   expect not tab.is_visible("Drag the lens or a lily pad.")
+}
+
+test "a pad that has met a wall steps back from the wall, however long it pushed" {
+  set_time_limit(16m)
+  tab = open_wide_pond()
+  run_trial(tab, after: "n " + "right ".repeat(each(10, 20)) + "left")
+  expect is_at(newest_setup(tab).places[0], in_window(1245, 483))
+  expect newest_shaded_counts(tab) == [42_253, 84_874, 1_585_167]
+}
+
+test "N goes through the pads, and comes round to the lens" {
+  set_time_limit(16m)
+  tab = open_wide_pond()
+  run_trial(tab, after: "s n g left left left up up n n n n down down right")
+  setup = newest_setup(tab)
+  expect is_at(setup.places[props.lens], in_window(739, 304))
+  expect is_at(setup.places[0], in_window(946, 414)) and setup.pad_sizes == [150, 100, 100, 100]
+  expect newest_shaded_counts(tab) == [20_878, 44_082, 723_950]
 }
 
 test "a step and a step back change no count" {

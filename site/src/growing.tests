@@ -2,13 +2,14 @@
 import shading { floor, vec2 }
 import test_tabs { BrowserTab, css, wait }
 import ./draw/minnows
+import ./props { lens }
 import ./setup { Setup, usual_setup }
 import ./trial { totals_for }
 import ./visitor {
-  catch_up, click, color_at, color_of, counts_of_trial, double_click, drag, finger_down, floor_at,
-  flowered_pad, in_pen, is_beam, is_brass, is_ice_blue, is_leaf, is_orange, large_pad, layout_of,
-  lens_home, look, open_pond, open_water, open_wide_pond, point_at, press_keys, scores_on,
-  size_shown, sizes_shown, skip_to_result, small_pad, twin_of,
+  arranged_setup, catch_up, click, color_at, color_of, counts_of_trial, double_click, drag,
+  finger_down, floor_at, flowered_pad, in_pen, in_window, is_at, is_beam, is_brass, is_ice_blue,
+  is_leaf, is_orange, large_pad, layout_of, lens_home, look, open_pond, open_water, open_wide_pond,
+  point_at, press_keys, scores_on, size_shown, sizes_shown, skip_to_result, small_pad, twin_of,
 }
 
 with test_tabs
@@ -85,6 +86,30 @@ test "three quick clicks grow a pad once, and a drag that comes back or is cance
   finger_down(tab, flowered_pad)
   tab.finger_up()
   expect sizes_shown(tab) == [150, 100, 100, 100]
+}
+
+test "the press that grows a pad can go on to drag it" {
+  set_time_limit(8m)
+  tab = open_wide_pond()
+  click(tab, large_pad)
+  wait(100ms)
+  drag(tab, large_pad, in_window(400, 450))
+  setup = arranged_setup(tab)
+  expect setup.pad_sizes == [150, 100, 100, 100] and is_at(setup.places[0], in_window(400, 450))
+  expect is_at(setup.places[lens], lens_home)
+}
+
+test "a click on open water between two on a pad calls the lens, and the pad still grows" {
+  set_time_limit(8m)
+  tab = open_wide_pond()
+  for at in [large_pad, in_window(400, 400), large_pad] {
+    click(tab, at)
+    wait(100ms)
+  }
+
+  setup = arranged_setup(tab)
+  expect setup.pad_sizes == [150, 100, 100, 100] and is_at(setup.places[0], large_pad)
+  expect is_at(setup.places[lens], in_window(400, 400))
 }
 
 test "a pad that shrinks from under the pointer doesn't move, or call the lens" {

@@ -2,12 +2,11 @@
 // rest of what hands.stet does.
 import shading { vec2 }
 import test_tabs { BrowserTab, wait }
-import ./props { Props }
+import ./props { Props, lens }
 import ./visitor {
-  choose_lone_fish, click, color_at, color_of, double_click, drag, finger_down, finger_move,
-  floor_at, in_pen, in_window, is_beam, is_leaf, is_sunlit_water, large_pad, lens_home, look,
-  newest_setup, open_pond, open_water, open_wide_pond, point_at, press_keys, run_trial, sizes_shown,
-  small_pad, twin_of,
+  arranged_setup, click, color_at, color_of, double_click, drag, finger_down, finger_move, floor_at,
+  in_pen, in_window, is_at, is_beam, is_leaf, is_sunlit_water, large_pad, lens_home, look,
+  open_pond, open_water, open_wide_pond, point_at, press_keys, sizes_shown, small_pad, twin_of,
 }
 
 with test_tabs
@@ -101,7 +100,6 @@ test "a prop stays under the pointer if the window is turned upright during its 
 // The large pad is at 250%, and runs under the small one beside it.
 fn open_overlapping_pads() -> BrowserTab {
   tab = open_wide_pond()
-  choose_lone_fish(tab)
   press_keys(tab, "n g g g left left")
   wait(2s)
   tab
@@ -112,16 +110,14 @@ test "a double click grows the pad that it's inside, or the upper one if it's in
   (x, sizes) = each((895.0, [100, 100, 100, 100]), (880.0, [250, 150, 100, 100]))
   tab = open_overlapping_pads()
   double_click(tab, in_window(x, 535))
-  run_trial(tab, after: "d")
-  expect newest_setup(tab).pad_sizes.list() == sizes.list()
+  expect arranged_setup(tab).pad_sizes.list() == sizes.list()
 }
 
 test "a drag from just beside the upper pad moves the lower one alone" {
   set_time_limit(8m)
   tab = open_overlapping_pads()
   drag(tab, in_window(895, 535), in_window(895, 335))
-  run_trial(tab, after: "d")
-  places = newest_setup(tab).places
+  places = arranged_setup(tab).places
   expect (places[0].y - (large_pad.1 - 200 / 621.875)).abs() < 0.001
   expect places[1..] == Props().goals()[1..]
 }
@@ -131,4 +127,39 @@ test "a double click on open water, just outside a pad, grows it" {
   tab = open_wide_pond()
   double_click(tab, in_window(794, 546))
   expect sizes_shown(tab) == [100, 150, 100, 100]
+}
+
+// The large pad is at 250%, and the lens rests on its middle.
+fn open_lens_on_pad() -> BrowserTab {
+  tab = open_wide_pond()
+  press_keys(tab, "n g g g")
+  drag(tab, lens_home, large_pad)
+  wait(2s)
+  tab
+}
+
+test "a drag takes the pad from under a lens that lies wholly on it" {
+  set_time_limit(8m)
+  tab = open_lens_on_pad()
+  drag(tab, large_pad, in_window(400, 450))
+  setup = arranged_setup(tab)
+  expect is_at(setup.places[0], in_window(400, 450)) and is_at(setup.places[lens], large_pad)
+}
+
+test "a double click reaches the pad under the lens, and moves nothing" {
+  set_time_limit(8m)
+  tab = open_lens_on_pad()
+  double_click(tab, large_pad)
+  setup = arranged_setup(tab)
+  expect setup.pad_sizes == [100, 100, 100, 100] and is_at(setup.places[lens], large_pad)
+  expect setup.places[..lens] == Props().goals()[..lens]
+}
+
+test "a click on open water calls the lens off a pad, and leaves the pad as it was" {
+  set_time_limit(8m)
+  tab = open_lens_on_pad()
+  click(tab, in_window(400, 400))
+  setup = arranged_setup(tab)
+  expect is_at(setup.places[lens], in_window(400, 400))
+  expect setup.pad_sizes == [250, 100, 100, 100] and is_at(setup.places[0], large_pad)
 }

@@ -1,11 +1,12 @@
 import json
-import test_tabs { BrowserTab, becomes_true, css, open_blank_tab, open_tab, wait }
+import test_tabs { BrowserTab, becomes_true, css, in_row, open_blank_tab, open_tab, wait }
 import ./book { Book, book_of }
 import ./outcome { Outcome, close_contest }
 import ./setup { Setup, usual_setup }
-import ./trial { totals_for }
+import ./trial { outcome_for, totals_for }
 import ./visitor {
-  choose_lone_fish, counts_of_trial, open_wide_pond, press_keys, run_trial, trials_on,
+  choose_lone_fish, counts_of_trial, open_wide_pond, press_keys, run_trial, skip_to_result,
+  trials_on,
 }
 
 with test_tabs
@@ -90,6 +91,18 @@ test "the notebook keeps the latest 20, and doesn't reuse the number of one that
   tab.reload()
   run_trial(tab)
   expect trials_on(tab) == [22] + List.filled_by(19, k => 20 - k)
+}
+
+test "in a full notebook, running the oldest entry again pushes that entry out" {
+  set_time_limit(8m)
+  var book = Book()
+  book.add(outcome_for(usual_setup(companies: [:lone, :small_groups, :lone])))
+  for _ in 2..=20 { book.add(close_contest()) }
+  tab = open_notebook(json.encode(book))
+  counts = counts_of_trial(tab, 1)
+  tab.click(in_row("Trial 1", "Run again"))
+  skip_to_result(tab)
+  expect trials_on(tab) == List.filled_by(20, k => 21 - k) and counts_of_trial(tab, 21) == counts
 }
 
 test "a notebook that can't be read says so, and a trial still gives its counts" {

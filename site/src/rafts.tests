@@ -43,6 +43,14 @@ test "a raft that holds with the dividers down goes straight to its trial" {
   expect tab.is_visible("Round 1 of 5") and not tab.is_visible(parted)
 }
 
+test "a double click on Run a trial goes straight past the message" {
+  set_time_limit(8m)
+  tab = open_wide_pond()
+  build_raft(tab, 310, 395)
+  tab.double_click("Run a trial")
+  expect tab.is_visible("Round 1 of 5") and not tab.is_visible(parted)
+}
+
 test "the message stays until a prop is moved, the dividers are lifted or a trial starts" {
   set_time_limit(8m)
   tab = open_wide_pond()

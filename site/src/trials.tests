@@ -7,8 +7,9 @@ import ./setup { usual_setup }
 import ./trial { Trial, totals_for }
 import ./visitor {
   canvas_pixels, click, color_at, colors_in_pens, counts_of_trial, drag, floor_at, in_pen,
-  in_stacked_pen, is_beam, is_brass, is_leaf, lens_home, look, open_wide_pond, point_at, press_keys,
-  progress_on, scores_after, scores_on, skip_to_result, small_pad, trials_on,
+  in_stacked_pen, is_beam, is_brass, is_leaf, lens_home, look, newest_setup, newest_shaded_counts,
+  open_wide_pond, point_at, press_keys, progress_on, run_trial, scores_after, scores_on,
+  sizes_shown, skip_to_result, small_pad, trials_on,
 }
 
 with test_tabs
@@ -174,4 +175,19 @@ test "a trial that's run again on a phone has its old counts, and leaves its set
   for pen in 0..3 {
     expect is_leaf(color_at(tab, in_stacked_pen(pen, (small_pad.0 + 0.012, small_pad.1))))
   }
+}
+
+test "Run again replaces the visitor's arrangement, even if it's stopped at once" {
+  set_time_limit(16m)
+  tab = open_wide_pond()
+  run_trial(tab)
+  press_keys(tab, "escape s n g g g left b")
+  tab.click("Run again")
+  tab.click("Stop")
+  expect tab.attribute("Trees", "aria-pressed") == "true"
+  expect sizes_shown(tab, pen_count: 3) == [100, 100, 100, 100]
+
+  run_trial(tab)
+  expect trials_on(tab) == [2, 1] and newest_setup(tab) == usual_setup()
+  expect newest_shaded_counts(tab) == [46_364, 88_861, 1_702_453]
 }

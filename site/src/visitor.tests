@@ -192,6 +192,18 @@ pub fn newest_setup(tab: BrowserTab) -> Setup {
   book.entries[0].outcome.setup
 }
 
+// Reads back what the visitor has arranged with the dividers lifted, by way of a quick trial.
+pub fn arranged_setup(tab: BrowserTab) -> Setup {
+  choose_lone_fish(tab)
+  run_trial(tab, after: "d")
+  newest_setup(tab)
+}
+
+// Whether the wide pond shows a place within a pixel of a point.
+pub fn is_at(place: Vec2, at: Point) -> Bool {
+  (F64(place.x) - at.0).abs() * 1280 <= 1 and (F64(place.y) - at.1).abs() * 621.875 <= 1
+}
+
 pub fn color_at(tab: BrowserTab, at: Point) -> TestColor {
   (x, y) = pixel_of(tab, at)
   tab.color_at(css("canvas"), x, y)
