@@ -12,7 +12,9 @@ import ./notes
 import ./outcome
 import ./rules/pond
 import ./scoreboard { Scoreboard }
+import ./screen
 import ./session
+import ./switches
 import ./toolbar { Toolbar }
 import ./trial
 import ./wording
@@ -40,7 +42,7 @@ task find_gpu {
 }
 
 task play {
-  run while @has_gpu == true and session.screen is some(canvas)
+  run while @has_gpu == true and screen.canvas is some(canvas)
 
   await session.play(canvas)
 }
@@ -67,21 +69,21 @@ view Pond() {
       class.over-prop={hands.is_over_prop}
       class.dragging={hands.is_dragging}
       class.locked={session.is_locked}
-      on.mount={session.set_screen(element)}
+      on.mount={screen.mount(element)}
       on.pointerdown={hands.press(event)}
       on.pointermove={hands.follow(event)}
       on.pointerup={hands.release(event)}
       on.pointercancel={hands.cancel(event)}
     ></canvas>
-    if session.is_divided { <Signs layout={session.layout}/> }
-    if session.has_parted_pads {
+    if switches.is_divided { <Signs layout={screen.layout}/> }
+    if switches.has_parted_pads {
       <p class="notice" role="alert">
         "Lowering the dividers parted your pads. "
         <strong>"Arrange them, and run the trial."</strong>
       </p>
     } else if @has_gpu == false {
       <p class="notice">"This page needs WebGPU."</p>
-    } else if not hands.has_moved_anything and not session.is_divided {
+    } else if not hands.has_moved_anything and not switches.is_divided {
       <p class="notice">
         "These fish just slow down in shade and stay together. "
         <strong>"Drag the lens or a lily pad."</strong>

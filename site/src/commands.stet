@@ -4,6 +4,7 @@ import ./hands
 import ./notes
 import ./session
 import ./setup { Setup }
+import ./switches
 
 pub table Command | label: Str    | keys: Str | tip: Str {
   pause           | "Pause"       | "p"       | "Pause the fish"
@@ -36,13 +37,13 @@ pub fn is_locked(command: Command) -> Bool {
 pub fn run(command: Command) {
   if is_locked(command) { return }
   match command {
-    :pause => session.toggle_pace(:paused)
-    :fast => session.toggle_pace(:fast)
+    :pause => switches.toggle_pace(:paused)
+    :fast => switches.toggle_pace(:fast)
     :restart => session.restart()
     :trees => session.toggle_trees()
-    :trails => session.toggle_long_exposure()
-    :dividers => session.toggle_dividers()
-    :trial if session.dividers_would_part_pads() => session.lower_dividers_and_warn()
+    :trails => switches.toggle_long_exposure()
+    :dividers => switches.toggle_dividers()
+    :trial if session.dividers_would_part_pads() => switches.lower_dividers_and_warn()
     :trial => run_trial(session.current_setup())
     :notebook => notes.open()
     :about => @shows_about = true

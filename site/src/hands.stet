@@ -3,6 +3,7 @@ import shading { Vec2, vec2 }
 import ./clicks { Clicks, Touch }
 import ./grips { Grips, prop_at }
 import ./props { PadId, PropId }
+import ./screen
 import ./session
 import ./walks { Arrow }
 
@@ -25,7 +26,7 @@ pub fn press(event: PointerEvent) {
   if event.button != 0 or session.is_locked { return }
   touched = prop_under(event)
   if touched is some(prop) { session.tap_prop(prop) }
-  @grips.press(event.id, on_canvas(event), session.layout, session.world.props)
+  @grips.press(event.id, on_canvas(event), screen.layout, session.world.props)
   @clicks.cancel(event.id)
   @has_moved_anything = true
   follow(event)
@@ -37,7 +38,7 @@ pub fn press(event: PointerEvent) {
 
 pub fn follow(event: PointerEvent) {
   @clicks.follow(touch_of(event))
-  if @grips.follow(event.id, on_canvas(event), session.layout) is some((prop, goal)) {
+  if @grips.follow(event.id, on_canvas(event), screen.layout) is some((prop, goal)) {
     if @grips.is_still(event.id) { session.catch_prop(prop) } else { session.send_prop(prop, goal) }
   } else {
     @is_over_prop = not session.is_locked and prop_under(event) is not none
@@ -74,7 +75,7 @@ pub fn nudge(arrow: Arrow) {
 }
 
 fn prop_under(event: PointerEvent) -> PropId? {
-  prop_at(on_canvas(event), session.layout, session.world.props)
+  prop_at(on_canvas(event), screen.layout, session.world.props)
 }
 
 // It has the event's own time, since a busy page can hear two presses late and all at once.

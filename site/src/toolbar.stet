@@ -2,14 +2,15 @@
 import icons { Icon }
 import ./commands { Command }
 import ./session
+import ./switches
 
 pub view Toolbar() {
   <div class="toolbar">
-    <Tool command={:pause} is_on={session.pace == :paused}><Icon name={icons.pause}/></Tool>
-    <Tool command={:fast} is_on={session.pace == :fast}><Icon name={icons.fast_forward}/></Tool>
+    <Tool command={:pause} is_on={switches.pace == :paused}><Icon name={icons.pause}/></Tool>
+    <Tool command={:fast} is_on={switches.pace == :fast}><Icon name={icons.fast_forward}/></Tool>
     <Tool command={:restart}><Icon name={icons.rotate_ccw}/></Tool>
     <Tool command={:trees} is_on={session.world.has_trees}><Icon name={icons.trees}/></Tool>
-    <Tool command={:trails} is_on={session.is_long_exposure}><Icon name={icons.route}/></Tool>
+    <Tool command={:trails} is_on={switches.is_long_exposure}><Icon name={icons.route}/></Tool>
     <Tool command={:about}><Icon name={icons.info}/></Tool>
     <button
       class="primary"
@@ -17,7 +18,7 @@ pub view Toolbar() {
       on.click={commands.run(:dividers)}
     >
       <Icon name={icons.columns_3}/>
-      if session.is_divided { "Lift the dividers" } else { "Lower the dividers" }
+      if switches.is_divided { "Lift the dividers" } else { "Lower the dividers" }
     </button>
   </div>
 }
