@@ -8,6 +8,10 @@ import ./props { PropId, Props, lens }
 // `still_at` is the point where the prop was touched, until the pointer moves from there.
 data Grip { prop: PropId, pen: Size, layout: Layout, offset: Vec2, still_at: Vec2? }
 
+// What a pointer is doing to its prop. One that was pressed on the prop only touches it, until it
+// moves. One that has moved, or was pressed on open water, pulls it to a place.
+pub type Hold = touch(PropId) | pull(PropId, goal: Vec2)
+
 // The key is the pointer's id.
 pub type Grips { held: Map<Int, Grip> = Map() }
   // No two pointers ever pull at one prop.
@@ -18,9 +22,6 @@ pub type Grips { held: Map<Int, Grip> = Map() }
 pub fn Grips.new() -> Grips { Grips {} }
 
 pub fn Grips.is_empty(self) -> Bool { @held.size == 0 }
-
-// Whether a pointer has only touched its prop, and hasn't dragged or called it.
-pub fn Grips.is_still(self, pointer: Int) -> Bool { @held.get(pointer)?.still_at is not none }
 
 pub fn prop_at(point: Vec2, layout: Layout, props: Props) -> PropId? {
   props.find(layout.place_in(layout.pen_at(point), point), layout.pen_size())
@@ -47,15 +48,16 @@ pub fn Grips.press(edit self, pointer: Int, point: Vec2, layout: Layout, props: 
   @held[pointer] = Grip { prop, pen, layout, offset: offset * layout.pen_size(), still_at }
 }
 
-// The prop that a pointer holds, and the place where it should go now.
-pub fn Grips.follow(edit self, pointer: Int, point: Vec2, layout: Layout) -> (PropId, Vec2)? {
+// Notes where a pointer is now. It's none if the pointer holds nothing.
+pub fn Grips.follow(edit self, pointer: Int, point: Vec2, layout: Layout) -> Hold? {
   edit grip = try @held.get(pointer)
   if grip.still_at != point { grip.still_at = none }
 
   // If the pens have moved since, the drag carries on in the one that's under the pointer.
   if grip.layout != layout { (grip.pen, grip.layout) = (layout.pen_at(point), layout) }
 
-  (grip.prop, layout.place_in(grip.pen, point) + grip.offset / layout.pen_size())
+  if grip.still_at is not none { return :touch(grip.prop) }
+  :pull(grip.prop, layout.place_in(grip.pen, point) + grip.offset / layout.pen_size())
 }
 
 pub fn Grips.release(edit self, pointer: Int) { _ = @held.swap_remove(pointer) }

@@ -35,7 +35,7 @@ test "a prop is held by the spot where it was taken, however the pens are rearra
   for move in moves {
     point = vec2(F32(move.x), F32(move.y)) / 255
     if move.layout() != layout { (layout, pen) = (move.layout(), move.layout().pen_at(point)) }
-    (held, goal) = grips.follow(1, point, layout) else panic("it let go")
+    some(:pull(held, goal)) = grips.follow(1, point, layout) else panic("it stopped pulling")
     from_pointer = (pixel_of(goal, pen, layout) - point * move.pixels()) * layout.pixel_size()
     expect held == prop and (from_pointer - reach).length() < 0.01
   }
@@ -45,9 +45,9 @@ test "a prop that's let go can be taken by another pointer, or again by one whos
   (layout, props, prop) = (Layout(1200, 600, 1), Props(), each(0..=lens))
   var grips = Grips(), point = props.place(prop)
   for pointer in [1, 2, 1] { grips.press(pointer, point, layout, props) }
-  expect grips.follow(1, point, layout)?.0 == prop and grips.follow(2, point, layout) is none
+  expect grips.follow(1, point, layout) == :touch(prop) and grips.follow(2, point, layout) is none
 
   grips.release(1)
   grips.press(2, point, layout, props)
-  expect grips.follow(2, point, layout)?.0 == prop and grips.follow(1, point, layout) is none
+  expect grips.follow(2, point, layout) == :touch(prop) and grips.follow(1, point, layout) is none
 }

@@ -5,10 +5,14 @@ import ./grips { Grips, prop_at }
 import ./props { PadId, PropId }
 import ./screen
 import ./session
-import ./walks { Arrow }
+import ./switches
+import ./walks { Arrow, Walk }
 
 var grips = Grips()
 var clicks = Clicks()
+
+// Each prop has one. They outlast a trial, so that arrows on either side of it cancel out.
+var last_walks: [Walk?; props.lens + 1] = [none; props.lens + 1]
 
 // This is the one that the arrow keys move, and that G grows.
 var chosen: PropId = props.lens
@@ -20,12 +24,14 @@ pub live is_dragging = not @grips.is_empty()
 // A pen's menu keeps the arrows for as long as it has the focus.
 pub fn focus_pond() { Window.focus("pond") }
 
+// A press on a prop makes a ring around it and takes hold of it, and a pad's second press grows it.
+// A press on open water takes hold of the lens. `follow` says how a prop that's held moves.
 pub fn press(event: PointerEvent) {
   // The browser would do this for a mouse, but not for a finger that drags.
   focus_pond()
   if event.button != 0 or session.is_locked { return }
   touched = prop_under(event)
-  if touched is some(prop) { session.tap_prop(prop) }
+  if touched is some(prop) { session.make_ring(prop) }
   @grips.press(event.id, on_canvas(event), screen.layout, session.world.props)
   @clicks.cancel(event.id)
   @has_moved_anything = true
@@ -38,11 +44,18 @@ pub fn press(event: PointerEvent) {
 
 pub fn follow(event: PointerEvent) {
   @clicks.follow(touch_of(event))
-  if @grips.follow(event.id, on_canvas(event), screen.layout) is some((prop, goal)) {
-    if @grips.is_still(event.id) { session.catch_prop(prop) } else { session.send_prop(prop, goal) }
-  } else {
-    @is_over_prop = not session.is_locked and prop_under(event) is not none
+  match @grips.follow(event.id, on_canvas(event), screen.layout) {
+    some(:pull(prop, goal)) => session.send_prop(prop, goal)
+    some(:touch(prop)) => stop_gliding(prop)
+    none => @is_over_prop = not session.is_locked and prop_under(event) is not none
   }
+}
+
+// A prop that the arrows sent glides on, so that the opposite arrows can still undo its steps.
+fn stop_gliding(prop: PropId) {
+  all = session.world.props
+  is_sent_by_arrows = @last_walks[prop] is some(walk) and walk.leads_to(all.goal(prop))
+  if all.is_gliding(prop) and not is_sent_by_arrows { session.send_prop(prop, all.place(prop)) }
 }
 
 pub fn release(event: PointerEvent) {
@@ -61,7 +74,7 @@ pub fn release_all() {
 
 pub fn choose_next() {
   @chosen = if @chosen == props.lens { 0 } else { @chosen + 1 }
-  session.tap_prop(@chosen)
+  session.make_ring(@chosen)
 }
 
 // The lens keeps its size.
@@ -71,7 +84,12 @@ pub fn grow_chosen() {
 
 pub fn nudge(arrow: Arrow) {
   @has_moved_anything = true
-  session.nudge_prop(@chosen, arrow)
+
+  // `screen.layout` won't do, since the dividers may have moved since the last frame.
+  pen_size = screen.free_layout(switches.is_divided).pen_size()
+  walk = walks.step(@last_walks[@chosen], session.world.props.goal(@chosen), pen_size, arrow)
+  @last_walks[@chosen] = walk
+  session.send_prop(@chosen, walk.end())
 }
 
 fn prop_under(event: PointerEvent) -> PropId? {

@@ -112,18 +112,20 @@ pub fn Props.find(self, place: Vec2, pen_size: Vec2) -> PropId? {
   }
 
   // It only takes a prop that it's on or near, and a near miss of a pad still takes a pad.
-  claim if result is some(id) { @covers(id, place, pen_size) }
-  claim if any pad: PadId { @covers(pad, place, pen_size) } { result is some(id) and id != lens }
+  claim if result is some(id) { @is_on_or_near(id, place, pen_size) }
+  claim if any pad: PadId { @is_on_or_near(pad, place, pen_size) } {
+    result is some(id) and id != lens
+  }
 
   for id in reverse 0..pad_count {
     if @encloses(id, place, pen_size) { return id }
   }
 
   for id in reverse 0..pad_count {
-    if @covers(id, place, pen_size) { return id }
+    if @is_on_or_near(id, place, pen_size) { return id }
   }
 
-  if @covers(lens, place, pen_size) { lens } else { none }
+  if @is_on_or_near(lens, place, pen_size) { lens } else { none }
 }
 
 fn Props.encloses(self, id: PropId, place: Vec2, pen_size: Vec2) -> Bool {
@@ -131,7 +133,7 @@ fn Props.encloses(self, id: PropId, place: Vec2, pen_size: Vec2) -> Bool {
 }
 
 // There's a little slack, for a finger.
-fn Props.covers(self, id: PropId, place: Vec2, pen_size: Vec2) -> Bool {
+fn Props.is_on_or_near(self, id: PropId, place: Vec2, pen_size: Vec2) -> Bool {
   @distance(id, place, pen_size) < @radius(id) + 1
 }
 
@@ -159,8 +161,8 @@ pub fn Props.send(edit self, id: PropId, goal: Vec2) {
   @all[id].goal = keep_inside(goal, vec2(1, 1))
 }
 
-// Makes a ring around a prop, to show that it has been picked.
-pub fn Props.tap(edit self, id: PropId) { @ripples.stir(u8(id), @all[id].place, @radius(id)) }
+// The ring spreads from the prop's rim, and shows that it has been picked.
+pub fn Props.make_ring(edit self, id: PropId) { @ripples.stir(u8(id), @all[id].place, @radius(id)) }
 
 // The lens is in the air, so it's quicker than a pad, and leaves no wake.
 pub fn Props.glide(edit self, seconds: F32) {

@@ -81,6 +81,6 @@ test "a grown pad is found out to its new rim" {
 test "the lens makes its own ring, even just after a pad that has grown as large as it" {
   var props = Props()
   for _ in 0..3 { props.grow(3) }
-  for id in [3, lens] { props.tap(id) }
+  for id in [3, lens] { props.make_ring(id) }
   expect props.ripples.rings.map(ring => ring.radius) == [8, 8]
 }

@@ -21,9 +21,6 @@ pub var companies: List<Company> = [:lone, :small_groups, :school]
 
 pub var world = World(@companies)
 
-// Each prop has one. They aren't in `world`, since a trial replaces that.
-var last_walks: [Walk?; props.lens + 1] = [none; props.lens + 1]
-
 // While there's a trial, its own world is run and shown in place of `world`.
 pub var trial: Trial? = none
 pub live is_locked = @trial is not none
@@ -40,21 +37,7 @@ pub fn set_company(pen: Size, company: Company) {
 
 pub fn toggle_trees() { @world.has_trees = not @world.has_trees }
 
-pub fn tap_prop(id: PropId) { @world.props.tap(id) }
-
-pub fn nudge_prop(id: PropId, arrow: Arrow) {
-  pen_size = screen.free_layout(switches.is_divided).pen_size()
-  walk = walks.step(@last_walks[id], @world.props.goal(id), pen_size, arrow)
-  @last_walks[id] = walk
-  send_prop(id, walk.end())
-}
-
-// Stops a gliding prop where it is. One that the arrows sent goes on, so that they can undo that.
-pub fn catch_prop(id: PropId) {
-  if @world.props.is_gliding(id) and @last_walks[id]?.end() != @world.props.goal(id) {
-    send_prop(id, @world.props.place(id))
-  }
-}
+pub fn make_ring(id: PropId) { @world.props.make_ring(id) }
 
 pub fn send_prop(id: PropId, goal: Vec2) {
   before = @world.props.goal(id)
