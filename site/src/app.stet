@@ -4,6 +4,8 @@ import gpu
 import widgets/tooltips
 import ./about { About }
 import ./commands
+import ./frames
+import ./free_play
 import ./hands
 import ./layout { Layout }
 import ./masthead { Masthead }
@@ -13,10 +15,10 @@ import ./outcome
 import ./rules/pond
 import ./scoreboard { Scoreboard }
 import ./screen
-import ./session
 import ./switches
 import ./toolbar { Toolbar }
 import ./trial
+import ./trials
 import ./wording
 import ./world
 
@@ -44,7 +46,7 @@ task find_gpu {
 task play {
   run while @has_gpu == true and screen.canvas is some(canvas)
 
-  await session.play(canvas)
+  await frames.play(canvas)
 }
 
 view Page() {
@@ -68,7 +70,7 @@ view Pond() {
       aria-label="A shallow pond with fish, lily pads, a lens and the drifting shade of trees"
       class.over-prop={hands.is_over_prop}
       class.dragging={hands.is_dragging}
-      class.locked={session.is_locked}
+      class.locked={trials.is_running}
       on.mount={screen.mount(element)}
       on.pointerdown={hands.press(event)}
       on.pointermove={hands.follow(event)}
@@ -102,7 +104,7 @@ view Signs(layout: Layout) {
     style.--top="{margin_percent(layout.top, @span.1)}%"
     style.--left="{margin_percent(layout.left, @span.0)}%"
   >
-    for k, company in session.companies key k { <span>{wording.name_of(company)}</span> }
+    for k, company in free_play.companies key k { <span>{wording.name_of(company)}</span> }
   </div>
 }
 

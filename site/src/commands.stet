@@ -1,10 +1,12 @@
 // What the buttons and the keys do.
 import widgets/shortcuts
+import ./free_play
 import ./hands
 import ./notes
-import ./session
-import ./setup { Setup }
+import ./screen
+import ./setup { Setup, Shape }
 import ./switches
+import ./trials
 
 pub table Command | label: Str    | keys: Str | tip: Str {
   pause           | "Pause"       | "p"       | "Pause the fish"
@@ -31,7 +33,7 @@ pub fn close_about() { @shows_about = false }
 
 // A trial locks all that could change its setup.
 pub fn is_locked(command: Command) -> Bool {
-  session.is_locked and command is not :pause | :fast | :trails | :notebook | :about
+  trials.is_running and command is not :pause | :fast | :trails | :notebook | :about
 }
 
 pub fn run(command: Command) {
@@ -39,12 +41,11 @@ pub fn run(command: Command) {
   match command {
     :pause => switches.toggle_pace(:paused)
     :fast => switches.toggle_pace(:fast)
-    :restart => session.restart()
-    :trees => session.toggle_trees()
+    :restart => free_play.restart()
+    :trees => free_play.toggle_trees()
     :trails => switches.toggle_long_exposure()
     :dividers => switches.toggle_dividers()
-    :trial if session.dividers_would_part_pads() => switches.lower_dividers_and_warn()
-    :trial => run_trial(session.current_setup())
+    :trial => run_trial()
     :notebook => notes.open()
     :about => @shows_about = true
     :next => hands.choose_next()
@@ -56,11 +57,28 @@ pub fn run(command: Command) {
   }
 }
 
-pub fn run_trial(setup: Setup) {
+// A trial has the dividers down, which changes the pens' shape. If that would part pads that the
+// viewer has gathered, this only lowers them, so that the pads can be arranged again.
+fn run_trial() {
+  (lifted, lowered) = (screen.free_layout(is_divided: false), screen.free_layout(is_divided: true))
+  if not switches.is_divided
+      and free_play.world.props.would_part(lifted.pen_size(), lowered.pen_size()) {
+    switches.lower_dividers_and_warn()
+  } else {
+    run_trial_of(free_play.world.setup(Shape {
+      width: lowered.pen_width,
+      height: lowered.pen_height,
+    }))
+  }
+}
+
+// The notebook's Run again comes straight here.
+pub fn run_trial_of(setup: Setup) {
   notes.close()
   close_about()
   hands.release_all()
-  session.start_trial(setup)
+  switches.lower_dividers()
+  trials.start(setup)
 }
 
 pub fn with_keys() -> List<shortcuts.Command<Command>> {

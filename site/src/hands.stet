@@ -1,11 +1,12 @@
 // Moving the props and growing the pads, by a mouse, by several fingers at once or by the keys.
 import shading { Vec2, vec2 }
 import ./clicks { Clicks, Touch }
+import ./free_play
 import ./grips { Grips, prop_at }
 import ./props { PadId, PropId }
 import ./screen
-import ./session
 import ./switches
+import ./trials
 import ./walks { Arrow, Walk }
 
 var grips = Grips()
@@ -29,33 +30,33 @@ pub fn focus_pond() { Window.focus("pond") }
 pub fn press(event: PointerEvent) {
   // The browser would do this for a mouse, but not for a finger that drags.
   focus_pond()
-  if event.button != 0 or session.is_locked { return }
+  if event.button != 0 or trials.is_running { return }
   touched = prop_under(event)
-  if touched is some(prop) { session.make_ring(prop) }
-  @grips.press(event.id, on_canvas(event), screen.layout, session.world.props)
+  if touched is some(prop) { free_play.make_ring(prop) }
+  @grips.press(event.id, on_canvas(event), screen.layout, free_play.world.props)
   @clicks.cancel(event.id)
   @has_moved_anything = true
   follow(event)
 
   // This comes after the grip, or a pad that shrinks from under the pointer would call the lens.
   pad = PadId.of(touched else return) else return
-  if @clicks.press(pad, touch_of(event)) { session.grow_pad(pad) }
+  if @clicks.press(pad, touch_of(event)) { free_play.grow_pad(pad) }
 }
 
 pub fn follow(event: PointerEvent) {
   @clicks.follow(touch_of(event))
   match @grips.follow(event.id, on_canvas(event), screen.layout) {
-    some(:pull(prop, goal)) => session.send_prop(prop, goal)
+    some(:pull(prop, goal)) => free_play.send_prop(prop, goal)
     some(:touch(prop)) => stop_gliding(prop)
-    none => @is_over_prop = not session.is_locked and prop_under(event) is not none
+    none => @is_over_prop = not trials.is_running and prop_under(event) is not none
   }
 }
 
 // A prop that the arrows sent glides on, so that the opposite arrows can still undo its steps.
 fn stop_gliding(prop: PropId) {
-  all = session.world.props
+  all = free_play.world.props
   is_sent_by_arrows = @last_walks[prop] is some(walk) and walk.leads_to(all.goal(prop))
-  if all.is_gliding(prop) and not is_sent_by_arrows { session.send_prop(prop, all.place(prop)) }
+  if all.is_gliding(prop) and not is_sent_by_arrows { free_play.send_prop(prop, all.place(prop)) }
 }
 
 pub fn release(event: PointerEvent) {
@@ -74,12 +75,12 @@ pub fn release_all() {
 
 pub fn choose_next() {
   @chosen = if @chosen == props.lens { 0 } else { @chosen + 1 }
-  session.make_ring(@chosen)
+  free_play.make_ring(@chosen)
 }
 
 // The lens keeps its size.
 pub fn grow_chosen() {
-  if PadId.of(@chosen) is some(pad) { session.grow_pad(pad) }
+  if PadId.of(@chosen) is some(pad) { free_play.grow_pad(pad) }
 }
 
 pub fn nudge(arrow: Arrow) {
@@ -87,13 +88,13 @@ pub fn nudge(arrow: Arrow) {
 
   // `screen.layout` won't do, since the dividers may have moved since the last frame.
   pen_size = screen.free_layout(switches.is_divided).pen_size()
-  walk = walks.step(@last_walks[@chosen], session.world.props.goal(@chosen), pen_size, arrow)
+  walk = walks.step(@last_walks[@chosen], free_play.world.props.goal(@chosen), pen_size, arrow)
   @last_walks[@chosen] = walk
-  session.send_prop(@chosen, walk.end())
+  free_play.send_prop(@chosen, walk.end())
 }
 
 fn prop_under(event: PointerEvent) -> PropId? {
-  prop_at(on_canvas(event), screen.layout, session.world.props)
+  prop_at(on_canvas(event), screen.layout, free_play.world.props)
 }
 
 // It has the event's own time, since a busy page can hear two presses late and all at once.

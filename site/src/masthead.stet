@@ -3,13 +3,13 @@
 import icons { Icon }
 import ./commands { Command }
 import ./outcome { round_count, steps_per_round }
-import ./session
 import ./toolbar { Tool }
+import ./trials
 
 pub view Masthead() {
   <div class="masthead">
-    <h1 class.sr-only={session.is_locked}>"The School Finds the Shade"</h1>
-    if session.trial is some(trial) {
+    <h1 class.sr-only={trials.is_running}>"The School Finds the Shade"</h1>
+    if trials.current is some(trial) {
       <TrialControls round={trial.round_number()} steps={trial.world.pond.steps}/>
     } else {
       <button
@@ -27,8 +27,8 @@ pub view Masthead() {
 
 // The round is shown where the trial's button was, so that a double click doesn't stop it.
 view TrialControls(round: Int, steps: Int) {
-  <button on.click={session.stop_trial()}><Icon name={icons.square}/>"Stop"</button>
-  <button disabled={session.skip_to_result.running} on.click={session.skip_to_result()}>
+  <button on.click={trials.stop()}><Icon name={icons.square}/>"Stop"</button>
+  <button disabled={trials.skip_to_result.running} on.click={trials.skip_to_result()}>
     <Icon name={icons.skip_forward}/>
     "Skip to the result"
   </button>

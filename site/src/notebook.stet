@@ -9,8 +9,8 @@ import ./ledger { percent_in_shade }
 import ./notes
 import ./outcome { Outcome, PenNumber, round_count }
 import ./props { Props }
-import ./session
 import ./setup { Setup }
+import ./trials
 import ./wording
 
 pub view Notebook() {
@@ -54,7 +54,7 @@ view EntryCard(entry: Entry) {
       </p>
     </div>
     <div class="actions">
-      <button disabled={session.is_locked} on.click={commands.run_trial(entry.outcome.setup)}>
+      <button disabled={trials.is_running} on.click={commands.run_trial_of(entry.outcome.setup)}>
         <Icon name={icons.repeat}/>
         "Run again"
       </button>

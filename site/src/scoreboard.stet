@@ -1,7 +1,9 @@
 // The scores along the bottom of the page, one for each pen.
+import ./free_play
 import ./ledger { Account, Percent, most_entries, percent_in_shade }
 import ./rules/pen { Company }
 import ./session
+import ./trials
 import ./wording
 
 pub view Scoreboard() {
@@ -25,9 +27,9 @@ view Score(number: Size, account: Account, floor: Percent) {
   <section class="score">
     <select
       aria-label="Fish in pen {number + 1}"
-      value={session.companies[number]}
-      disabled={session.is_locked}
-      on.change={session.set_company(number, value)}
+      value={free_play.companies[number]}
+      disabled={trials.is_running}
+      on.change={free_play.set_company(number, value)}
     >
       for company in Company.all {
         <option value={company.name}>{wording.name_of(company)}</option>

@@ -1,7 +1,7 @@
 // The buttons along the top of the page.
 import icons { Icon }
 import ./commands { Command }
-import ./session
+import ./free_play
 import ./switches
 
 pub view Toolbar() {
@@ -9,7 +9,7 @@ pub view Toolbar() {
     <Tool command={:pause} is_on={switches.pace == :paused}><Icon name={icons.pause}/></Tool>
     <Tool command={:fast} is_on={switches.pace == :fast}><Icon name={icons.fast_forward}/></Tool>
     <Tool command={:restart}><Icon name={icons.rotate_ccw}/></Tool>
-    <Tool command={:trees} is_on={session.world.has_trees}><Icon name={icons.trees}/></Tool>
+    <Tool command={:trees} is_on={free_play.world.has_trees}><Icon name={icons.trees}/></Tool>
     <Tool command={:trails} is_on={switches.is_long_exposure}><Icon name={icons.route}/></Tool>
     <Tool command={:about}><Icon name={icons.info}/></Tool>
     <button

@@ -1,4 +1,3 @@
-// A trial on the page, from its start to its entry in the notebook.
 import shading { direction, floor }
 import test_tabs { css, wait }
 import ./layout { Layout }
