@@ -93,16 +93,25 @@ pub fn press(key: KeyEvent) {
   // Holding a key down keeps a prop moving, and does anything else just once.
   claim before run(command) { not key.repeat or command is :left | :right | :up | :down }
 
-  // The page's only fields are the pens' menus, and no key gets here from one that's open.
-  is_in_menu = key.in_text_field
-  if is_in_menu and key.key.starts_with("Arrow") { return }
+  // The page's only fields are the pens' menus.
+  found = if key.in_text_field { press_in_menu(key) } else { @listener.press(key, with_keys()) }
+  pressed = found else return
+  if not key.repeat or pressed is :left | :right | :up | :down { run(pressed) }
+}
 
-  // With Shift a key runs no command, but a menu would still take it for a name's first letter.
-  if is_in_menu and Command.all.any(command => shortcuts.keys_of(key) == "shift+{command.keys}") {
+// Finds the command for a key that's pressed in a pen's closed menu. No key gets here from one
+// that's open. The menu keeps the arrows until N takes them back, and the page has its other keys.
+fn press_in_menu(key: KeyEvent) -> Command? {
+  if key.key.starts_with("Arrow") { return none }
+
+  // With Shift a key runs no command, but the menu would still take it for a name's first letter.
+  if Command.all.any(command => shortcuts.keys_of(key) == "shift+{command.keys}") {
     key.prevent_default()
   }
 
-  pressed = @listener.press(KeyEvent { ..key, in_text_field: false }, with_keys()) else return
-  if is_in_menu and pressed == :next { hands.focus_pond() }
-  if not key.repeat or pressed is :left | :right | :up | :down { run(pressed) }
+  // The listener ignores letters in a field, where someone may be typing. It counts a menu as one,
+  // so it's told that this key is outside any. It then keeps a command's key from the menu too.
+  pressed = try @listener.press(KeyEvent { ..key, in_text_field: false }, with_keys())
+  if pressed == :next { hands.focus_pond() }
+  pressed
 }
