@@ -4,7 +4,7 @@ import ./free_play
 import ./hands
 import ./notes
 import ./screen
-import ./setup { Setup, Shape }
+import ./setup { Setup }
 import ./switches
 import ./trials
 
@@ -65,10 +65,7 @@ fn run_trial() {
       and free_play.world.props.would_part(lifted.pen_size(), lowered.pen_size()) {
     switches.lower_dividers_and_warn()
   } else {
-    run_trial_of(free_play.world.setup(Shape {
-      width: lowered.pen_width,
-      height: lowered.pen_height,
-    }))
+    run_trial_of(free_play.world.setup(lowered.pen_shape()))
   }
 }
 

@@ -97,9 +97,16 @@ pub fn Layout.place_in(self, pen: Size, point: Vec2) -> Vec2 {
 // The width of a pixel, in the world's units.
 pub fn Layout.pixel_size(self) -> F32 { sqrt(pen_area / F32(@pen_width * @pen_height)) }
 
-pub fn Layout.pen_size(self) -> PenSize {
-  @shape?.pen_size() else (vec2(F32(@pen_width), F32(@pen_height)) * @pixel_size())
-}
+// In the world's units. A trial and free play each have a formula, and the two round differently:
+// in a window of 1280 by 800, their heights are 94.26406 and 94.26407. Counts can turn on that bit,
+// so don't merge them. A saved entry needs the first to run again to its counts, and the second
+// sets free play's counts and the arrows' steps.
+pub fn Layout.pen_size(self) -> PenSize { @shape?.trial_pen_size() else @free_pen_size() }
+
+fn Layout.free_pen_size(self) -> PenSize { vec2(F32(@pen_width), F32(@pen_height)) * @pixel_size() }
+
+// The shape that a trial takes from free play's pens.
+pub fn Layout.pen_shape(self) -> Shape { Shape { width: @pen_width, height: @pen_height } }
 
 // Shows one pen.
 pub fn Layout.camera(self) -> Camera2d { Camera2d { top_left: Vec2.zero(), size: @pen_size() } }

@@ -33,8 +33,16 @@ test "in the window where it began, a trial's pens are free play's" (
   height: Extent,
 ) {
   free = Layout(width, height, 3)
-  kept = Layout.keeping(Shape { width: free.pen_width, height: free.pen_height }, width, height)
+  kept = Layout.keeping(free.pen_shape(), width, height)
   expect Layout { ..kept, shape: none, left: 0, top: 0 } == free and kept.left + kept.top <= 1
+}
+
+// This is the canvas of a window of 1280 by 800.
+test "a trial's pens and free play's differ in their size's last bit" {
+  free = Layout(1280, 622, 3)
+  kept = Layout.keeping(free.pen_shape(), 1280, 622)
+  expect free.pen_size().y == 94.26407 and kept.pen_size().y == 94.26406
+  expect free.pen_size() != kept.pen_size()
 }
 
 test "in any window, a trial's pens are in view and have their shape to a pixel" (
@@ -43,7 +51,7 @@ test "in any window, a trial's pens are in view and have their shape to a pixel"
   height: Extent,
 ) {
   kept = Layout.keeping(shape, width, height)
-  expect kept.pen_size() == shape.pen_size()
+  expect kept.pen_size() == shape.trial_pen_size()
   skew = kept.pen_width * shape.height - kept.pen_height * shape.width
   expect skew.abs() <= max(shape.width, shape.height)
 

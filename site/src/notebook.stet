@@ -75,7 +75,7 @@ view EntryCard(entry: Entry) {
 
 // One pen from above, in the shape that it had.
 view SetupMap(setup: Setup) {
-  live size = setup.shape.pen_size()
+  live size = setup.shape.trial_pen_size()
 
   <svg
     class="map"

@@ -17,7 +17,8 @@ pub type Side = Int where 1 <= it <= 16384
 pub data Shape { width: Side, height: Side }
 
 // This goes by the ratio alone, so that a shape has the same size at any scale, to the last bit.
-pub fn Shape.pen_size(self) -> PenSize {
+// Free play has another formula, and `Layout.pen_size` says why neither can replace the other.
+pub fn Shape.trial_pen_size(self) -> PenSize {
   ratio = F32(@width) / F32(@height)
   vec2(sqrt(pen_area * ratio), sqrt(pen_area / ratio))
 }

@@ -51,7 +51,7 @@ test "pens with the same fish have the same counts, and win nothing" {
 
 // The light at a step of a trial, worked out from its setup with no World.
 fn light_of(setup: Setup, step: Int) -> Light {
-  (size, time) = (setup.shape.pen_size(), F32(step) / 30)
+  (size, time) = (setup.shape.trial_pen_size(), F32(step) / 30)
   var radii: [F32; 5] = [5.6, 3.8, 4.6, 3.2, 8]
   for pad, percent in setup.pad_sizes { radii[pad] *= F32(percent / 50) / 2 }
   discs = List.filled_by(5, k => Disc { center: setup.places[k] * size, radius: radii[k] })
@@ -72,7 +72,7 @@ test "a trial has the counts of five plain runs of 900 steps, in its setup's lig
   rounds = outcome_for(setup).rounds
   expect rounds.size == 5
   for number, round in rounds {
-    var pond = Pond(setup.companies, setup.shape.pen_size(), number * 900 + 1)
+    var pond = Pond(setup.companies, setup.shape.trial_pen_size(), number * 900 + 1)
     for step in 0..900 { pond.step(light_of(setup, number * 900 + step)) }
     expect round.pens == [pond.score(0), pond.score(1), pond.score(2)]
   }

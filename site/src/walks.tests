@@ -22,7 +22,7 @@ test "whatever came before, a press moves a prop three units, and its opposite u
     match move {
       :drag(x, y) => walker.props.send(0, vec2(F32(x), F32(y)) / 255)
       :reshape(is_tall) =>
-        size = Shape { width: if is_tall { 420 } else { 1280 }, height: 622 }.pen_size()
+        size = Shape { width: if is_tall { 420 } else { 1280 }, height: 622 }.trial_pen_size()
       :press(arrow) => {
         (way, opposite) = match arrow {
           :left => (vec2(-3, 0), Arrow.right)

@@ -48,7 +48,7 @@ pub fn World.from_setup(setup: Setup, age: Int) -> World {
   claim result.props.pad_sizes == setup.pad_sizes
 
   var world = World {
-    pond: Pond([], setup.shape.pen_size(), 0),
+    pond: Pond([], setup.shape.trial_pen_size(), 0),
     ledger: Ledger(0),
     trails: [],
     props: Props.resting_at(setup.places, setup.pad_sizes),
