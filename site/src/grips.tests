@@ -28,7 +28,7 @@ test "a prop is held by the spot where it was taken, however the pens are rearra
 ) {
   // This is in the world's units, and is inside even the smallest pad.
   reach = direction(F32(start.y)) * 3
-  var grips = Grips(), layout = start.layout(), pen = Int(start.x) % layout.pen_count
+  var grips = Grips(), layout = start.layout(), pen = Int(start.x) % layout.view_count
   taken_at = pixel_of(Props().place(prop), pen, layout) - reach / layout.pixel_size()
   grips.press(1, taken_at / start.pixels(), layout, Props())
 

@@ -129,7 +129,7 @@ test "a pad that's grown in one pen is as large in all three, and shelters the s
   wait(100ms)
   for _ in 0..3 { double_click(tab, in_pen(1, large_pad)) }
   for pen in 0..3 {
-    expect sizes_shown(tab, pen_count: 3, pen: pen) == [250, 100, 100, 100]
+    expect sizes_shown(tab, view_count: 3, pen: pen) == [250, 100, 100, 100]
   }
 
   wait(2s)
@@ -237,7 +237,7 @@ test "a trial locks the pads' sizes, and running it again after a reload brings 
   tab.click("Run a trial")
   tab.press("g")
   double_click(tab, in_pen(0, large_pad))
-  expect sizes_shown(tab, pen_count: 3) == [200, 100, 100, 100]
+  expect sizes_shown(tab, view_count: 3) == [200, 100, 100, 100]
   skip_to_result(tab)
   plain = usual_setup(companies: [:lone, :small_groups, :lone])
   counts = totals_for(Setup { ..plain, pad_sizes: [200, 100, 100, 100] })
@@ -249,5 +249,5 @@ test "a trial locks the pads' sizes, and running it again after a reload brings 
   skip_to_result(tab)
   expect counts_of_trial(tab, 2) == counts
   tab.click("Back to the pond")
-  expect sizes_shown(tab, pen_count: 3) == [200, 100, 100, 100]
+  expect sizes_shown(tab, view_count: 3) == [200, 100, 100, 100]
 }

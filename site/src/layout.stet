@@ -3,14 +3,15 @@
 import graphics { Extent }
 import shading { Camera2d, Vec2, sqrt, vec2 }
 import ./rules/pond { PenSize }
-import ./setup { Shape, pen_area }
+import ./setup { Shape, pen_area, pen_count }
 
-pub type PenCount = Int where 1 <= it <= 3
+// The canvas has a view of each pen while the dividers are down, and one of them all otherwise.
+pub type ViewCount = Int where 1 <= it <= pen_count
 
 // The lengths are in pixels. `gap` is the thickness of a divider. In a trial the pens have a
 // `shape` to keep, which may leave a margin at the `left` and the `top`.
 pub data Layout {
-  pen_count: PenCount,
+  view_count: ViewCount,
   is_stacked: Bool,
   pen_width: Extent,
   pen_height: Extent,
@@ -21,24 +22,24 @@ pub data Layout {
 }
 
 // Every pen gets the same whole number of pixels, so a pixel or two may be left at the far edge.
-pub fn Layout.new(width: Extent, height: Extent, pen_count: PenCount) -> Layout {
-  claim result.pen_count == pen_count
+pub fn Layout.new(width: Extent, height: Extent, view_count: ViewCount) -> Layout {
+  claim result.view_count == view_count
 
   gap = max(width, height) / 120
-  share = max((max(width, height) - gap * (pen_count - 1)) / pen_count, 1)
+  share = max((max(width, height) - gap * (view_count - 1)) / view_count, 1)
   if height > width {
-    Layout { pen_count, is_stacked: true, pen_width: width, pen_height: share, gap }
+    Layout { view_count, is_stacked: true, pen_width: width, pen_height: share, gap }
   } else {
-    Layout { pen_count, is_stacked: false, pen_width: share, pen_height: height, gap }
+    Layout { view_count, is_stacked: false, pen_width: share, pen_height: height, gap }
   }
 }
 
-// Three pens of a given shape, in the middle of the canvas. They're side by side or stacked,
+// Pens of a given shape, in the middle of the canvas. They're side by side or stacked,
 // whichever makes them larger.
 pub fn Layout.keeping(shape: Shape, width: Extent, height: Extent) -> Layout {
-  usual = Layout(width, height, 3)
+  usual = Layout(width, height, pen_count)
   var best = usual.shrunk_to(shape)
-  share = (min(width, height) - usual.gap * 2) / 3
+  share = (min(width, height) - usual.gap * (pen_count - 1)) / pen_count
   if share >= 1 {
     (pen_width, pen_height) = if usual.is_stacked { (share, height) } else { (width, share) }
     crosswise = Layout { ..usual, is_stacked: not usual.is_stacked, pen_width, pen_height }
@@ -64,7 +65,7 @@ fn Layout.shrunk_to(self, shape: Shape) -> Layout {
 
 // The width and the height of all the pens together, with their dividers.
 pub fn Layout.span(self) -> (Size, Size) {
-  (left, top) = @corner(@pen_count - 1)
+  (left, top) = @corner(@view_count - 1)
   (left - @left + @pen_width, top - @top + @pen_height)
 }
 
@@ -78,19 +79,19 @@ pub fn Layout.corner(self, pen: Size) -> (Size, Size) {
 }
 
 // With the dividers lifted there's one view, and the fish of all the pens show in its water.
-pub fn Layout.shows(self, pen: Size, view: Size) -> Bool { @pen_count == 1 or pen == view }
+pub fn Layout.shows(self, pen: Size, view: Size) -> Bool { @view_count == 1 or pen == view }
 
 // The pen that's nearest to a point, which runs from (0, 0) to (1, 1) across the canvas. This and
 // `place_in` are for free play, where the pens fill it.
 pub fn Layout.pen_at(self, point: Vec2) -> Size {
   along = if @is_stacked { point.y } else { point.x }
-  (along * F32(@pen_count)).to_int_clamped(0, @pen_count - 1)
+  (along * F32(@view_count)).to_int_clamped(0, @view_count - 1)
 }
 
 // The same point, measured from (0, 0) to (1, 1) across one pen.
 pub fn Layout.place_in(self, pen: Size, point: Vec2) -> Vec2 {
   pixels = vec2(F32(@pen_width), F32(@pen_height))
-  ((left, top), (last_left, last_top)) = (@corner(pen), @corner(@pen_count - 1))
+  ((left, top), (last_left, last_top)) = (@corner(pen), @corner(@view_count - 1))
   (point * (vec2(F32(last_left), F32(last_top)) + pixels) - vec2(F32(left), F32(top))) / pixels
 }
 

@@ -9,7 +9,7 @@ test "they're stacked in a tall window" {
   expect (layout.pen_width, layout.pen_height, layout.corner(1)) == (400, 416, (0, 423))
 }
 
-test "a pen has the same area in any window" (width: Extent, height: Extent, count: PenCount) {
+test "a pen has the same area in any window" (width: Extent, height: Extent, count: ViewCount) {
   size = Layout(width, height, count).pen_size()
   expect (size.x * size.y - pen_area).abs() < 1
 }

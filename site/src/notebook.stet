@@ -9,7 +9,7 @@ import ./ledger { percent_in_shade }
 import ./notes
 import ./outcome { Outcome, PenNumber, round_count }
 import ./props { Props }
-import ./setup { Setup }
+import ./setup { Setup, pen_count }
 import ./trials
 import ./wording
 
@@ -128,7 +128,7 @@ view Results(entry: Entry) {
     ),
     data_table.column("wins", "Rounds won", sortable: false, numeric: true, cell_class: "wins"),
   ]
-  live rows = List.filled_by(3, pen => row_of(entry.outcome, pen))
+  live rows = List.filled_by(pen_count, pen => row_of(entry.outcome, pen))
   live table = data_table.table(@rows, row => "{row.pen}", @columns)
 
   <data_table.Table table={@table} label="The pens of trial {entry.number}" class="results">

@@ -2,21 +2,22 @@
 import json { Json }
 import ./ledger { probe_count, steps_per_entry }
 import ./rules/fish { Tally }
-import ./setup { Setup }
+import ./setup { Setup, pen_count }
 
 pub const round_count = 5
 pub const steps_per_round = 900
 
-pub type PenNumber = Int where 0 <= it < 3
+pub type PenNumber = Int where 0 <= it < pen_count
 
 // The counts of each pen, and of the floor's probes.
-pub data Round { pens: [Tally; 3], floor: Tally }
+pub data Round { pens: [Tally; pen_count], floor: Tally }
 
 // Whether it has one count for each of a setup's fish at each of a round's steps.
 pub fn Round.is_whole(self, setup: Setup) -> Bool {
-  has_counts(@floor, probe_count * steps_per_round / steps_per_entry) and every pen in 0..3 {
-    has_counts(@pens[pen], setup.companies[pen].fish_count() * steps_per_round)
-  }
+  has_counts(@floor, probe_count * steps_per_round / steps_per_entry)
+    and every pen in 0..pen_count {
+      has_counts(@pens[pen], setup.companies[pen].fish_count() * steps_per_round)
+    }
 }
 
 fn has_counts(tally: Tally, count: Size) -> Bool {

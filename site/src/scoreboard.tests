@@ -41,7 +41,7 @@ test "the scores carry on as the dividers are lowered and lifted" {
   var twin = twin_of(tab, frames: 21)
   tab.click("Lower the dividers")
   wait(2s)
-  catch_up(edit twin, tab, 20, pen_count: 3)
+  catch_up(edit twin, tab, 20, view_count: 3)
   tab.click("Lift the dividers")
   wait(2s)
   catch_up(edit twin, tab, 20)

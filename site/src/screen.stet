@@ -2,7 +2,7 @@
 import browser
 import graphics { Extent }
 import ./layout { Layout }
-import ./setup { Shape }
+import ./setup { Shape, pen_count }
 
 pub var canvas: HTMLCanvasElement? = none
 
@@ -14,7 +14,7 @@ pub fn mount(element: HTMLCanvasElement) { @canvas = element }
 // The layout that free play would have in the window as it is now.
 pub fn free_layout(is_divided: Bool) -> Layout {
   (width, height) = measure()
-  Layout(width, height, if is_divided { 3 } else { 1 })
+  Layout(width, height, if is_divided { pen_count } else { 1 })
 }
 
 pub fn lay_out_free_play(is_divided: Bool) { @layout = free_layout(is_divided) }

@@ -5,6 +5,10 @@ import ./rules/light { pad_count }
 import ./rules/pen { Company }
 import ./rules/pond { PenSize }
 
+// It's the same with the dividers lifted, when the pens share one view. A saved entry has this
+// many, and scoreboard.css has a column for each.
+pub const pen_count = 3
+
 // A pen has this area in the world's units whatever its shape, so that the fish are equally crowded
 // in any window.
 pub const pen_area: F32 = 6000
@@ -25,7 +29,7 @@ pub fn Shape.trial_pen_size(self) -> PenSize {
 
 // One that was saved before pads could grow has no `pad_sizes`, and gets the default.
 pub data Setup {
-  companies: [Company; 3],
+  companies: [Company; pen_count],
   places: Places,
   pad_sizes: PadSizes = [100; pad_count],
   has_trees: Bool,

@@ -1,7 +1,7 @@
 // A trial that's under way. Its world is its own, and nothing but a step can change it.
 import ./outcome { Outcome, Round, round_count, steps_per_round }
 import ./pacing { Pace, Pacer }
-import ./setup { Setup }
+import ./setup { Setup, pen_count }
 import ./world { World }
 
 // `world` has the round that's being run, and `earlier` the counts of those before it.
@@ -12,7 +12,7 @@ pub type Trial {
   pacer: Pacer = Pacer(),
 }
   claim @earlier.size < round_count and 1 <= @world.pond.steps <= steps_per_round
-  claim @world.pond.pens.size == 3
+  claim @world.pond.pens.size == pen_count
   claim every number, pen in @world.pond.pens { pen.company == @setup.companies[number] }
   claim @world.props.pad_sizes == @setup.pad_sizes
   claim every round in @earlier { round.is_whole(@setup) }
@@ -36,8 +36,8 @@ fn stepped(take world: World) -> World? {
 spec fn has_counts_of(round: Round, last: World?) -> Bool {
   world = last else return false
   round.floor == world.ledger.floor
-    and world.ledger.pens.size == 3
-    and every pen in 0..3 { round.pens[pen] == world.ledger.pens[pen].total }
+    and world.ledger.pens.size == pen_count
+    and every pen in 0..pen_count { round.pens[pen] == world.ledger.pens[pen].total }
 }
 
 pub fn Trial.new(setup: Setup) -> Trial {
@@ -84,7 +84,7 @@ fn Trial.step(edit self) {
 }
 
 fn counts_of(world: World, setup: Setup) -> Round {
-  proved require world.pond.steps == steps_per_round and world.pond.pens.size == 3
+  proved require world.pond.steps == steps_per_round and world.pond.pens.size == pen_count
   proved require every number, pen in world.pond.pens { pen.company == setup.companies[number] }
   claim result.is_whole(setup)
 

@@ -184,7 +184,7 @@ test "Run again replaces the visitor's arrangement, even if it's stopped at once
   tab.click("Run again")
   tab.click("Stop")
   expect tab.attribute("Trees", "aria-pressed") == "true"
-  expect sizes_shown(tab, pen_count: 3) == [100, 100, 100, 100]
+  expect sizes_shown(tab, view_count: 3) == [100, 100, 100, 100]
 
   run_trial(tab)
   expect trials_on(tab) == [2, 1] and newest_setup(tab) == usual_setup()

@@ -2,7 +2,7 @@
 import shading { Vec2, direction, floor }
 import test_tabs { BrowserTab, TestColor, becomes_true, css, in_row, open_blank_tab, wait }
 import ./book { Book }
-import ./layout { Layout, PenCount }
+import ./layout { Layout, ViewCount }
 import ./props { PadId, Props }
 import ./rules/fish { Tally }
 import ./rules/light { pad_count }
@@ -105,8 +105,8 @@ pub fn press_keys(tab: BrowserTab, keys: Str) {
 
 // This goes by the canvas's own pixels, as the page does, since its box can end in a fraction of
 // one. In a pen that's a pixel smaller, the fish soon take other paths.
-pub fn layout_of(tab: BrowserTab, pen_count: PenCount) -> Layout {
-  Layout(canvas_pixels(tab, "width"), canvas_pixels(tab, "height"), pen_count)
+pub fn layout_of(tab: BrowserTab, view_count: ViewCount) -> Layout {
+  Layout(canvas_pixels(tab, "width"), canvas_pixels(tab, "height"), view_count)
 }
 
 pub fn canvas_pixels(tab: BrowserTab, side: Str) -> Int {
@@ -121,8 +121,8 @@ pub fn twin_of(tab: BrowserTab, frames: Int = 2) -> World {
 }
 
 // Runs a twin for the frames that the page has just run. The two then agree to the last bit.
-pub fn catch_up(edit twin: World, tab: BrowserTab, frames: Int, pen_count: PenCount = 1) {
-  twin.resize(layout_of(tab, pen_count).pen_size())
+pub fn catch_up(edit twin: World, tab: BrowserTab, frames: Int, view_count: ViewCount = 1) {
+  twin.resize(layout_of(tab, view_count).pen_size())
   for _ in 0..frames { twin.advance(1 / F32(frame_rate)) }
 }
 
@@ -265,9 +265,9 @@ pub fn size_shown(tab: BrowserTab, layout: Layout, pen: Size, pad: PadId, place:
 }
 
 // The same for all four, at the next frame, if none has been moved.
-pub fn sizes_shown(tab: BrowserTab, pen_count: PenCount = 1, pen: Size = 0) -> List<Int> {
+pub fn sizes_shown(tab: BrowserTab, view_count: ViewCount = 1, pen: Size = 0) -> List<Int> {
   look(tab)
-  layout = layout_of(tab, pen_count)
+  layout = layout_of(tab, view_count)
   List.filled_by(pad_count, pad => {
     size_shown(tab, layout, pen, pad, Props().place(pad)) else panic("pad {pad} isn't there")
   })

@@ -8,7 +8,7 @@ import ./rules/light { Light, pad_count }
 import ./rules/pen { Company }
 import ./rules/pond { PenSize, Pond }
 import ./rules/sky
-import ./setup { Setup, Shape }
+import ./setup { Setup, Shape, pen_count }
 import ./trails { Trails }
 
 // `leafiness` follows `has_trees`, so that their shade fades in and out. `age` counts the steps
@@ -43,7 +43,7 @@ pub fn World.new(companies: [Company]) -> World {
 
 // A world that has just been restarted at this age, and owes nothing to earlier play.
 pub fn World.from_setup(setup: Setup, age: Int) -> World {
-  claim result.pond.steps == 1 and result.pond.pens.size == 3
+  claim result.pond.steps == 1 and result.pond.pens.size == pen_count
   claim every number, pen in result.pond.pens { pen.company == setup.companies[number] }
   claim result.props.pad_sizes == setup.pad_sizes
 
@@ -63,7 +63,7 @@ pub fn World.from_setup(setup: Setup, age: Int) -> World {
 
 // What the viewer has arranged, as it will be once the props and the shade have settled.
 pub fn World.setup(self, shape: Shape) -> Setup {
-  require @pond.pens.size == 3
+  require @pond.pens.size == pen_count
   claim result.pad_sizes == @props.pad_sizes
 
   companies = [@pond.pens[0].company, @pond.pens[1].company, @pond.pens[2].company]

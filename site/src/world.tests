@@ -1,6 +1,6 @@
 import graphics { Extent }
 import shading { Vec2 }
-import ./layout { Layout, PenCount }
+import ./layout { Layout, ViewCount }
 import ./ledger { percent_in_shade }
 import ./props { PadId, PropId }
 import ./rules/fish { Fish, Tally }
@@ -201,7 +201,7 @@ test "with the trees off, a pad at 250% is large enough for the school, and one 
   expect if is_grown { floor == 12 and school > 55 } else { floor == 4 and school < 35 }
 }
 
-// Each run lasts for two of the boughs' rounds. One run says little, least of all for the school.
+// Each run lasts for two of the boughs' cycles. One run says little, least of all for the school.
 test "the shares of shade are those that README.md gives, on average over eight runs" {
   set_time_limit(15m)
   companies = [Company.lone, :small_groups, :shoals, :school]
@@ -222,10 +222,10 @@ test "the shares of shade are those that README.md gives, on average over eight 
 test "the pond runs and keeps its scores in a window of any shape" (
   width: Extent,
   height: Extent,
-  pen_count: PenCount,
+  view_count: ViewCount,
 ) {
   var world = World([:small_groups, :shoals])
-  world.resize(Layout(width, height, pen_count).pen_size())
+  world.resize(Layout(width, height, view_count).pen_size())
   for _ in 0..14 { world.step() }
   for number, pen in world.pond.pens {
     expect pen.fish.all(one => (one.pose.heading.length() - 1).abs() < 0.001)

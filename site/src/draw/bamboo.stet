@@ -9,7 +9,7 @@ const overhang: F32 = 1.3
 
 pub fn poles(layout: Layout) -> List<Quad> {
   (width, height, gap) = (F32(layout.pen_width), F32(layout.pen_height), F32(layout.gap))
-  List.filled_by(layout.pen_count - 1, k => {
+  List.filled_by(layout.view_count - 1, k => {
     (left, top) = layout.corner(k + 1)
     if layout.is_stacked {
       Quad {

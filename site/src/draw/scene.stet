@@ -34,7 +34,7 @@ pub fn Scene.draw(self, canvas: HTMLCanvasElement, world: World) {
   })
 
   var views = List<Texture>()
-  for view in 0..@layout.pen_count {
+  for view in 0..@layout.view_count {
     views.push(
       @render(edit frame, (edit pass) => underwater.draw(self, edit pass, view, floor, world))
     )

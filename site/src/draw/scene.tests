@@ -25,7 +25,7 @@ test "every pen shows the light that the fish feel, the same to the pixel" {
   var twin = twin_of(tab, frames: 1)
   tab.click("Lower the dividers")
   wait(100ms)
-  catch_up(edit twin, tab, 1, pen_count: 3)
+  catch_up(edit twin, tab, 1, view_count: 3)
 
   // The keys move a prop by an exact amount, so the twin can follow.
   for (prop, key, stride) in [(props.lens, "down", vec2(0, 3)), (0, "left", vec2(-3, 0))] {
@@ -40,7 +40,7 @@ test "every pen shows the light that the fish feel, the same to the pixel" {
   // By now the ripples have died away.
   wait(4s)
   look(tab)
-  catch_up(edit twin, tab, 41, pen_count: 3)
+  catch_up(edit twin, tab, 41, view_count: 3)
   expect scores_on(tab) == twin.ledger.pens.map(account => account.total)
 
   layout = layout_of(tab, 3)

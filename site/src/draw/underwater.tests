@@ -32,7 +32,7 @@ test "each pen shows its own trails and no others, until the dividers are lifted
   tab.click("Long trails")
   wait(4s)
   look(tab)
-  catch_up(edit twin, tab, 41, pen_count: 3)
+  catch_up(edit twin, tab, 41, view_count: 3)
 
   // A trail is two pixels wide, so a few samples miss it at its ends and its sharpest bends.
   layout = layout_of(tab, 3)
@@ -101,7 +101,7 @@ test "every lone fish in deep shade is far brighter than a trail" {
   tab.click("Lower the dividers")
   wait(20s)
   look(tab)
-  catch_up(edit twin, tab, 201, pen_count: 3)
+  catch_up(edit twin, tab, 201, view_count: 3)
 
   shaded = minnows.of_pen(twin, 0, twin.lag())
     .filter(fish => { fish.warmth == 0 and is_in_view(twin, fish.center) })

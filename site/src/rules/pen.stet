@@ -7,8 +7,8 @@ import ./steering
 
 type Count = Int where 1 <= it <= 1000
 
-// A fish only heeds its own group. So a pen of lone fish or small groups runs many trials at once,
-// and its score isn't just one fish's luck.
+// A fish only heeds its own group. So a pen can hold many lone fish or small groups at once, and
+// its score isn't just one fish's luck.
 pub table Company | group_size: Count | group_count: Count {
   lone            | 1                 | 24
   small_groups    | 4                 | 9
