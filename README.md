@@ -1,119 +1,130 @@
 # The School Finds the Shade
-A shallow pond in the browser, drawn by WebGPU. Its fish can't tell which way the shade is. Each feels only how bright its own spot is, swims faster in the sun, and stays near its companions. That's enough: when one flank of a school slows down, the rest turn back for it, and the whole school swings toward cover. Fish are orange while they're exposed and blue while they're shaded, so you can watch it happen.
+This is a shallow pond in the browser, drawn by WebGPU. It shows how fish that can't tell which way the shade is still find it together. Each feels only how bright its own spot is, swims faster in the sun, and stays near its companions. When one flank of a school slows down, the rest turn back for it, and the whole school swings toward cover.
 
-- **Drag the lens or the lily pads,** with as many fingers as you like. A press on open water calls the lens. It burns through the trees' drifting shade, but not through a pad.
-- **Double-click or double-tap a pad to grow it,** and find out how large a pad the school needs.
-- **Lower the dividers** to see lone fish, groups of 4 and a school of 500 in pens of their own, under the same light. Each has a score and a graph, and you can choose what swims in each pen.
-- **Turn on long trails** to see the last half minute of their fortunes.
-- **Run a trial** to settle who finds shade best. It always has the same five rounds, so two arrangements can be compared in the **notebook**, which can also run one again.
-- You can also pause, run fast, restart, or take the trees away. About explains it, and lists the keys.
+You move a lens of sunlight and four lily pads, which are together called the props. Lowering the dividers shows lone fish, small groups and a school in pens of their own, and a trial measures which finds shade best. The About button lists the keys.
 
-Left alone, about a quarter of the floor is shaded. Lone fish spend about 45% of their time in shade, groups of 4 about 60%, and shoals of 25 and the school about 75%. Those are averages, and in one run of a few minutes the school can be off by 10 points or more. In two minutes of free play with the trees off and the dividers down, the school spends under 35% of its time in shade, and usually over 55% once the large pad is at 250%. A trial's short rounds can give less.
+## Running it
 
-    stet run      # builds it, and serves it at http://127.0.0.1:8080
+    stet run      # builds the page, and serves it at http://127.0.0.1:8080
     stet prove    # proves the claims
     stet test     # runs the tests, which takes about ten minutes and needs Chromium
 
+### An example: does a larger pad help the school?
+1. Start `stet run`, and open its address in Chromium, with an empty notebook. Make the inside of the window 1280 by 800 pixels, at one screen pixel to each, since another size gives other counts.
+2. Press S to take the trees away. Click **Run a trial**, and then **Skip to the result**. After some seconds the notebook opens on trial 1.
+3. Click **Back to the pond**. Press N to choose the large pad, and G twice to double its width.
+4. Click **Run a trial** and **Skip to the result** again. The notebook now shows these shaded counts and shares.
+
+| | Lone fish | Groups of 4 | School of 500 |
+|-|-|-|-|
+| Trial 2 | 22,583 (21%) | 47,010 (29%) | 1,081,564 (48%) |
+| Trial 1 | 17,742 (16%) | 37,420 (23%) | 401,394 (18%) |
+
+The larger pad gains the school 30 points, and the others only 5 or 6.
+
 ## Its rules
+Under each subject, the rules in the list are proved for every input. **Those in the paragraphs aren't proved, and are at most tested.**
+
+### The fish and the light
+It's proved that:
+- Light never sets a heading. A fish's next heading depends only on where its group's fish are, which way they face, their numbers, the pen's size and the step's number.
+- A fish swims along its heading, and a wall only holds it back. Each whole percent more of light makes it faster, and no shade stops it.
+- At each step, every pen gets the same pattern of light, and each fish feels it at its own spot. That light has the props as they are now, in place and in size, and the picture is drawn from it.
+- No fish is lost or leaves its pen, and moving a pen's fish can't crash the page unless a count outgrows 64 bits.
+
+The pattern itself is only tested. A pad casts shade as large as itself, the lens burns through the trees' drifting shade but not through a pad, and the Trees button takes that shade away. Which way a fish turns is only tested too, as is that a heading's length doesn't alter its speed.
+
+Companions tend to stay together, and a school tends to swing toward its shaded flank. Left alone, a quarter of the floor is shaded. Lone fish then spend about 45% of their time in shade, groups of 4 about 60%, and shoals of 25 and the school about 75%. Those are averages of eight runs, and one run can go against them. In two minutes of free play with the trees off and the dividers down, the school gets under 35%, and usually over 55% once the large pad is at 250%. Those two figures and the swing rest on only a run or two, so a harmless change to the steering could tip their tests.
+
+### The pens and the scores
+It's proved that:
+- The pens all have one size, and resizing them turns no fish and changes no count.
+- Every fish adds one count at each step. It counts as shaded if it feels less than 38% of full light, which is about half of the open sun, and otherwise as exposed.
+- The scores are all brought up to date together, every 15 steps, each from its own pen's fish. So a pen's two totals add up to its fish times the steps, and a share is rounded to the nearest percent.
+
+There are always three pens, and lifting the dividers shows them in the same water. A pen can hold 24 lone fish, 9 groups of 4, 4 shoals or one school, and a fish swims through any group but its own. Changing one pen's fish restarts every pen. The floor's share of shade is an average since the restart, as the scores are.
+
+A pen has the same area in any window. When its shape changes in free play, the places of the fish and the props stretch with it, which can part pads or push them together.
+
+The fish take 30 steps a second, and none while paused. Fast is four times that, or less below 30 frames a second, since a frame takes four steps at most. The pond starts paused for someone whose device asks for less motion.
+
+### Moving the props
+It's proved that:
+- A press inside a pad's circle takes that pad, or the upper one where circles overlap, even under the lens. A press inside none still takes a pad if it's near one.
+- No two fingers hold one prop. A press takes its prop if that's free, and takes nothing from another finger.
+- Arrow presses that cancel out lead a prop back to exactly where it began, in any order, unless it meets a wall or the pens change shape.
+
+Finding a press's place in its pen, measuring whether that's inside a prop or near it, and where a drag or one arrow moves the prop, are only tested. A press on open water calls the lens, unless a finger holds it. A click or a tap doesn't move a prop, but stops one that's still gliding from a drag or a call. Arrows still cancel out with a click or a trial between them, though they needn't after a drag or Run again.
+
 ### Growing a pad
-- **A pad has one of four sizes:** 100%, 150%, 200% or 250% of its first width. Growing gives it the next, and after 250% comes 100% again. It changes no other prop, and the lens keeps its size.
-- **A double click or tap grows a pad.** That's two presses on the same pad that begin at most 400 milliseconds apart, where the first has ended without straying more than 10 pixels. A third press begins a new pair. G grows the pad that N has chosen.
-- **A press inside a pad's circle takes that pad,** or the upper one where circles overlap, for a drag as for a double click. A near miss takes a pad only where the press is inside none.
-- **The fish feel each pad at the size that it's shown.** The pad and its shade change at once, even while paused, and the scores carry on. Until a pad is grown, the fish swim exactly as they did before pads could grow.
-- **A pad keeps its size** through Restart, the dividers, and any change of fish or window. A reload brings back the first sizes.
+It's proved that:
+- A pad is 100%, 150%, 200% or 250% of its first width. Growing gives it the next size, or 100% after 250%, and changes no other prop's size and no prop's place. The lens keeps its size.
+- A pad keeps its size as it moves, as time passes, and through a restart or a resize.
+- Two presses on a pad make a double click just when the first has ended, and began at most 400 milliseconds before the second. A third begins a new pair.
+
+A double click or tap grows its pad as the second press begins, and that press can go on to drag it. The first press doesn't count if it strays more than 10 pixels or the browser cancels it, and a press elsewhere between the two doesn't spoil them. G grows the pad that N has chosen. The pad and its shade change at once, even while paused, and the scores carry on. A reload brings back the first sizes.
 
 ### The keys
-- **The page's letter keys and ? work from a pen's closed menu,** and never change its choice, even with Shift. The arrows work the menu, until N or a press on the pond gives them back to the props.
-- **Arrow presses that cancel out leave the setup exactly as it was,** in any order, for any prop anywhere, even with a trial between them. That needn't hold if the prop meets a wall or is dragged, the pens change shape, or Run again is used meanwhile.
+It's proved that:
+- Holding a shortcut key runs its command just once, apart from the four arrows.
+
+The page's letter keys and ? work from a pen's closed menu, and never change its choice, even with Shift. The arrows work the menu, until N or a press on the pond gives them back to the props.
 
 ### Trials
-- **A setup** is each pen's fish, the places of the lens and pads, the pads' sizes, whether the trees are on, and the pens' shape with the dividers down. Starting a trial lowers the dividers, ends any drag, and brings a gliding prop or fading shade to where it was going. A paused pond stays paused.
-- **If two pads overlap with the dividers up, and wouldn't with them down, Run a trial only lowers the dividers.** Pads overlap when their whole circles do, at the places where they'll come to rest. Free play and its scores carry on, and a message says to arrange the pads. It goes when a prop is moved, the dividers are lifted or a trial starts. With the dividers down a trial always starts, and so does Run again.
-- **A trial** is five rounds of 900 steps. Each round has its own release and its own stretch of the trees' drift, and every trial uses the same five. So the same setup always gives the same counts.
-- **While it runs,** the setup is locked, and the pens keep their shape in any window. It can be skipped to its result, or stopped, which records nothing. Then free play restarts with its fish, props and trees.
-- **The greatest unrounded share wins a round.** A tie for first has no winner.
-- **The notebook** keeps the latest 20 finished trials in the browser, newest first. They're numbered from 1, and no number is reused unless entries couldn't be read or saved. Then it says so, and all else works. An entry that was saved before pads could grow has them all at 100%.
-- **Delete works at once, without asking,** except for one second after a finished trial or another tab has changed the list of an open notebook. Then every Delete is disabled, and a further change starts the second again.
-- **Luck alone can move a share by 10 points,** and the notebook says so. Pens 9 pixels taller took the groups of 4 from 62% to 52%. It can be more: with the trees off and the large pad at 250%, 2 pixels took the school from 49% to 71%. An entry shows its pens' shape only in its map.
+A setup is each pen's fish, the props' places, the pads' sizes, whether the trees are on, and the pens' shape with the dividers down. It's proved that:
+- A trial has a result once it has taken five whole rounds of 900 steps with one unchanged setup, and never before.
+- The same setup always gives the same counts, however the trial is paused, sped up or skipped.
+- The greatest unrounded share wins a round, and a tie for first has no winner.
 
-### Proved
-The fish move in steps, 30 to the second. A prop is the lens or a pad.
+It's only tested that the page takes the setup that you arranged, that a round's light follows it, and that a pen's wins are counted right. Each round has its own release and its own stretch of the trees' drift, and every trial uses the same five.
 
-- **Light never sets a heading.** A fish's next heading depends only on where its group's fish are, which way they face, their numbers, the pen's size and the step's number. Two ponds that are alike in those face the same ways after a step, whatever their light. Resizing the pens turns no fish.
-- **Light sets a fish's speed.** A fish swims along its heading, and a wall only holds it back. Each whole percent more of light makes it faster, and no shade stops it.
-- **Every pen gets the same light.** At each step, every fish feels the same pattern, at its own spot. The pens all have one size.
-- **The fish feel the lens and the pads as they are now,** in place and in size, and the picture is drawn from that same light. That the Trees button changes the light is only tested.
-- **A pad always has one of its four sizes.** Growing gives it the next, moves no prop, and changes no other's size. The lens, and a pad at 100%, have exactly their first size.
-- **A pad keeps its size** as it moves, as time passes, and through a restart or a resize of the pens. A trial keeps the sizes that it began with.
-- **Two presses on a pad make a double click** just when the first has ended, and began at most 400 milliseconds before the second. A third begins a new pair. The limit of 10 pixels, and noticing that a press has ended, are only tested.
-- **Every fish adds one count at each step:** to shade if it feels less than 38% of full light, which is about half of the open sun, and otherwise to exposure. Resizing the pens changes no count.
-- **The scores can be fairly compared.** They're all brought up to date together, every 15 steps, each from its own pen's fish. So a pen's two totals add up to its fish times the steps, which are the same for all pens. A share of shade is rounded to the nearest percent.
-- **The same setup always gives the same counts,** however a trial is paused, sped up or skipped. The pens' shape is part of a setup, so a new trial in another window can give other counts.
-- **An entry has five whole rounds of one unchanged setup,** so each pen's counts add up to its fish times 4,500. A trial has a result once it has taken 4,500 steps, and never before.
-- **The greatest unrounded share wins a round,** and no round has two winners. Counting a pen's wins is only tested.
-- **The notebook has at most 20 entries, newest first.** A new one gets the next number, whatever has been deleted, and pushes out only the oldest of a full book. Deleting one changes no other. Keeping them through a reload, and between tabs, is only tested.
-- **No fish is lost, or leaves its pen.**
-- **Moving a pen's fish can't crash the page,** unless a count outgrows 64 bits.
-- **A press inside a pad's circle takes that pad,** or the upper one where circles overlap, unless another finger has it. A near miss of a pad still takes a pad, and one that it's near.
-- **No two fingers hold one prop.** A press takes its prop if that's free, and takes nothing from another finger.
-- **A run of arrow presses that cancel out leads a prop back to exactly where it began,** in any order and from any place, in pens of one shape, unless it meets a wall. That the page keeps to this, and that a click or a trial between the presses doesn't spoil it, is only tested.
-- **Holding a shortcut key runs its command just once,** apart from the four arrows.
+Starting a trial lowers the dividers, ends any drag, and brings a gliding prop or fading shade to where it was going. A paused pond stays paused. While the trial runs, its controls take the title's place, and the setup and N are locked. Its pens keep their shape in any window, side by side or stacked, whichever makes them larger. You can skip to the result, or stop it, which records nothing. Free play then restarts with the trial's fish, props and trees, and the dividers stay down. Skip runs in a worker, or between frames if none can be loaded, which has only been tried by hand.
 
-The claims are in site/src/rules, props.stet, world.stet, ledger.stet, trial.stet, outcome.stet, book.stet, grips.stet, clicks.stet, walks.stet and commands.stet. The page can only step the fish through `World.step`, in free play and in a trial alike.
+If two pads overlap with the dividers up, and wouldn't with them down, Run a trial only lowers the dividers. That goes by their whole circles, where they'll come to rest. Free play and its scores carry on, and a message says to arrange the pads, until a prop is moved, the dividers are lifted or a trial starts. With the dividers down a trial always starts, and so does Run again.
 
-### Where the proofs stop
-- **Input.** Finding a press's place in its pen, telling whether that's inside a prop or near it, and where a pointer or a single key moves the prop, are only tested.
-- **The light's pattern and the steering.** It's only tested that a pad casts shade as large as itself, which way a fish turns, and that a heading's length doesn't alter its speed.
-- **Time.** The proofs cover one step at a time, and a frame that takes no step. It's only tested that a frame takes the steps that are due, none while paused, and that nothing happens to the fish between them.
-- **What's shown.** The proofs end at the light that goes to the GPU and the totals that go to the scoreboard. The graphs and the floor's share of shade are only tested.
-- **Saved entries.** One is checked for five whole rounds as it's read, but isn't run again, so counts that were edited to add up would pass.
-- **Crashes.** Outside a pen's step, as in the scores, the trails and the drawing, some indexes and sums are checked as the page runs. The rules above are about work that finishes.
+### The notebook
+It's proved that:
+- The notebook has at most 20 entries, newest first. A new one gets the next number from 1, whatever has been deleted, and pushes out only the oldest of a full book. Deleting one changes no other.
 
-### Only tested
-- That the page takes the setup that the viewer arranged, that a round's light follows that setup, and that each round has its own release and drift. The last two are compared with a plain model.
-- That Run a trial stops at pads that the dividers would part, and when its message goes. The first is compared with a plain model, over 60 drawn rafts.
-- The lock on the controls, the fitting of a trial's pens, Skip, Stop and Run again, and saving, reading and showing the notebook. Skip runs in a worker, and took 7 seconds for the usual fish and 20 for three schools. If no worker can be loaded it runs between frames, which has only been tried by hand.
-- That Delete waits just when the open list has changed unasked. It's compared with a plain model, over drawn runs of trials, deletes and another tab's saves.
-- That the keys work from a pen's menu, and when the arrows go back to the props.
-- That a double click or G on the page grows the right pad and nothing else does, that a pad can be grabbed out to its new rim, and that the leaf is drawn as large as the light says.
-- That the fish swim as before until a pad is grown. The usual trial is held to the counts that it had then.
-- That companions stay together, that a school swings toward its shaded flank, and that the school beats the groups of 4, which beat lone fish. Those are tendencies, and one run can go against them. The first and the last are held over ten seeds. The swing, and the ranking in a whole world, each rest on two runs, so a harmless change to the steering could tip them.
-- The shares of shade that are given above. The fish's are held to within 5 points, as averages of eight runs in pens of four shapes, and the floor's to within 3. The school's with the trees off rest on one run each.
-- All that the page shows: the floor, the fish, the trails, the pads, the lens, the ripples, the dividers and the scoreboard. That includes that each pen's floor is dark where the fish feel shade, and that each pen shows only its own fish and trails. The tests read pixels from a software GPU, and it hasn't been run on a real one.
+Entries are kept in the browser, and its tabs share them. An entry's map shows its props and its pens' shape. **Every old entry still opens, and Run again gives it its own counts in any window.** One that was saved without pad sizes has them all at 100%. An entry is checked for five whole rounds as it's read, so counts that were edited to add up would pass.
 
-A page test runs a twin of the page's world beside it, which agrees with it to the last count. The twin says where the fish and the trails are, and what the scores should be.
+If entries can't be read or saved, the notebook says so, a number may be reused, and all else works. Unsaved entries stay until the page is left, and a finished trial is saved in place of unreadable ones.
 
-### Where the brief was silent
-- A fish heeds only its own group, and swims through any other. That lets a pen hold 24 lone fish or 9 small groups, so that its score isn't one fish's luck.
-- There are always three pens. Lifting the dividers shows all three in the same water, and their scores carry on.
-- A pen has the same area in any window. When its shape changes in free play, the fish's places stretch with it, and the scores carry on. The props' places stretch too, while their sizes don't. No arrangement can fit every shape of pen, so the dividers or another window can part pads, or push them together.
-- The school needn't beat the shoals.
-- A click or a tap isn't a drag. It leaves a prop exactly as it was, except that it stops one that's still gliding from a drag or a call.
-- The first finger on a prop keeps it. While the lens is held, a press on open water doesn't call it.
-- A fish's color shows the light where it is now, even while it's paused. A trail's shows what it felt at the time.
-- The floor's share of shade is an average since the restart, as the scores are.
-- Below 30 frames a second, Fast is less than four times as fast, since a frame takes four steps at most.
-- Changing one pen's fish restarts every pen, so that all the scores cover the same steps.
-- Ripples, the water's sparkle, the fish's shadows and the dimming behind long trails are only in the picture. The fish don't feel them.
-- A trial locks the pads' sizes. Its entry's map shows them, and Run again brings them back, even after a reload.
-- A pad grows as the second press begins, and that press can go on to drag it. A press elsewhere between the two doesn't spoil the pair, and a touch that the browser cancels is no click.
-- Where a pad is under the lens, a double click grows the pad.
-- A shaded fish shows blue through a leaf. A flower grows no larger than the large pad's is at first, so that it doesn't hide them.
-- In a small pen the fish are drawn larger than life, and a sunlit one has a dark outline. That's only in the picture too.
-- E runs a trial, and B opens the notebook. A trial locks N along with the arrows, and its controls take the title's place.
-- A trial's pens are side by side or stacked, whichever makes them larger. The dividers stay down afterward.
-- Tabs share one notebook. Entries that can't be saved stay until the page is left, and a trial that finishes is saved in place of any that can't be read.
-- The pond starts paused for someone whose device asks for less motion.
+Delete works at once, without asking, except for one second after a finished trial or another tab has changed the list of an open notebook. A further change starts that second again.
+
+### The picture
+Nothing here is proved, since the proofs end at the light that goes to the GPU and the totals that go to the scoreboard. The tests read back pixels and graphs.
+
+A fish is orange in the sun and blue in shade, by the light where it is now, even while paused. A trail shows what its fish felt at the time, and long trails last half a minute. With the dividers down, each pen shows only its own fish and trails. Shaded fish show blue through a leaf, and a flower grows no larger than the large pad's is at first. In a small pen the fish are drawn larger than life, and a sunlit one has a dark outline. The fish don't feel ripples, sparkle, their own shadows or the dimming behind long trails.
+
+### Where all the proofs stop
+They cover one step at a time, and a frame that takes no step. It's only tested that a frame takes the steps that are due, and that nothing happens to the fish between them. Outside a pen's step, some indexes and sums are checked as the page runs, and the proved rules are about work that finishes.
+
+## Known limits
+- A double click on Run a trial goes straight past the message about parted pads.
+- Growing a pad doesn't end that message.
+- L in a pen's closed menu picks "Lone fish", and restarts the scores.
+- The lens can't be dragged off a pad that it lies wholly on. A press on open water still calls it.
+- A double click on open water leaves the lens short, and one on "Back to the pond" can call it.
+- Run again replaces your arrangement, even if it's stopped at once. In a full notebook it can push out the entry that it repeats.
+- A tab that couldn't save can go on failing once another has saved. One damaged entry hides the whole notebook. Both warn.
+- Luck has moved a share by 22 points, though the notebook says 10.
+- A release that the browser never reports leaves a prop following the pointer.
+- The page has run only in Chromium, on a software GPU.
 
 ## The code
-It's all in site/src. Start with rules/pen.stet, and then rules/steering.stet.
+It's all in site/src. Start with rules/pen.stet, and then rules/steering.stet. Each claim stands beside the code that it's about.
 
-| | |
+| Files | What they do |
 |-|-|
-| rules/ | The light, the fish, the pens and the pond. They run on the CPU, 30 steps a second. two_ponds.stet is only a proof. |
-| world.stet | Runs the pond under its light, with the props that the viewer moves, the trails and the ledger of scores. |
-| setup.stet, trial.stet, outcome.stet, book.stet | A trial: what goes into it, its rounds, what it found, and the saved list of those. |
-| draw/ | The shaders. scene.stet has the order of the passes. They call the same `Light.at` that the fish do. |
-| app.stet, session.stet | The page and its state. hands.stet and commands.stet take the input, grips.stet says which pointer holds which prop, clicks.stet finds the double clicks, and walks.stet counts the arrows' steps. masthead.stet has a trial's controls, notes.stet saves the book, and notebook.stet shows it. |
+| rules/ | These have the light, the fish and the pens, which run on the CPU. |
+| world, props, ledger, trails | These run the pond under its light. The page can only step the fish through `World.step`. |
+| setup, trial, outcome, book | These define a trial, what it found, and the saved list of those. |
+| free_play, trials, switches, notes | These hold the page's state. session.stet chooses between the first two. |
+| frames, screen, layout, draw/ | These run each frame, fit the pens to the canvas, and draw them. |
+| hands, commands | These say what each press, key and button does, with the help of grips, clicks and walks. |
+| app, masthead, toolbar, scoreboard, notebook, about | These are the views. |
 
-The page uses Stet's look, icons, dialog, tooltips, shortcuts and extra/data_table. It leaves out extra/zoomable and extra/gestures, which turn all the fingers into one pan or zoom, since here each finger drags a thing of its own. The double tap in extra/gestures doesn't fit either, since it knows nothing of pads, and its time and distance can't be set. The message about parted pads isn't one of widgets/toasts, since the page can't take a toast back when a prop is moved.
+The page's tests are filed by subject, and share the helpers in visitor.tests. Many run a twin of the page's world, which says where the fish are and what the scores should be.
+
+The page uses Stet's look, icons, dialog, tooltips, shortcuts and extra/data_table. It leaves out extra/zoomable and extra/gestures, since they turn all the fingers into one pan or zoom, and their double tap knows nothing of pads. It leaves out widgets/toasts, since the page couldn't take one back when a prop is moved.

@@ -190,3 +190,20 @@ test "Run again replaces the visitor's arrangement, even if it's stopped at once
   expect trials_on(tab) == [2, 1] and newest_setup(tab) == usual_setup()
   expect newest_shaded_counts(tab) == [46_364, 88_861, 1_702_453]
 }
+
+test "README.md's example runs as it's shown" {
+  set_time_limit(16m)
+  tab = open_wide_pond()
+  for keys in ["s", "n g g"] {
+    press_keys(tab, keys)
+    tab.click("Run a trial")
+    skip_to_result(tab)
+    tab.click("Back to the pond")
+  }
+
+  tab.click("Notebook")
+  expect trials_on(tab) == [2, 1]
+  expect tab.texts(css("td.shaded"))
+    == ["22,583", "47,010", "1,081,564", "17,742", "37,420", "401,394"]
+  expect tab.texts(css("td.overall")) == ["21%", "29%", "48%", "16%", "23%", "18%"]
+}
