@@ -50,11 +50,11 @@ The fish take 30 steps a second, and none while paused. Fast is four times that,
 
 ### Moving the props
 It's proved that:
-- A press inside a pad's circle takes that pad, or the upper one where circles overlap, even under the lens. A press inside none still takes a pad if it's near one.
+- A press inside a pad's circle goes to that pad, or the upper one where circles overlap, even under the lens. A press that's inside none goes to a pad that it's near, if there is one.
 - No two fingers hold one prop. A press takes its prop if that's free, and takes nothing from another finger.
 - Arrow presses that cancel out lead a prop back to exactly where it began, in any order, unless it meets a wall or the pens change shape.
 
-Finding a press's place in its pen, measuring whether that's inside a prop or near it, and where a drag or one arrow moves the prop, are only tested. A press on open water calls the lens, unless a finger holds it. A click or a tap doesn't move a prop, but stops one that's still gliding from a drag or a call. Arrows still cancel out with a click or a trial between them, though they needn't after a drag or Run again.
+Finding a press's place in its pen, measuring whether that's inside a prop or near it, and where a drag or one arrow moves the prop, are only tested. Each finger can drag a prop of its own. A press on open water calls the lens, unless a finger holds it. A click or a tap doesn't move a prop, but stops one that's still gliding from a drag or a call. Arrows still cancel out with a click or a trial between them, though they needn't after a drag or Run again.
 
 ### Growing a pad
 It's proved that:
@@ -62,13 +62,13 @@ It's proved that:
 - A pad keeps its size as it moves, as time passes, and through a restart or a resize.
 - Two presses on a pad make a double click just when the first has ended, and began at most 400 milliseconds before the second. A third begins a new pair.
 
-A double click or tap grows its pad as the second press begins, and that press can go on to drag it. The first press doesn't count if it strays more than 10 pixels or the browser cancels it, and a press elsewhere between the two doesn't spoil them. G grows the pad that N has chosen. The pad and its shade change at once, even while paused, and the scores carry on. A reload brings back the first sizes.
+Noticing that a press has ended is only tested. A double click or tap grows its pad as the second press begins, and that press can go on to drag it. The first press doesn't count if it strays more than 10 pixels or the browser cancels it, and a press elsewhere between the two doesn't spoil them. G grows the pad that N has chosen. The pad and its shade change at once, even while paused, and the scores carry on. A reload brings back the first sizes.
 
 ### The keys
 It's proved that:
 - Holding a shortcut key runs its command just once, apart from the four arrows.
 
-The page's letter keys and ? work from a pen's closed menu, and never change its choice, even with Shift. The arrows work the menu, until N or a press on the pond gives them back to the props.
+E runs a trial, and B opens the notebook. The page's letter keys and ? work from a pen's closed menu, and never change its choice, even with Shift. The arrows work the menu, until N or a press on the pond gives them back to the props.
 
 ### Trials
 A setup is each pen's fish, the props' places, the pads' sizes, whether the trees are on, and the pens' shape with the dividers down. It's proved that:
@@ -86,7 +86,7 @@ If two pads overlap with the dividers up, and wouldn't with them down, Run a tri
 It's proved that:
 - The notebook has at most 20 entries, newest first. A new one gets the next number from 1, whatever has been deleted, and pushes out only the oldest of a full book. Deleting one changes no other.
 
-Entries are kept in the browser, and its tabs share them. An entry's map shows its props and its pens' shape. **Every old entry still opens, and Run again gives it its own counts in any window.** One that was saved without pad sizes has them all at 100%. An entry is checked for five whole rounds as it's read, so counts that were edited to add up would pass.
+Entries are kept in the browser, and its tabs share them. An entry's map shows its props and its pens' shape, and Run again starts a new trial with its setup. **Every old entry still opens, and runs again to its own counts in any window.** One that was saved without pad sizes has them all at 100%. An entry is checked for five whole rounds as it's read, so counts that were edited to add up would pass.
 
 If entries can't be read or saved, the notebook says so, a number may be reused, and all else works. Unsaved entries stay until the page is left, and a finished trial is saved in place of unreadable ones.
 
