@@ -7,7 +7,7 @@ You move a lens of sunlight and four lily pads, which are together called the pr
 
     stet run      # builds the page, and serves it at http://127.0.0.1:8080
     stet prove    # proves the claims
-    stet test     # runs the tests, which takes about ten minutes and needs Chromium
+    stet test     # runs the tests, which takes ten to twenty minutes and needs Chromium
 
 ### An example: does a larger pad help the school?
 1. Start `stet run`, and open its address in Chromium, with an empty notebook. Make the inside of the window 1280 by 800 pixels, at one screen pixel to each, since another size gives other counts.

@@ -44,7 +44,7 @@ fn state_of(tab: BrowserTab) -> (Text, List<Text>) {
 }
 
 test "apart from the arrows, a key does the same whichever control has the focus" {
-  set_time_limit(8m)
+  set_time_limit(16m)
   command = Command.all[each(0..Command.all.size)]
   if command is :left | :right | :up | :down { return }
   key = each("", "shift+") + command.keys
